@@ -1,0 +1,57 @@
+// Measures how far a player is from the soundtrack.
+import ./soundtrack { Reading }
+import ./timing { Exchange, FrameRate, frame_at }
+
+// How many frames a player is ahead of the soundtrack, or behind it if negative. Replies take time,
+// so all that's known is a range, which a slower reply makes wider.
+pub data Drift { least: Int, most: Int }
+
+// One way that things could really have gone: when each device looked at its position, and what the
+// soundtrack rounded off.
+pub data Truth { player_looked: MonotonicTime, sound_looked: MonotonicTime, rounded_off: Duration }
+
+pub spec fn Truth.fits(self, exchange: Exchange, sound: Reading) -> Bool {
+  exchange.asked <= @player_looked <= exchange.answered
+    and sound.exchange.asked <= @sound_looked <= sound.exchange.answered
+    and 0ms <= @rounded_off < 1ms
+}
+
+// Where the soundtrack really was as the player looked.
+pub spec fn Truth.position(self, sound: Reading) -> Duration {
+  played = if sound.is_playing { @player_looked - @sound_looked } else { 0s }
+  Duration.from_ms(sound.position_ms) + @rounded_off + played
+}
+
+// Compares the frame that a player gave in an exchange with a reading of the soundtrack.
+pub fn measure(frame: u32, exchange: Exchange, sound: Reading, rate: FrameRate) -> Drift {
+  // A slow reply is never mistaken for drift: the range holds the true drift, whatever it was.
+  claim every truth: Truth {
+    if truth.fits(exchange, sound) {
+      result.least <= frame - frame_at(truth.position(sound), rate) <= result.most
+    }
+  }
+
+  earliest = sound.earliest_at(exchange.asked)
+  latest = sound.latest_at(exchange.answered)
+  prove every truth: Truth {
+    if truth.fits(exchange, sound) {
+      frame_at(earliest, rate) <= frame_at(truth.position(sound), rate) <= frame_at(latest, rate)
+    }
+  } by {
+    timing.frames_never_go_back(earliest, truth.position(sound), rate)
+    timing.frames_never_go_back(truth.position(sound), latest, rate)
+  }
+
+  Drift { least: Int(frame) - frame_at(latest, rate), most: Int(frame) - frame_at(earliest, rate) }
+}
+
+// Whether the player is within this many frames, however the delays were split.
+pub fn Drift.is_within(self, frames: Size) -> Bool { -frames <= @least and @most <= frames }
+
+// The part of the drift that no delay can explain.
+pub fn Drift.certain(self) -> Int {
+  if @least > 0 { @least } else if @most < 0 { @most } else { 0 }
+}
+
+// The middle of the range, which is right if each reply took as long as its question.
+pub fn Drift.likely(self) -> Int { (@least + @most) / 2 }

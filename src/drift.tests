@@ -1,0 +1,44 @@
+import ./helpers { between, paused, playing }
+
+// At 25 frames a second, a frame lasts 40 ms.
+test "a prompt reply gives the exact drift" {
+  sound = playing(100, 4100)
+  expect measure(100, between(10, 12), sound, 25) == Drift { least: 0, most: 0 }
+  expect measure(103, between(10, 12), sound, 25) == Drift { least: 3, most: 3 }
+  expect measure(90, between(10, 12), sound, 25) == Drift { least: -10, most: -10 }
+}
+
+test "a slow reply widens the range, and isn't taken for drift" {
+  drift = measure(100, between(10, 410), playing(500, 4500), 25)
+  expect drift == Drift { least: -10, most: 0 }
+  expect drift.certain() == 0 and drift.likely() == -5
+  expect drift.is_within(10) and not drift.is_within(9)
+}
+
+test "a slow soundtrack widens it too" {
+  sound = Reading { ..playing(0, 4100), exchange: between(100, 180) }
+  expect measure(100, between(10, 12), sound, 25) == Drift { least: 0, most: 2 }
+}
+
+test "delays don't matter during a pause" {
+  expect measure(101, between(10, 410), paused(500, 4000), 25) == Drift { least: 1, most: 1 }
+}
+
+test "the range holds the true drift, however the delays are split" (
+  delays: [u8; 5],
+  frame: u16,
+  start_us: u32,
+) {
+  player_looked = Int(delays[0])
+  player_answered = player_looked + delays[1]
+  sound_asked = player_answered + delays[2]
+  sound_looked = sound_asked + delays[3]
+  sound = Reading {
+    ..playing(0, Int(start_us) / 1000 + sound_looked),
+    exchange: between(sound_asked, sound_looked + delays[4]),
+  }
+
+  drift = measure(frame, between(0, player_answered), sound, 25)
+  truth = Int(frame) - (Int(start_us) + player_looked * 1000) / 40_000
+  expect drift.least <= truth <= drift.most
+}
