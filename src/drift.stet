@@ -4,7 +4,7 @@ import ./timing { Exchange, FrameRate, frame_at }
 
 // How many frames a player is ahead of the soundtrack, or behind it if negative. Replies take time,
 // so all that's known is a range, which a slower reply makes wider.
-pub data Drift { least: Int, most: Int }
+pub data Drift { least: Int, most: Int } where least <= most
 
 // One way that things could really have gone: when each device looked at its position, and what the
 // soundtrack rounded off.

@@ -26,7 +26,7 @@ pub fn start_of(frame: Int, rate: FrameRate) -> Duration {
 
 // One question and its reply, by the keeper's clock. The device looked at its position at some
 // moment between the two, and there's no telling which.
-pub data Exchange { asked: MonotonicTime, answered: MonotonicTime }
+pub data Exchange { asked: MonotonicTime, answered: MonotonicTime } where asked <= answered
 
 pub fn Exchange.round_trip(self) -> Duration { @answered - @asked }
 

@@ -1,0 +1,71 @@
+// Chooses what to do about one measurement of a player.
+import ./drift { Drift }
+import ./protocol { Motion, Speed, normal_speed }
+import ./timing { FrameRate }
+
+// Each frame of drift changes the speed by 1%, up to the 3% that Speed allows.
+const nudge_per_frame = 10
+const max_nudged_frames = 3
+
+pub data Limits {
+  rate: FrameRate,
+  allowed_frames: Size,  // A dark player is shown once it's within this many frames.
+  jump_frames: Size,     // An error of more frames than this is large.
+} where allowed_frames <= jump_frames
+
+pub type Correction =
+  | wait  // Leave it as it is.
+  | run_at(Speed)
+  | align  // Step it to the frame where the soundtrack is paused, with no blackout.
+  | hide   // Black it out, and let it finish its seek.
+  | jump   // Black it out, and send it to the right frame.
+
+// What a measurement says of a player, and what the keeper knew as it was made.
+pub data Situation { drift: Drift, motion: Motion, is_lit: Bool, sound_is_playing: Bool }
+
+// Whether the player is playing while the soundtrack plays, or paused while it's paused.
+pub fn Situation.moves_with_sound(self) -> Bool {
+  @motion == if @sound_is_playing { Motion.playing } else { Motion.paused }
+}
+
+pub fn choose(situation: Situation, limits: Limits) -> Correction {
+  spec drift = situation.drift
+  spec is_large = drift.least > limits.jump_frames or drift.most < -limits.jump_frames
+
+  // A large error always ends in the dark, and a small one never does.
+  claim if is_large { result is :jump | :hide }
+  claim if not is_large and situation.moves_with_sound() { result is not :jump | :hide }
+
+  // A player that's certainly ahead is slowed down, and one that's certainly behind is sped up.
+  claim if not is_large and situation.moves_with_sound() and situation.sound_is_playing {
+    result is :run_at(_)
+  }
+
+  claim if result is :run_at(speed) {
+    (if drift.least > 0 { speed < 1000 }) and (if drift.most < 0 { speed > 1000 })
+  }
+
+  // The audience never sees a correction to a player that may be exactly right.
+  claim if situation.is_lit and situation.moves_with_sound() and drift.least <= 0 <= drift.most {
+    result is :wait | :run_at(1000)
+  }
+
+  error = situation.drift.certain()
+  is_far = error.abs() > limits.jump_frames
+  if situation.motion is :seeking {
+    return if is_far { :hide } else { :wait }
+  }
+
+  if is_far or not situation.moves_with_sound() { return :jump }
+  if not situation.sound_is_playing {
+    return if error == 0 { :wait } else { :align }
+  }
+
+  // A dark player is steered to the middle of its range. On a slow link, that's the only place
+  // where all of the range fits in the allowed frames.
+  :run_at(speed_for(if situation.is_lit { error } else { situation.drift.likely() }))
+}
+
+fn speed_for(frames_ahead: Int) -> Speed {
+  normal_speed - frames_ahead.clamp(-max_nudged_frames, max_nudged_frames) * nudge_per_frame
+}
