@@ -4,6 +4,9 @@ import ./timing { Exchange }
 // The soundtrack gives its position in whole milliseconds, rounded down.
 const rounding = 999us
 
+// A position this far from where it should be isn't jitter: the soundtrack has moved.
+const max_jitter = 250ms
+
 // The soundtrack's answer to one question.
 pub data Reading {
   exchange: Exchange,
@@ -22,4 +25,25 @@ pub fn Reading.earliest_at(self, time: MonotonicTime) -> Duration {
 // The soundtrack was at most this far along at `time`, if the presenter left it alone.
 pub fn Reading.latest_at(self, time: MonotonicTime) -> Duration {
   @position() + rounding + if @is_playing { time - @exchange.asked } else { 0s }
+}
+
+pub type Change = skip | pause | resume
+
+// What the presenter did between two readings, if anything.
+pub fn change_between(before: Reading, after: Reading) -> Change? {
+  claim if after.skips != before.skips { result == :skip }
+  claim if after.is_playing != before.is_playing { result is not none }
+
+  if after.skips != before.skips or has_moved(before, after) { return :skip }
+  if after.is_playing == before.is_playing { return none }
+  if after.is_playing { :resume } else { :pause }
+}
+
+// Notices a move that the sound system didn't count, as when it loops or restarts.
+fn has_moved(before: Reading, after: Reading) -> Bool {
+  shortest_gap = after.exchange.asked - before.exchange.answered
+  longest_gap = after.exchange.answered - before.exchange.asked
+  least = if before.is_playing and after.is_playing { shortest_gap } else { 0s }
+  most = if before.is_playing or after.is_playing { longest_gap } else { 0s }
+  not (least - max_jitter <= after.position() - before.position() <= most + max_jitter)
 }
