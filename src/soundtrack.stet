@@ -27,6 +27,11 @@ pub fn Reading.latest_at(self, time: MonotonicTime) -> Duration {
   @position() + rounding + if @is_playing { time - @exchange.asked } else { 0s }
 }
 
+// The best guess at when a playing soundtrack reaches this position.
+pub fn Reading.time_of(self, position: Duration) -> MonotonicTime {
+  @exchange.asked + @exchange.one_way() + (position - @position())
+}
+
 pub type Change = skip | pause | resume
 
 // What the presenter did between two readings, if anything.

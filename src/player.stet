@@ -1,0 +1,146 @@
+// Keeps one player in step. It's told what was heard and when, and returns the orders to send.
+import ./correction { Correction, Limits, Situation }
+import ./drift
+import ./protocol { Order, Report, Speed, normal_speed }
+import ./questions { Answer, Questions }
+import ./soundtrack { Reading }
+import ./timing
+
+// A jump lands at least this far ahead of the soundtrack.
+const min_lead = 500ms
+
+// These put a player in the state that `Player.new` takes for granted.
+pub const opening_orders: List<Order> = [:dark, :speed(normal_speed)]
+
+type Phase =
+  | following                                   // It should be doing what the soundtrack does.
+  | jumping(target: Int, since: MonotonicTime)  // It's seeking to a frame ahead of the soundtrack.
+  | cued(target: Int, one_way: Duration)        // It's there, and waits for its restart.
+
+pub type Player {
+  pub readonly limits: Limits,
+  pub readonly questions: Questions = Questions.new(),
+  pub readonly sound: Reading? = none,  // The soundtrack's latest reading.
+  pub readonly is_lit: Bool = false,
+  pub readonly speed: Speed = normal_speed,
+  phase: Phase = :following,
+  lead: Duration = min_lead,  // How far ahead the next jump lands.
+}
+
+pub data Measurement { answer: Answer, drift: drift.Drift }
+
+pub data Step { orders: List<Order> = [], measurement: Measurement? = none }
+
+pub fn Player.new(limits: Limits) -> Player { Player { limits } }
+
+// Returns the number of the question to send, if one is due.
+pub fn Player.ask(edit self, now: MonotonicTime) -> u64? {
+  if @sound is none { none } else { @questions.ask(now) }
+}
+
+// A reply causes nothing until `follow` gets a later reading of the soundtrack.
+pub fn Player.hear(edit self, report: Report, now: MonotonicTime) { @questions.hear(report, now) }
+
+// Takes in a new reading of the soundtrack.
+pub fn Player.follow(edit self, sound: Reading, now: MonotonicTime) -> Step {
+  @sound = sound
+  answer = @questions.release(sound) else return Step {}
+  measured = drift.measure(answer.report.frame, answer.exchange, sound, @limits.rate)
+  orders = match @phase {
+    :following => @correct(answer.report, measured, sound, now)
+    :jumping(target, since) => @check_jump(answer, target, since, sound, now)
+    :cued(_, _) => []
+  }
+
+  Step { orders, measurement: Measurement { answer, drift: measured } }
+}
+
+// When a player that has jumped has to be told to play.
+pub fn Player.restart_time(self) -> MonotonicTime? {
+  :cued(target, one_way) = @phase else return none
+  (try @sound).time_of(timing.start_of(target, @limits.rate)) - one_way
+}
+
+pub fn Player.restart_if_due(edit self, now: MonotonicTime) -> List<Order> {
+  due = @restart_time() else return []
+  if now < due { return [] }
+  @phase = :following
+  @questions.forget()
+  [:play]
+}
+
+fn Player.correct(
+  edit self,
+  report: Report,
+  measured: drift.Drift,
+  sound: Reading,
+  now: MonotonicTime,
+) -> List<Order> {
+  situation = Situation {
+    drift: measured,
+    motion: report.motion,
+    is_lit: @is_lit,
+    sound_is_playing: sound.is_playing,
+  }
+
+  is_fit = situation.moves_with_sound() and measured.is_within(@limits.allowed_frames)
+  match correction.choose(situation, @limits) {
+    :jump => @jump(sound, now)
+    :hide => @black_out()
+    :wait => @show_if(is_fit)
+    :run_at(speed) => @show_if(is_fit) + @run_at(speed)
+    :align => @show_if(is_fit) + [@hold_with(sound)]
+  }
+}
+
+fn Player.jump(edit self, sound: Reading, now: MonotonicTime) -> List<Order> {
+  orders = @black_out() + @run_at(normal_speed)
+  if not sound.is_playing { return orders + [@hold_with(sound)] }
+  target = timing.frame_at(sound.latest_at(now + @lead), @limits.rate) + 1
+  @phase = :jumping(target, now)
+  orders + [:seek(target)]
+}
+
+// Cues a player that has reached its target in time, and jumps again if it was late or missed.
+fn Player.check_jump(
+  edit self,
+  answer: Answer,
+  target: Int,
+  since: MonotonicTime,
+  sound: Reading,
+  now: MonotonicTime,
+) -> List<Order> {
+  if answer.report.motion is :seeking { return [] }
+  one_way = answer.exchange.one_way()
+
+  // The next jump allows half as long again as this one needed.
+  @lead = max(min_lead, (now + one_way - since) * 3 / 2)
+
+  @phase = :cued(target, one_way)
+  is_there = answer.report.motion is :paused and answer.report.frame == target
+  if is_there and @restart_time() is some(due) and now <= due { [] } else { @jump(sound, now) }
+}
+
+// Holds the frame at which the soundtrack is paused.
+fn Player.hold_with(edit self, sound: Reading) -> Order {
+  @phase = :following
+  :seek(timing.frame_at(sound.position(), @limits.rate))
+}
+
+fn Player.show_if(edit self, is_fit: Bool) -> List<Order> {
+  if @is_lit or not is_fit { return [] }
+  @is_lit = true
+  [:show]
+}
+
+fn Player.black_out(edit self) -> List<Order> {
+  if not @is_lit { return [] }
+  @is_lit = false
+  [:dark]
+}
+
+fn Player.run_at(edit self, speed: Speed) -> List<Order> {
+  if @speed == speed { return [] }
+  @speed = speed
+  [:speed(speed)]
+}
