@@ -3,7 +3,7 @@ import ./correction { Correction, Limits, Situation }
 import ./drift
 import ./protocol { Order, Report, Speed, normal_speed }
 import ./questions { Answer, Questions }
-import ./soundtrack { Reading }
+import ./soundtrack { Change, Reading }
 import ./timing
 
 // A jump lands at least this far ahead of the soundtrack.
@@ -43,7 +43,10 @@ pub fn Player.hear(edit self, report: Report, now: MonotonicTime) { @questions.h
 
 // Takes in a new reading of the soundtrack.
 pub fn Player.follow(edit self, sound: Reading, now: MonotonicTime) -> Step {
+  change = if @sound is some(before) { soundtrack.change_between(before, sound) } else { none }
   @sound = sound
+  if change is some(made) { return Step { orders: @follow_presenter(made, sound, now) } }
+
   answer = @questions.release(sound) else return Step {}
   measured = drift.measure(answer.report.frame, answer.exchange, sound, @limits.rate)
   orders = match @phase {
@@ -53,6 +56,14 @@ pub fn Player.follow(edit self, sound: Reading, now: MonotonicTime) -> Step {
   }
 
   Step { orders, measurement: Measurement { answer, drift: measured } }
+}
+
+// With nothing to compare it to, a player runs on at its normal speed, lit or dark as it was.
+pub fn Player.lose_soundtrack(edit self) -> List<Order> {
+  @sound = none
+  @phase = :following
+  @questions.forget()
+  @run_at(normal_speed)
 }
 
 // When a player that has jumped has to be told to play.
@@ -67,6 +78,20 @@ pub fn Player.restart_if_due(edit self, now: MonotonicTime) -> List<Order> {
   @phase = :following
   @questions.forget()
   [:play]
+}
+
+fn Player.follow_presenter(
+  edit self,
+  change: Change,
+  sound: Reading,
+  now: MonotonicTime,
+) -> List<Order> {
+  @questions.forget()
+  match change {
+    :skip => @jump(sound, now)
+    :pause => @run_at(normal_speed) + [@hold_with(sound)]
+    :resume => [:play]
+  }
 }
 
 fn Player.correct(

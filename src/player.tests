@@ -98,3 +98,54 @@ test "a lit player that stalls in a seek goes dark" {
   expect player.poll(110, 1, :seeking) == []
   expect player.poll(410, 1, :seeking) == [:dark]
 }
+
+test "a pause holds the picture on the soundtrack's frame, and a resume plays on" {
+  var player = lit_player()
+  expect player.poll(1010, 26) == [:speed(990)]
+  expect player.follow(paused(1030, 1025), at(1030)).orders == [:speed(1000), :seek(25)]
+
+  player.exchange(1040, 25, :paused)
+  expect player.follow(paused(1050, 1025), at(1050)).orders == []
+  expect player.follow(playing(9000, 1030), at(9000)).orders == [:play]
+  expect player.is_lit
+}
+
+test "a pause calls off a timed restart" {
+  var player = dark_player()
+  expect player.poll(1010, 0, :paused) == [:seek(38)]
+  expect player.poll(1110, 38, :paused) == []
+  expect player.follow(paused(1200, 1200), at(1200)).orders == [:seek(30)]
+  expect player.restart_if_due(at(2000)) == []
+
+  player.exchange(2000, 30, :paused)
+  expect player.follow(paused(2010, 1200), at(2010)).orders == [:show]
+}
+
+test "a skip blacks out at once, and jumps ahead of the new place or holds on it" {
+  var first = lit_player(), second = lit_player()
+  expect first.follow(playing(30, 60_000, skips: 1), at(30)).orders == [:dark, :seek(1513)]
+  expect second.follow(paused(30, 60_000, skips: 1), at(30)).orders == [:dark, :seek(1500)]
+}
+
+test "the reply to a question from before a skip does nothing, whenever it comes" {
+  var player = lit_player()
+  is_late = each(false, true)
+  question = player.ask(at(110)) else panic("a question is due")
+  report = Report { question, frame: each(2, 1501, 1513), motion: each(Motion.all) }
+  if not is_late { player.hear(report, at(115)) }
+  expect player.follow(playing(120, 60_000, skips: 1), at(120))
+    == Step { orders: [:dark, :seek(1513)] }
+
+  expect player.ask(at(120)) == question + 1
+  if is_late { player.hear(report, at(130)) }
+  expect player.follow(playing(140, 60_020, skips: 1), at(140)) == Step {}
+  expect player.restart_time() is none
+}
+
+test "without the soundtrack a player runs on, and old replies aren't used when it's back" {
+  var player = lit_player()
+  expect player.poll(1010, 26) == [:speed(990)]
+  player.exchange(1110, 28, :playing)
+  expect player.lose_soundtrack() == [:speed(1000)] and player.is_lit
+  expect player.follow(playing(5000, 60_000), at(5000)) == Step {}
+}
