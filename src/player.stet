@@ -1,7 +1,7 @@
 // Keeps one player in step. It's told what was heard and when, and returns the orders to send.
 import ./correction { Correction, Limits, Situation }
 import ./drift
-import ./protocol { Order, Report, Speed, normal_speed }
+import ./protocol { Motion, Order, Report, Speed, normal_speed }
 import ./questions { Answer, Questions }
 import ./soundtrack { Change, Reading }
 import ./timing
@@ -26,6 +26,10 @@ pub type Player {
   phase: Phase = :following,
   lead: Duration = min_lead,  // How far ahead the next jump lands.
 }
+  claim if @is_lit { @phase is :following }
+
+  // A question that has been closed, as all are by a skip, is never open again.
+  claim every method { @questions.first_usable() >= (old @questions).first_usable() }
 
 pub data Measurement { answer: Answer, drift: drift.Drift }
 
@@ -39,10 +43,62 @@ pub fn Player.ask(edit self, now: MonotonicTime) -> u64? {
 }
 
 // A reply causes nothing until `follow` gets a later reading of the soundtrack.
-pub fn Player.hear(edit self, report: Report, now: MonotonicTime) { @questions.hear(report, now) }
+pub fn Player.hear(edit self, report: Report, now: MonotonicTime) {
+  claim if report.question < (old @questions).first_usable() { self == old self }
+  claim self == Player { ..old self, questions: @questions }
+
+  @questions.hear(report, now)
+}
 
 // Takes in a new reading of the soundtrack.
 pub fn Player.follow(edit self, sound: Reading, now: MonotonicTime) -> Step {
+  spec is_skip = old @sound is some(before) and before.skips != sound.skips
+
+  // A player is shown only on a measurement that's within the allowed frames.
+  claim if result.orders.has(:show) {
+    result.measurement is some(measured)
+      and measured.drift.least >= -(old @limits).allowed_frames
+      and measured.drift.most <= (old @limits).allowed_frames
+      and measured.answer.report.motion == if sound.is_playing { Motion.playing } else { :paused }
+  }
+
+  // Unless it's partway through a jump, such a measurement does show it. A large error hides it.
+  claim if result.measurement is some(measured) and old @phase is :following {
+    if measured.drift.is_within(@limits.allowed_frames)
+        and measured.answer.report.motion
+          == (if sound.is_playing { Motion.playing } else { :paused }) {
+      @is_lit
+    }
+  }
+
+  claim if result.measurement is some(measured) and @is_lit {
+    measured.drift.least <= @limits.jump_frames and measured.drift.most >= -@limits.jump_frames
+  }
+
+  // A measurement comes from an open question, whose reply came before this reading was asked for.
+  claim if result.measurement is some(Measurement { answer, drift: measured }) {
+    answer.report.question >= (old @questions).first_usable()
+      and answer.exchange.answered <= sound.exchange.asked
+      and measured == drift.measure(answer.report.frame, answer.exchange, sound, (old @limits).rate)
+  }
+
+  // A skip closes every question so far, and only the presenter or a measurement causes an order.
+  claim if is_skip {
+    result.measurement is none and not @is_lit and @questions.first_usable() > old @questions.count
+  }
+
+  claim if result.measurement is none and not result.orders.is_empty() {
+    old @sound is some(before) and soundtrack.change_between(before, sound) is not none
+  }
+
+  // `is_lit` is what the player was last told, and it's dark before any jump in a playing show.
+  claim @is_lit == (result.orders.has(:show) or (old @is_lit and not result.orders.has(:dark)))
+  claim if sound.is_playing and result.orders.any(order => order is :seek(_)) {
+    not @is_lit and (if old @is_lit { result.orders[0] is :dark })
+  }
+
+  claim @sound == sound and @limits == old @limits
+
   change = if @sound is some(before) { soundtrack.change_between(before, sound) } else { none }
   @sound = sound
   if change is some(made) { return Step { orders: @follow_presenter(made, sound, now) } }
@@ -60,6 +116,9 @@ pub fn Player.follow(edit self, sound: Reading, now: MonotonicTime) -> Step {
 
 // With nothing to compare it to, a player runs on at its normal speed, lit or dark as it was.
 pub fn Player.lose_soundtrack(edit self) -> List<Order> {
+  claim result.all(order => order is :speed(1000)) and @is_lit == old @is_lit
+  claim @questions.first_usable() > old @questions.count
+
   @sound = none
   @phase = :following
   @questions.forget()
@@ -73,6 +132,8 @@ pub fn Player.restart_time(self) -> MonotonicTime? {
 }
 
 pub fn Player.restart_if_due(edit self, now: MonotonicTime) -> List<Order> {
+  claim result.all(order => order is :play) and @is_lit == old @is_lit
+
   due = @restart_time() else return []
   if now < due { return [] }
   @phase = :following
@@ -101,6 +162,8 @@ fn Player.correct(
   sound: Reading,
   now: MonotonicTime,
 ) -> List<Order> {
+  proved require @phase is :following
+
   situation = Situation {
     drift: measured,
     motion: report.motion,
@@ -135,6 +198,8 @@ fn Player.check_jump(
   sound: Reading,
   now: MonotonicTime,
 ) -> List<Order> {
+  proved require not @is_lit
+
   if answer.report.motion is :seeking { return [] }
   one_way = answer.exchange.one_way()
 
@@ -153,6 +218,8 @@ fn Player.hold_with(edit self, sound: Reading) -> Order {
 }
 
 fn Player.show_if(edit self, is_fit: Bool) -> List<Order> {
+  proved require @phase is :following
+
   if @is_lit or not is_fit { return [] }
   @is_lit = true
   [:show]
