@@ -1,0 +1,118 @@
+// A pretend soundtrack and pretend players. They share no code with the keeper, so that its tests
+// can judge it by where they really are.
+
+pub type Soundtrack {
+  pub readonly is_playing: Bool = true,
+  pub readonly skips: Int = 0,
+  position: Duration = 0s,  // Where it was at `since`.
+  since: MonotonicTime,
+}
+
+pub fn Soundtrack.new(now: MonotonicTime) -> Soundtrack { Soundtrack { since: now } }
+
+pub fn Soundtrack.position_at(self, now: MonotonicTime) -> Duration {
+  if @is_playing { @position + (now - @since) } else { @position }
+}
+
+pub fn Soundtrack.set_playing(edit self, is_playing: Bool, now: MonotonicTime) {
+  self = Soundtrack { ..self, is_playing, position: @position_at(now), since: now }
+}
+
+pub fn Soundtrack.skip_to(edit self, position: Duration, now: MonotonicTime) {
+  self = Soundtrack { ..self, skips: @skips + 1, position, since: now }
+}
+
+// Returns none for a line that isn't a question.
+pub fn Soundtrack.answer(self, line: Str, now: MonotonicTime) -> Text? {
+  ["where", number] = line.words().list() else return none
+  motion = if @is_playing { "playing" } else { "paused" }
+  "sound {number} {@position_at(now).ms()} {motion} {@skips}\n"
+}
+
+pub data Hardware {
+  frames_per_second: F64,  // What it really plays at normal speed, which is a little off.
+  seek_time: Duration,
+}
+
+pub type Projector {
+  pub hardware: Hardware,
+  pub readonly is_lit: Bool = false,
+  pub readonly speed: Int = 1000,
+  is_playing: Bool = false,
+  frames: F64 = 0.0,  // Where it was at `since`, which is in the future during a seek.
+  since: MonotonicTime,
+  frame_before_seek: Int = 0,
+}
+
+// It starts up dark, and paused on the first frame.
+pub fn Projector.new(hardware: Hardware, now: MonotonicTime) -> Projector {
+  Projector { hardware, since: now }
+}
+
+pub fn Projector.frame_at(self, now: MonotonicTime) -> Int {
+  if now < @since { return @frame_before_seek }
+  @frames_at(now).floor().to_int() else panic("a show is finite")
+}
+
+// Moves the picture by this many frames, as a hiccup in the decoder would.
+pub fn Projector.slip(edit self, frames: Int, now: MonotonicTime) {
+  @catch_up(now)
+  @frames = max(@frames + F64(frames), 0.0)
+}
+
+// Carries out an order, or returns the reply to a question.
+pub fn Projector.hear(edit self, line: Str, now: MonotonicTime) -> Text? {
+  @catch_up(now)
+  match line.words().list() {
+    ["where", number] => return "player {number} {@frame_at(now)} {@motion(now)}\n"
+    ["dark"] => @is_lit = false
+    ["show"] => @is_lit = true
+    ["play"] => @is_playing = true
+    ["speed", speed] => @speed = try speed.to_int()
+    ["seek", frame] => @seek(try frame.to_int(), now)
+    else => {}
+  }
+
+  none
+}
+
+fn Projector.seek(edit self, frame: Int, now: MonotonicTime) {
+  @frame_before_seek = @frame_at(now)
+  @frames = F64(frame)
+  @is_playing = false
+  @since = now + @hardware.seek_time
+}
+
+fn Projector.motion(self, now: MonotonicTime) -> Text {
+  if now < @since { "seeking" } else if @is_playing { "playing" } else { "paused" }
+}
+
+fn Projector.frames_at(self, now: MonotonicTime) -> F64 {
+  if not @is_playing or now < @since { return @frames }
+  @frames + (now - @since).float_seconds() * @hardware.frames_per_second * F64(@speed) / 1000.0
+}
+
+fn Projector.catch_up(edit self, now: MonotonicTime) {
+  @frames = @frames_at(now)
+  @since = max(@since, now)
+}
+
+test "a projector seeks, waits, and plays at the speed that it's given" {
+  start = Clock.monotonic()
+  var projector = Projector.new(Hardware { frames_per_second: 30.0, seek_time: 200ms }, start)
+  _ = projector.hear("seek 100", start)
+  expect projector.hear("where 1", start + 100ms) == "player 1 0 seeking\n"
+  expect projector.hear("where 2", start + 1s) == "player 2 100 paused\n"
+
+  for order in ["speed 1020", "play"] { _ = projector.hear(order, start + 1s) }
+  expect projector.hear("where 3", start + 11.01s) == "player 3 406 playing\n"
+}
+
+test "the soundtrack pauses, and counts its skips" {
+  start = Clock.monotonic()
+  var sound = Soundtrack.new(start)
+  sound.skip_to(60s, start + 1s)
+  expect sound.answer("where 1", start + 2s) == "sound 1 61000 playing 1\n"
+  sound.set_playing(false, start + 3s)
+  expect sound.answer("where 2", start + 9s) == "sound 2 62000 paused 1\n"
+}
