@@ -1,0 +1,133 @@
+// A whole pretend dome, and the things that can happen to it. Device 0 is the soundtrack, and the
+// players are numbered from 1.
+import ./devices { Hardware, Projector, Soundtrack }
+
+const boot_time = 2s
+
+pub type Event =
+  | pause
+  | play
+  | skip(to: Duration)
+  | slip(player: Int, frames: Int)
+  | crash(device: Int)                 // It drops its connections. A player also loses its place.
+  | hang(device: Int, time: Duration)  // It ignores all that it's sent.
+  | lag(device: Int, time: Duration)   // From now on, its replies are this late.
+
+pub type Response = reply(line: Text, after: Duration) | nothing | hang_up
+
+data Health {
+  down_until: MonotonicTime = MonotonicTime.distant_past(),
+  hung_until: MonotonicTime = MonotonicTime.distant_past(),
+  lag: Duration = 0s,
+}
+
+// What a person standing under the dome would see of one player.
+pub data Sighting { is_lit: Bool, frames_ahead: Int }
+
+pub type Dome {
+  frames_per_second: F64,
+  sound: Soundtrack,
+  projectors: List<Projector>,
+  health: List<Health>,
+  pub readonly worst_reveal: Int = 0,  // The most frames that a player was off by as it was shown.
+  pub readonly blackouts: Int = 0,
+  pub readonly orders_to_soundtrack: Int = 0,
+}
+
+// The players' clocks are up to 0.2% off, and they take from 150 to 350 ms to seek.
+pub fn Dome.new(players: Size, frames_per_second: F64, now: MonotonicTime) -> Dome {
+  projectors = List.filled_by(players, index => {
+    hardware = Hardware {
+      frames_per_second: frames_per_second * if index % 2 == 0 { 1.002 } else { 0.998 },
+      seek_time: 150ms + 100ms * (index % 3),
+    }
+
+    Projector.new(hardware, now)
+  })
+
+  health = List.filled(players + 1, Health {})
+  Dome { frames_per_second, sound: Soundtrack.new(now), projectors, health }
+}
+
+// Returns false if the event names a device that isn't there.
+pub fn Dome.apply(edit self, event: Event, now: MonotonicTime) -> Bool {
+  match event {
+    :pause => @sound.set_playing(false, now)
+    :play => @sound.set_playing(true, now)
+    :skip(position) => @sound.skip_to(position, now)
+    :slip(player, frames) if 1 <= player < @health.size => @projectors[player - 1].slip(frames, now)
+    :crash(device) if 0 <= device < @health.size => {
+      @health[device].down_until = now + boot_time
+      if device > 0 {
+        @projectors[device - 1] = Projector.new(@projectors[device - 1].hardware, now)
+      }
+    }
+    :hang(device, time) if 0 <= device < @health.size => @health[device].hung_until = now + time
+    :lag(device, time) if 0 <= device < @health.size => @health[device].lag = time
+    else => return false
+  }
+
+  true
+}
+
+// Gives a device one line, from a connection that was opened at `connected`.
+pub fn Dome.hear(
+  edit self,
+  device: Int,
+  line: Str,
+  connected: MonotonicTime,
+  now: MonotonicTime,
+) -> Response {
+  health = @health[device]
+  if connected < health.down_until { return :hang_up }
+  if now < health.hung_until { return :nothing }
+  reply = if device == 0 { @tell_soundtrack(line, now) } else { @tell_player(device, line, now) }
+  if reply is some(text) { :reply(text, health.lag) } else { :nothing }
+}
+
+pub fn Dome.look(self, now: MonotonicTime) -> List<Sighting> {
+  @projectors.map(projector => Sighting {
+    is_lit: projector.is_lit,
+    frames_ahead: projector.frame_at(now) - @right_frame(now),
+  })
+}
+
+fn Dome.tell_soundtrack(edit self, line: Str, now: MonotonicTime) -> Text? {
+  reply = @sound.answer(line, now)
+  if reply is none { @orders_to_soundtrack += 1 }
+  reply
+}
+
+fn Dome.tell_player(edit self, player: Int, line: Str, now: MonotonicTime) -> Text? {
+  right_frame = @right_frame(now)
+  edit projector = @projectors[player - 1]
+  if line == "show" {
+    @worst_reveal = max(@worst_reveal, (projector.frame_at(now) - right_frame).abs())
+  }
+
+  if line == "dark" and projector.is_lit { @blackouts += 1 }
+  projector.hear(line, now)
+}
+
+fn Dome.right_frame(self, now: MonotonicTime) -> Int {
+  frames = @sound.position_at(now).float_seconds() * @frames_per_second
+  frames.floor().to_int() else panic("a show is finite")
+}
+
+test "the dome notices a player that's shown at the wrong frame, and an order to the soundtrack" {
+  start = Clock.monotonic()
+  var dome = Dome.new(1, 30.0, start)
+  expect dome.hear(1, "show", start, start + 1s) == :nothing
+  expect dome.look(start + 1s) == [Sighting { is_lit: true, frames_ahead: -30 }]
+  expect dome.hear(0, "seek 0", start, start + 1s) == :nothing
+  expect dome.worst_reveal == 30 and dome.orders_to_soundtrack == 1
+}
+
+test "a player that crashes hangs up until it has booted, and then starts from the first frame" {
+  start = Clock.monotonic()
+  var dome = Dome.new(1, 30.0, start)
+  _ = dome.hear(1, "play", start, start)
+  expect dome.apply(:crash(1), start + 1s) and not dome.apply(:crash(2), start + 1s)
+  expect dome.hear(1, "where 1", start + 2s, start + 4s) == :hang_up
+  expect dome.hear(1, "where 1", start + 3s, start + 4s) == :reply("player 1 0 paused\n", 0s)
+}
