@@ -24,14 +24,18 @@ data Health {
 // What a person standing under the dome would see of one player.
 pub data Sighting { is_lit: Bool, frames_ahead: Int }
 
+pub data Tally {
+  worst_reveal: Int = 0,  // The most frames that a player was off by as it was shown.
+  blackouts: Int = 0,
+  orders_to_soundtrack: Int = 0,
+}
+
 pub type Dome {
   frames_per_second: F64,
   sound: Soundtrack,
   projectors: List<Projector>,
   health: List<Health>,
-  pub readonly worst_reveal: Int = 0,  // The most frames that a player was off by as it was shown.
-  pub readonly blackouts: Int = 0,
-  pub readonly orders_to_soundtrack: Int = 0,
+  totals: Tally = Tally {},
 }
 
 // The players' clocks are up to 0.2% off, and they take from 150 to 350 ms to seek.
@@ -92,9 +96,11 @@ pub fn Dome.look(self, now: MonotonicTime) -> List<Sighting> {
   })
 }
 
+pub fn Dome.tally(self) -> Tally { @totals }
+
 fn Dome.tell_soundtrack(edit self, line: Str, now: MonotonicTime) -> Text? {
   reply = @sound.answer(line, now)
-  if reply is none { @orders_to_soundtrack += 1 }
+  if reply is none { @totals.orders_to_soundtrack += 1 }
   reply
 }
 
@@ -102,10 +108,10 @@ fn Dome.tell_player(edit self, player: Int, line: Str, now: MonotonicTime) -> Te
   right_frame = @right_frame(now)
   edit projector = @projectors[player - 1]
   if line == "show" {
-    @worst_reveal = max(@worst_reveal, (projector.frame_at(now) - right_frame).abs())
+    @totals.worst_reveal = max(@totals.worst_reveal, (projector.frame_at(now) - right_frame).abs())
   }
 
-  if line == "dark" and projector.is_lit { @blackouts += 1 }
+  if line == "dark" and projector.is_lit { @totals.blackouts += 1 }
   projector.hear(line, now)
 }
 
@@ -120,7 +126,7 @@ test "the dome notices a player that's shown at the wrong frame, and an order to
   expect dome.hear(1, "show", start, start + 1s) == :nothing
   expect dome.look(start + 1s) == [Sighting { is_lit: true, frames_ahead: -30 }]
   expect dome.hear(0, "seek 0", start, start + 1s) == :nothing
-  expect dome.worst_reveal == 30 and dome.orders_to_soundtrack == 1
+  expect dome.tally() == Tally { worst_reveal: 30, orders_to_soundtrack: 1 }
 }
 
 test "a player that crashes hangs up until it has booted, and then starts from the first frame" {
