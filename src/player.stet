@@ -125,8 +125,15 @@ pub fn Player.lose_soundtrack(edit self) -> List<Order> {
   @run_at(normal_speed)
 }
 
+// When `ask` or `restart_if_due` will next have something to send.
+pub fn Player.next_due(self) -> MonotonicTime {
+  not_planned = MonotonicTime.distant_future()
+  if @sound is none { return not_planned }
+  min(@questions.due() else not_planned, @restart_time() else not_planned)
+}
+
 // When a player that has jumped has to be told to play.
-pub fn Player.restart_time(self) -> MonotonicTime? {
+fn Player.restart_time(self) -> MonotonicTime? {
   :cued(target, one_way) = @phase else return none
   (try @sound).time_of(timing.start_of(target, @limits.rate)) - one_way
 }

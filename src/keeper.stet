@@ -1,0 +1,115 @@
+// Runs the show: one task follows the soundtrack, and each player has a task of its own, so that
+// none can hold up another. All that they share is the soundtrack's latest reading.
+import settings
+import tasks
+import ./correction { Limits }
+import ./link { Fault, Link }
+import ./player { Player }
+import ./protocol
+import ./soundtrack { Reading }
+import ./timing { Exchange }
+
+// This is how late the keeper may learn of a pause or a skip, so it's less than a typical frame.
+const soundtrack_interval = 20ms
+
+const new_reading = tasks.Notify.new()
+
+shared port Sound = Latest { get, set }
+
+type Latest { reading: Reading? = none }  // It's none while the soundtrack can't be reached.
+
+fn Latest.get(self) -> Reading? { @reading }
+
+fn Latest.set(edit self, reading: Reading?) {
+  @reading = reading
+  new_reading.wake_all()
+}
+
+// Keeps the players in step until it's canceled.
+pub fn run(soundtrack: settings.Peer, players: [settings.Peer], limits: Limits) {
+  with Sound = Latest {} {
+    _ = tasks.all(
+      () => watch_soundtrack(soundtrack),
+      () => tasks.each_index(players.size, index => keep_player(players[index], limits)),
+    )
+  }
+}
+
+fn watch_soundtrack(peer: settings.Peer) {
+  link.keep_connected(peer, (edit connection) => {
+    poll_soundtrack(edit connection) catch failure {
+      Sound.set(none)
+      fail failure
+    }
+  })
+}
+
+fn poll_soundtrack(edit connection: Link) {
+  var question: u64 = 0
+  loop {
+    question += 1
+    asked = Clock.monotonic()
+    line = connection.exchange(question)
+    exchange = Exchange { asked, answered: Clock.monotonic() }
+    Sound.set(protocol.parse_reading(line, question, exchange) else fail Fault.bad_reply)
+    if tasks.sleep(soundtrack_interval - exchange.round_trip()) is not :woke { return }
+  }
+}
+
+fn keep_player(peer: settings.Peer, limits: Limits) {
+  link.keep_connected(peer, (edit connection) => {
+    // A mistaken address could be the soundtrack's, so nothing gets an order before it has
+    // answered as a player.
+    _ = protocol.parse_report(connection.exchange(0)) else fail Fault.bad_reply
+
+    drive_player(edit connection, limits) catch failure {
+      if not tasks.is_canceled() {
+        connection.say_farewell([:dark])  // Its picture may be frozen, or drifting unwatched.
+        fail failure
+      }
+    }
+
+    // The keeper is being stopped. The show goes on without it, so no nudge may be left running.
+    connection.say_farewell([:speed(protocol.normal_speed)])
+  })
+}
+
+// Returns when the task is canceled.
+fn drive_player(edit connection: Link, limits: Limits) {
+  connection.order(player.opening_orders)
+  var state = Player.new(limits)
+  while not tasks.is_canceled() {
+    if Sound.get() != state.sound {
+      match Sound.get() {
+        some(sound) => connection.order(state.follow(sound, Clock.monotonic()).orders)
+        none => connection.order(state.lose_soundtrack())
+      }
+    }
+
+    connection.order(state.restart_if_due(Clock.monotonic()))
+    if state.ask(Clock.monotonic()) is some(question) { connection.ask(question) }
+    listen(edit connection, edit state)
+  }
+}
+
+// Waits for a reply, for news of the soundtrack, or until something is due.
+fn listen(edit connection: Link, edit state: Player) {
+  reply_deadline = state.questions.waiting_since().map(asked => asked + link.patience)
+  wake = min(reply_deadline else MonotonicTime.distant_future(), state.next_due())
+  seen = state.sound
+  line = tasks.cancel_when(
+    () => connection.next_line(),
+    () => {
+      _ = new_reading.wait_until(wake - Clock.monotonic(), () => Sound.get() != seen)
+    },
+  )
+
+  now = Clock.monotonic()
+  if line is some(reply) {
+    state.hear(protocol.parse_report(reply) else fail Fault.bad_reply, now)
+  }
+
+  if state.questions.waiting_since() is some(asked) and now >= asked + link.patience {
+    fail Fault.silent
+  }
+}

@@ -1,0 +1,72 @@
+// A connection to the soundtrack or to a player.
+import error
+import net
+import settings
+import streams
+import tasks
+import ./protocol { Order }
+
+// A device that takes longer than this to connect, to take a line or to answer is given up on.
+pub const patience = 1s
+
+const retry_pause = 250ms
+const farewell_time = 200ms
+const max_line_bytes = 256  // The longest reply has about 70.
+
+pub table Fault | message: Str {
+  hung_up       | "it closed the connection"
+  silent        | "it didn't answer in time"
+  bad_reply     | "its reply isn't one that was expected"
+}
+
+pub type Link { connection: net.Conn, lines: streams.LineReader }
+
+// Runs a session on one connection after another, until the task is canceled.
+pub fn keep_connected(peer: settings.Peer, session: fn(edit Link) fails Fault | error.Error) {
+  loop {
+    {
+      connection = net.connect_within(peer.host, peer.port, patience)
+      var link = Link { connection, lines: streams.LineReader.new_fail_fast(max_line_bytes) }
+      session(edit link)
+    } catch _ {}
+
+    if tasks.sleep(retry_pause) is not :woke { return }
+  }
+}
+
+pub fn Link.ask(self, question: u64) { @send(protocol.question_line(question)) }
+
+pub fn Link.order(self, orders: [Order]) {
+  if not orders.is_empty() { @send(orders.map(protocol.order_line).join("")) }
+}
+
+// Asks a question and waits for the next line.
+pub fn Link.exchange(edit self, question: u64) -> List<u8> {
+  @ask(question)
+  tasks.limit_waits(patience, () => @next_line()) else fail Fault.silent
+}
+
+// Returns none if the wait was interrupted, which loses no input.
+pub fn Link.next_line(edit self) -> List<u8>? {
+  has_line = @connection.next_line(edit @lines) catch error.Error {
+    cause: :timed_out | :stopped,
+    ..,
+  } {
+    return none
+  }
+
+  if not has_line { fail Fault.hung_up }
+  copy @lines.line()
+}
+
+// Tries to deliver some last orders, even after a cancel. It reads to the end, because closing
+// with a reply unread would reset the connection, and the player could lose them.
+pub fn Link.say_farewell(edit self, orders: [Order]) {
+  tasks.uncanceled(farewell_time, () => {
+    @order(orders)
+    Net.shutdown(@connection)
+    while @connection.next() is not none {}
+  }) catch _ {}  // There's no other way to reach it.
+}
+
+fn Link.send(self, text: Str) { tasks.limit_waits(patience, () => @connection.add(text)) }
