@@ -1,6 +1,7 @@
 // These tests run the real main against the rehearsal's pretend dome, on a simulated network.
 import sim
-import server/scenarios { HostProcess, becomes_true, consistently, start_command, wait }
+import unix
+import server/scenarios { HostProcess, start_command, wait }
 import ./rehearsal/dome { Dome, Event, Tally }
 import ./rehearsal/stage { Stage }
 
@@ -23,11 +24,24 @@ fn with_dome(scene: fn()) {
 fn with_show(scene: fn(HostProcess)) {
   with_dome(() => {
     process = start_command(arguments)
-    expect becomes_true(2s, is_in_step)
+    expect soon(2s, is_in_step)
     scene(process)
     expect Stage.tally().orders_to_soundtrack == 0 and Stage.tally().worst_reveal <= 2
   })
 }
+
+// The scenarios' own `becomes_true` and `consistently` look too seldom to see a short blackout.
+fn soon(time: Duration, is_so: fn() -> Bool) -> Bool {
+  deadline = Clock.monotonic() + time
+  while not is_so() {
+    if Clock.monotonic() >= deadline { return false }
+    wait(10ms)
+  }
+
+  true
+}
+
+fn throughout(time: Duration, is_so: fn() -> Bool) -> Bool { not soon(time, () => not is_so()) }
 
 fn happen(event: Event) { expect Stage.apply(event, Clock.monotonic()) }
 
@@ -41,7 +55,7 @@ fn is_in_step() -> Bool {
 
 test "players whose clocks are off are held in step, with no blackout" with scenarios {
   with_show(_ => {
-    expect consistently(40s, is_in_step)  // Left alone, they'd be over two frames off.
+    expect throughout(40s, is_in_step)  // Left alone, they'd be over two frames off.
     expect Stage.tally().blackouts == 0
   })
 }
@@ -49,8 +63,142 @@ test "players whose clocks are off are held in step, with no blackout" with scen
 test "a crashed projector comes back at the right frame, while the others play on" with scenarios {
   with_show(_ => {
     happen(:crash(2))
-    expect consistently(2s, () => lit() == [true, false, true])
-    expect becomes_true(2s, is_in_step)
+    expect throughout(2s, () => lit() == [true, false, true])
+    expect soon(2s, is_in_step)
     expect Stage.tally().blackouts == 0
+  })
+}
+
+test "a small slip is nudged away, and a large one is blacked out and jumped" with scenarios {
+  with_show(_ => {
+    wait(5s)
+    happen(:slip(1, 4))
+    happen(:slip(2, -4))
+    expect soon(8s, is_in_step) and Stage.tally().blackouts == 0
+
+    happen(:slip(3, each(-60, 60)))
+    expect soon(200ms, () => lit() == [true, true, false])
+    expect soon(1s, is_in_step) and Stage.tally().blackouts == 1
+  })
+}
+
+test "a pause holds every player on the same frame, with no blackout" with scenarios {
+  with_show(_ => {
+    happen(:pause)
+    wait(1s)
+    expect throughout(2s, () => frames_ahead() == [0, 0, 0])
+    happen(:play)
+    expect soon(500ms, is_in_step) and Stage.tally().blackouts == 0
+  })
+}
+
+test "a chapter skip is hidden until the players have caught up" with scenarios {
+  with_show(_ => {
+    if each(false, true) { happen(:pause) }
+    happen(:skip(each(0s, 20m)))
+    expect soon(50ms, () => not lit().has(true))
+    expect soon(1s, is_in_step)
+  })
+}
+
+test "slow replies cause no correction" with scenarios {
+  with_show(_ => {
+    happen(:lag(each(0, 1), 800ms))
+    expect throughout(8s, is_in_step) and Stage.tally().blackouts == 0
+  })
+}
+
+test "a player whose replies are too slow to measure stays dark" with scenarios {
+  with_show(_ => {
+    happen(:lag(1, 300ms))
+    happen(:skip(60s))
+    wait(1s)
+    expect throughout(5s, () => lit() == [false, true, true])
+    happen(:lag(1, 0s))
+    expect soon(8s, is_in_step)
+  })
+}
+
+test "a player that hangs holds up no other, and comes back" with scenarios {
+  with_show(_ => {
+    happen(:hang(1, 4s))
+    wait(200ms)
+    happen(:skip(60s))
+    wait(1s)
+    expect lit()[1..] == [true, true] and frames_ahead()[1..].all(off => off.abs() <= 1)
+    expect soon(6s, is_in_step)
+  })
+}
+
+test "without the soundtrack the show runs on, and a skip that was missed is made up"
+    with scenarios {
+  with_show(_ => {
+    happen(each(Event.crash(0), :hang(0, 2s)))
+    expect throughout(1.5s, is_in_step)
+    happen(:skip(60s))
+    expect soon(4s, is_in_step)
+  })
+}
+
+test "a soundtrack that's listed as a player gets no orders" with scenarios {
+  with_dome(() => {
+    _ = start_command("--soundtrack localhost:7000 --player 127.0.0.1:7000 --fps 30")
+    wait(2s)
+    expect Stage.tally() == Tally {}
+  })
+}
+
+test "stopping the keeper leaves the show running, with no nudge left on" with scenarios {
+  with_show(process => {
+    happen(:slip(1, 5))
+    wait(300ms)
+    process.signal(each(unix.SignalKind.int, :term))
+    expect process.wait_for_exit(1s) == 0
+
+    before = frames_ahead()[0]
+    wait(5s)
+    expect (frames_ahead()[0] - before).abs() <= 1 and not lit().has(false)
+  })
+}
+
+type Device = Int where 0 <= it <= players
+type Projector = Int where 1 <= it <= players
+
+type Mishap =
+  | pause
+  | play
+  | skip(seconds: u8)
+  | slip(Projector, frames: i8)
+  | crash(Device)
+  | hang(Device, centiseconds: u8)
+  | lag(Device, ms: u8)
+
+type Story = List<(Mishap, u8)> where it.size <= 12
+
+table event_for(mishap: Mishap) -> Event {
+  :pause                => :pause
+  :play                 => :play
+  :skip(seconds)        => :skip(1s * seconds)
+  :slip(player, frames) => :slip(player, frames)
+  :crash(device)        => :crash(device)
+  :hang(device, time)   => :hang(device, 10ms * time)
+  :lag(device, time)    => :lag(device, 1ms * time)
+}
+
+// Each mishap is followed by a wait of up to a second.
+test "whatever happens, the whole picture comes back" (story: Story) with scenarios {
+  with_dome(() => {
+    _ = start_command(arguments)
+    for (mishap, gap) in story {
+      happen(event_for(mishap))
+      wait(4ms * gap)
+    }
+
+    for device in 0..=players { happen(:lag(device, 0s)) }
+
+    // A player that's still being nudged passes in and out of step, so let them all settle first.
+    wait(14s)
+    expect throughout(1s, is_in_step)
+    expect Stage.tally().orders_to_soundtrack == 0 and Stage.tally().worst_measured <= 2
   })
 }

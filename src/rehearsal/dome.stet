@@ -26,6 +26,9 @@ pub data Sighting { is_lit: Bool, frames_ahead: Int }
 
 pub data Tally {
   worst_reveal: Int = 0,  // The most frames that a player was off by as it was shown.
+
+  // The same, at its last reply before that. This leaves out a showing that raced with an event.
+  worst_measured: Int = 0,
   blackouts: Int = 0,
   orders_to_soundtrack: Int = 0,
 }
@@ -35,6 +38,7 @@ pub type Dome {
   sound: Soundtrack,
   projectors: List<Projector>,
   health: List<Health>,
+  errors_when_asked: Map<Int, Int> = Map(),  // For each player that's replied since the last event.
   totals: Tally = Tally {},
 }
 
@@ -55,6 +59,7 @@ pub fn Dome.new(players: Size, frames_per_second: F64, now: MonotonicTime) -> Do
 
 // Returns false if the event names a device that isn't there.
 pub fn Dome.apply(edit self, event: Event, now: MonotonicTime) -> Bool {
+  @errors_when_asked.clear()
   match event {
     :pause => @sound.set_playing(false, now)
     :play => @sound.set_playing(true, now)
@@ -105,12 +110,16 @@ fn Dome.tell_soundtrack(edit self, line: Str, now: MonotonicTime) -> Text? {
 }
 
 fn Dome.tell_player(edit self, player: Int, line: Str, now: MonotonicTime) -> Text? {
-  right_frame = @right_frame(now)
-  edit projector = @projectors[player - 1]
+  error = (@projectors[player - 1].frame_at(now) - @right_frame(now)).abs()
+  if line.starts_with("where") { @errors_when_asked[player] = error }
   if line == "show" {
-    @totals.worst_reveal = max(@totals.worst_reveal, (projector.frame_at(now) - right_frame).abs())
+    @totals.worst_reveal = max(@totals.worst_reveal, error)
+    if @errors_when_asked.get(player) is some(measured) {
+      @totals.worst_measured = max(@totals.worst_measured, measured)
+    }
   }
 
+  edit projector = @projectors[player - 1]
   if line == "dark" and projector.is_lit { @totals.blackouts += 1 }
   projector.hear(line, now)
 }
