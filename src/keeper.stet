@@ -4,7 +4,8 @@ import settings
 import tasks
 import ./correction { Limits }
 import ./link { Fault, Link }
-import ./player { Player }
+import ./notices
+import ./player { Player, Step }
 import ./protocol
 import ./soundtrack { Reading }
 import ./timing { Exchange }
@@ -26,17 +27,17 @@ fn Latest.set(edit self, reading: Reading?) {
 }
 
 // Keeps the players in step until it's canceled.
-pub fn run(soundtrack: settings.Peer, players: [settings.Peer], limits: Limits) {
+pub fn run(sound_system: settings.Peer, players: [settings.Peer], limits: Limits) {
   with Sound = Latest {} {
     _ = tasks.all(
-      () => watch_soundtrack(soundtrack),
-      () => tasks.each_index(players.size, index => keep_player(players[index], limits)),
+      () => watch_soundtrack(sound_system),
+      () => tasks.each_index(players.size, index => keep_player(index + 1, players[index], limits)),
     )
   }
 }
 
 fn watch_soundtrack(peer: settings.Peer) {
-  link.keep_connected(peer, (edit connection) => {
+  link.keep_connected("soundtrack", peer, (edit connection) => {
     poll_soundtrack(edit connection) catch failure {
       Sound.set(none)
       fail failure
@@ -51,18 +52,30 @@ fn poll_soundtrack(edit connection: Link) {
     asked = Clock.monotonic()
     line = connection.exchange(question)
     exchange = Exchange { asked, answered: Clock.monotonic() }
-    Sound.set(protocol.parse_reading(line, question, exchange) else fail Fault.bad_reply)
+    reading = protocol.parse_reading(line, question, exchange) else fail Fault.bad_reply
+    announce_soundtrack(Sound.get(), reading)
+    Sound.set(reading)
     if tasks.sleep(soundtrack_interval - exchange.round_trip()) is not :woke { return }
   }
 }
 
-fn keep_player(peer: settings.Peer, limits: Limits) {
-  link.keep_connected(peer, (edit connection) => {
+fn announce_soundtrack(previous: Reading?, reading: Reading) {
+  change = if previous is some(before) { soundtrack.change_between(before, reading) } else { none }
+  if previous is not none and change is none { return }
+  skipped = if change == :skip { "skipped, and " } else { "" }
+  motion = if reading.is_playing { "playing from" } else { "paused at" }
+  notices.post("soundtrack", "{skipped}{motion} {reading.position()}")
+}
+
+fn player_name(number: Int) -> Text { "player {number}" }
+
+fn keep_player(number: Int, peer: settings.Peer, limits: Limits) {
+  link.keep_connected(player_name(number), peer, (edit connection) => {
     // A mistaken address could be the soundtrack's, so nothing gets an order before it has
     // answered as a player.
     _ = protocol.parse_report(connection.exchange(0)) else fail Fault.bad_reply
 
-    drive_player(edit connection, limits) catch failure {
+    drive_player(number, edit connection, limits) catch failure {
       if not tasks.is_canceled() {
         connection.say_farewell([:dark])  // Its picture may be frozen, or drifting unwatched.
         fail failure
@@ -75,13 +88,18 @@ fn keep_player(peer: settings.Peer, limits: Limits) {
 }
 
 // Returns when the task is canceled.
-fn drive_player(edit connection: Link, limits: Limits) {
+fn drive_player(number: Int, edit connection: Link, limits: Limits) {
   connection.order(player.opening_orders)
+  notices.post(player_name(number), "dark")
   var state = Player.new(limits)
   while not tasks.is_canceled() {
     if Sound.get() != state.sound {
       match Sound.get() {
-        some(sound) => connection.order(state.follow(sound, Clock.monotonic()).orders)
+        some(sound) => {
+          step = state.follow(sound, Clock.monotonic())
+          connection.order(step.orders)
+          report_step(number, state, step)
+        }
         none => connection.order(state.lose_soundtrack())
       }
     }
@@ -90,6 +108,19 @@ fn drive_player(edit connection: Link, limits: Limits) {
     if state.ask(Clock.monotonic()) is some(question) { connection.ask(question) }
     listen(edit connection, edit state)
   }
+}
+
+fn report_step(number: Int, state: Player, step: Step) {
+  if step == Step {} { return }
+  is_vague = step.measurement is some(measured)
+    and not measured.drift.could_fit_within(state.limits.allowed_frames)
+  notices.post(player_name(number), describe_picture(state.is_lit, is_vague))
+}
+
+table describe_picture(is_lit: Bool, is_vague: Bool) -> Str {
+  true  | _     => "lit"
+  false | false => "dark"
+  false | true  => "dark, and replies are too slow to measure it"
 }
 
 // Waits for a reply, for news of the soundtrack, or until something is due.

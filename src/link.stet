@@ -4,6 +4,7 @@ import net
 import settings
 import streams
 import tasks
+import ./notices
 import ./protocol { Order }
 
 // A device that takes longer than this to connect, to take a line or to answer is given up on.
@@ -22,13 +23,23 @@ pub table Fault | message: Str {
 pub type Link { connection: net.Conn, lines: streams.LineReader }
 
 // Runs a session on one connection after another, until the task is canceled.
-pub fn keep_connected(peer: settings.Peer, session: fn(edit Link) fails Fault | error.Error) {
+pub fn keep_connected(
+  name: Str,
+  peer: settings.Peer,
+  session: fn(edit Link) fails Fault | error.Error,
+) {
   loop {
     {
       connection = net.connect_within(peer.host, peer.port, patience)
       var link = Link { connection, lines: streams.LineReader.new_fail_fast(max_line_bytes) }
       session(edit link)
-    } catch _ {}
+    } catch failure {
+      if tasks.is_canceled() { return }
+      match failure {
+        Fault(fault) => notices.post(name, "out of reach: {fault.message}")
+        error.Error(cause) => notices.post(name, "out of reach: {cause}")
+      }
+    }
 
     if tasks.sleep(retry_pause) is not :woke { return }
   }

@@ -2,8 +2,10 @@
 import cli
 import settings
 import sockets
+import tasks
 import ./correction { Limits }
 import ./keeper
+import ./notices { Board, Notices }
 import ./timing { FrameRate }
 
 const stop_time = 5s
@@ -30,7 +32,12 @@ fn main() -> u8 {
   }
 
   _ = sockets.until_signal([:int, :term, :hup], stop_time, () => {
-    keeper.run(options.soundtrack, options.players, limits)
+    with Notices = Board.new() {
+      tasks.all(
+        () => keeper.run(options.soundtrack, options.players, limits),
+        notices.print_until_canceled,
+      )
+    }
   })
 
   0

@@ -161,6 +161,39 @@ test "stopping the keeper leaves the show running, with no nudge left on" with s
   })
 }
 
+// What the operator has been told of one subject, without the times.
+fn notices_of(process: HostProcess, subject: Str) -> List<Text> {
+  process.stdout().lines().filter_map(line => copy try line.cut_text(" {subject}: ").1)
+}
+
+test "the operator is told of each change, once" with scenarios {
+  with_show(process => {
+    happen(:crash(1))
+    wait(4s)
+    happen(:pause)
+    wait(1s)
+    happen(:lag(2, 300ms))
+    happen(:skip(90s))
+    wait(2s)
+    expect notices_of(process, "soundtrack")[2..] == ["skipped, and paused at 90s"]
+    expect notices_of(process, "player 1")
+      == ["dark", "lit", "out of reach: it closed the connection", "dark", "lit", "dark", "lit"]
+
+    happen(:skip(10s))
+    happen(:play)
+    wait(5s)
+    expect notices_of(process, "player 2").last() == "dark, and replies are too slow to measure it"
+  })
+}
+
+test "the show goes on when nobody reads the notices" with scenarios {
+  with_show(process => {
+    process.close_output()
+    happen(:crash(1))
+    expect soon(4s, is_in_step) and process.exit_code() is none
+  })
+}
+
 type Device = Int where 0 <= it <= players
 type Projector = Int where 1 <= it <= players
 
