@@ -3,6 +3,7 @@
 import settings
 import tasks
 import ./correction { Limits }
+import ./drift_log
 import ./link { Fault, Link }
 import ./notices
 import ./player { Player, Step }
@@ -112,6 +113,10 @@ fn drive_player(number: Int, edit connection: Link, limits: Limits) {
 
 fn report_step(number: Int, state: Player, step: Step) {
   if step == Step {} { return }
+  if step.measurement is some(measured) {
+    drift_log.record(number, measured, state.is_lit, step.orders)
+  }
+
   is_vague = step.measurement is some(measured)
     and not measured.drift.could_fit_within(state.limits.allowed_frames)
   notices.post(player_name(number), describe_picture(state.is_lit, is_vague))

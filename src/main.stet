@@ -1,9 +1,12 @@
 // dome-keeper --soundtrack HOST:PORT --player HOST:PORT... --fps RATE
 import cli
+import io
 import settings
 import sockets
 import tasks
+import ./backlog { Backlog }
 import ./correction { Limits }
+import ./drift_log { Rows }
 import ./keeper
 import ./notices { Board, Notices }
 import ./timing { FrameRate }
@@ -17,28 +20,37 @@ data Options {
   fps: FrameRate,             // the film's frames a second, such as 30 or 29.97
   allowed_frames: u16 = 2,    // show a player once it's within this many frames
   jump_frames: u16 = 6,       // black out and jump a player that's off by more than this
+  log: cli.File?,             // the CSV file to add each player's drift to (default drift.csv)
 } where allowed_frames <= jump_frames, "--allowed-frames is above --jump-frames"
 
 Options is cli.Cli { players as "--player HOST:PORT", fps as "--fps RATE" }
 
 type Players = List<settings.Peer> where it.size > 0
 
-fn main() -> u8 {
-  options = cli.read<Options>("dome-keeper") catch e { return cli.report(e) }
+// Runs until it's canceled, and returns the number of rows that the log is missing.
+fn run(options: Options) -> Int {
   limits = Limits {
     rate: options.fps,
     allowed_frames: options.allowed_frames,
     jump_frames: options.jump_frames,
   }
 
-  _ = sockets.until_signal([:int, :term, :hup], stop_time, () => {
-    with Notices = Board.new() {
-      tasks.all(
-        () => keeper.run(options.soundtrack, options.players, limits),
-        notices.print_until_canceled,
-      )
-    }
-  })
+  with Notices = Board.new(), Rows = Backlog {} {
+    (lost_rows, _, _) = tasks.all(
+      () => drift_log.write_until_canceled(options.log?.path() else "drift.csv"),
+      () => keeper.run(options.soundtrack, options.players, limits),
+      notices.print_until_canceled,
+    )
+    lost_rows
+  }
+}
+
+fn main() -> u8 {
+  options = cli.read<Options>("dome-keeper") catch e { return cli.report(e) }
+  (lost_rows, _) = sockets.until_signal([:int, :term, :hup], stop_time, () => run(options))
+  if lost_rows > 0 {
+    return io.report(1, "dome-keeper: rows missing from the log: {lost_rows}")
+  }
 
   0
 }

@@ -1,7 +1,8 @@
 // These tests run the real main against the rehearsal's pretend dome, on a simulated network.
+import csv
 import sim
 import unix
-import server/scenarios { HostProcess, start_command, wait }
+import server/scenarios { HostProcess, read_file, set_disk_fault, start_command, wait }
 import ./rehearsal/dome { Dome, Event, Tally }
 import ./rehearsal/stage { Stage }
 
@@ -191,6 +192,82 @@ test "the show goes on when nobody reads the notices" with scenarios {
     process.close_output()
     happen(:crash(1))
     expect soon(4s, is_in_step) and process.exit_code() is none
+  })
+}
+
+data Row {
+  player: Int,
+  frame: Int,
+  motion: Text,
+  drift_min: Int,
+  drift_max: Int,
+  picture: Text,
+  orders: Text,
+}
+
+Row is csv.Csv
+
+fn stop_and_read_log(process: HostProcess, player: Int) -> List<Row> {
+  process.signal(:term)
+  expect process.wait_for_exit(1s) == 0
+  log = read_file("drift.csv") else panic("there's a log")
+  rows = csv.decode<Row>(log, ',') catch e { panic("{e}") }
+  rows.filter(row => row.player == player)
+}
+
+test "each player's drift is logged ten times a second, up to the stop" with scenarios {
+  with_show(process => {
+    wait(3s)
+    happen(:slip(2, 20))
+    wait(200ms)
+    rows = stop_and_read_log(process, 2)
+    expect 35 <= rows.size <= 45
+
+    jump = rows.last_where(row => row.orders.starts_with("dark;")) else panic("it jumped")
+    expect 19 <= jump.drift_min <= jump.drift_max <= 21
+    expect jump.picture == "dark" and jump.orders.contains("seek")
+  })
+}
+
+test "a reply that's on its way during a skip isn't used" with scenarios {
+  with_show(process => {
+    happen(:lag(1, 150ms))
+    wait(1s + 10ms * each(0..18))
+    happen(:skip(60s))
+    happen(:lag(1, 0s))
+    expect soon(100ms, () => not is_in_step()) and soon(2s, is_in_step)
+
+    // Compared with the new chapter, the old reply would be some 1,750 frames behind.
+    rows = stop_and_read_log(process, 1)
+    expect rows.all(row => row.drift_min > -100 or row.motion == "seeking")
+    expect rows.count(row => row.orders.contains("seek")) == 1  // This one started the show.
+  })
+}
+
+test "a full disk doesn't stop the show, and is reported" with scenarios {
+  with_show(process => {
+    set_disk_fault(:full)
+    happen(:crash(1))
+    expect soon(4s, is_in_step)
+    set_disk_fault(:ok)
+    wait(2s)
+    [_, trouble, recovery] = notices_of(process, "log") else panic("three notices")
+    expect trouble.starts_with("can't be written") and recovery == "being written"
+
+    process.signal(:term)
+    expect process.wait_for_exit(1s) == 1
+    expect process.stderr().starts_with("dome-keeper: rows missing from the log: ")
+  })
+}
+
+test "a disk that has hung doesn't hold up the show" with scenarios {
+  with_show(process => {
+    set_disk_fault(:stalled("drift.csv"))
+    wait(2s)
+    happen(:crash(1))
+    expect soon(4s, is_in_step)
+    set_disk_fault(:ok)
+    expect stop_and_read_log(process, 2).size >= 50
   })
 }
 
