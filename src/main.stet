@@ -27,6 +27,17 @@ Options is cli.Cli { players as "--player HOST:PORT", fps as "--fps RATE" }
 
 type Players = List<settings.Peer> where it.size > 0
 
+// Two tasks that drove one player would undo each other's corrections.
+fn repeated_address(peers: [settings.Peer]) -> Text? {
+  var seen = Set<Text>()
+  for peer in peers {
+    address = "{peer.host}:{peer.port}".lower_ascii()
+    if not seen.add(address) { return address }
+  }
+
+  none
+}
+
 // Runs until it's canceled, and returns the number of rows that the log is missing.
 fn run(options: Options) -> Int {
   limits = Limits {
@@ -47,6 +58,10 @@ fn run(options: Options) -> Int {
 
 fn main() -> u8 {
   options = cli.read<Options>("dome-keeper") catch e { return cli.report(e) }
+  if repeated_address([options.soundtrack] + options.players) is some(address) {
+    return cli.report(cli.invalid("dome-keeper", "{address} is given twice"))
+  }
+
   (lost_rows, _) = sockets.until_signal([:int, :term, :hup], stop_time, () => run(options))
   if lost_rows > 0 {
     return io.report(1, "dome-keeper: rows missing from the log: {lost_rows}")

@@ -2,7 +2,7 @@
 import csv
 import sim
 import unix
-import server/scenarios { HostProcess, read_file, set_disk_fault, start_command, wait }
+import server/scenarios { HostProcess, read_file, run_command, set_disk_fault, start_command, wait }
 import ./rehearsal/dome { Dome, Event, Tally }
 import ./rehearsal/stage { Stage }
 
@@ -268,6 +268,23 @@ test "a disk that has hung doesn't hold up the show" with scenarios {
     expect soon(4s, is_in_step)
     set_disk_fault(:ok)
     expect stop_and_read_log(process, 2).size >= 50
+  })
+}
+
+table BadOptions | added: Str                                 | complaint: Str {
+  no_player      | "--fps 30"                                 | "--player"
+  no_rate        | "--player a:2"                             | "--fps"
+  zero_rate      | "--player a:2 --fps 0"                     | "must be from 1 to 1000"
+  limits         | "--player a:2 --fps 30 --allowed-frames 7" | "is above --jump-frames"
+  same_player    | "--player a:2 --player A:2 --fps 30"       | `"a:2" is given twice`
+  soundtrack     | "--player a:1 --fps 30"                    | `"a:1" is given twice`
+}
+
+test "a wrong command line is refused" with scenarios {
+  with_dome(() => {
+    options = each(BadOptions.all)
+    result = run_command("--soundtrack a:1 {options.added}")
+    expect result.exit_code == 2 and result.stderr.contains(options.complaint)
   })
 }
 
