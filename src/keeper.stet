@@ -38,6 +38,9 @@ pub fn run(sound_system: settings.Peer, players: [settings.Peer], limits: Limits
 }
 
 fn watch_soundtrack(peer: settings.Peer) {
+  // The soundtrack is never moved: all that it's sent is questions.
+  claim never uses Net.write except [Link.ask]
+
   link.keep_connected("soundtrack", peer, (edit connection) => {
     poll_soundtrack(edit connection) catch failure {
       Sound.set(none)
@@ -71,21 +74,35 @@ fn announce_soundtrack(previous: Reading?, reading: Reading) {
 fn player_name(number: Int) -> Text { "player {number}" }
 
 fn keep_player(number: Int, peer: settings.Peer, limits: Limits) {
-  link.keep_connected(player_name(number), peer, (edit connection) => {
-    // A mistaken address could be the soundtrack's, so nothing gets an order before it has
-    // answered as a player.
-    _ = protocol.parse_report(connection.exchange(0)) else fail Fault.bad_reply
+  link.keep_connected(
+    player_name(number),
+    peer,
+    (edit connection) => run_session(number, edit connection, limits),
+  )
+}
 
-    drive_player(number, edit connection, limits) catch failure {
-      if not tasks.is_canceled() {
-        connection.say_farewell([:dark])  // Its picture may be frozen, or drifting unwatched.
-        fail failure
-      }
+fn run_session(number: Int, edit connection: Link, limits: Limits) {
+  claim never uses Net.write except [Link.ask, Link.order]
+
+  // A mistaken address could be the soundtrack's, so nothing gets an order before it has answered
+  // as a player.
+  claim before Link.order(_, _) { protocol.parse_report returned some(_) }
+
+  // Only `follow`, whose claims say when, can have a player shown.
+  claim before Link.order(_, orders) {
+    if orders.has(:show) { last Player.follow returned step and step.orders.has(:show) }
+  }
+
+  _ = protocol.parse_report(connection.exchange(0)) else fail Fault.bad_reply
+  drive_player(number, edit connection, limits) catch failure {
+    if not tasks.is_canceled() {
+      connection.say_farewell([:dark])  // Its picture may be frozen, or drifting unwatched.
+      fail failure
     }
+  }
 
-    // The keeper is being stopped. The show goes on without it, so no nudge may be left running.
-    connection.say_farewell([:speed(protocol.normal_speed)])
-  })
+  // The keeper is being stopped. The show goes on without it, so no nudge may be left running.
+  connection.say_farewell([:speed(protocol.normal_speed)])
 }
 
 // Returns when the task is canceled.

@@ -45,7 +45,11 @@ pub fn keep_connected(
   }
 }
 
-pub fn Link.ask(self, question: u64) { @send(protocol.question_line(question)) }
+pub fn Link.ask(self, question: u64) {
+  claim before net.Conn.add(_, bytes) { bytes == "where {question}\n".bytes }
+
+  @send(protocol.question_line(question))
+}
 
 pub fn Link.order(self, orders: [Order]) {
   if not orders.is_empty() { @send(orders.map(protocol.order_line).join("")) }
@@ -59,11 +63,9 @@ pub fn Link.exchange(edit self, question: u64) -> List<u8> {
 
 // Returns none if the wait was interrupted, which loses no input.
 pub fn Link.next_line(edit self) -> List<u8>? {
-  has_line = @connection.next_line(edit @lines) catch error.Error {
-    cause: :timed_out | :stopped,
-    ..,
-  } {
-    return none
+  has_line = @connection.next_line(edit @lines) catch failure {
+    if failure.cause is :timed_out | :stopped { return none }
+    fail failure
   }
 
   if not has_line { fail Fault.hung_up }
