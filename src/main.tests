@@ -288,6 +288,19 @@ test "a wrong command line is refused" with scenarios {
   })
 }
 
+test "the picture comes back after faults in the network, the disk and the keeper" with scenarios {
+  with_show(process => {
+    simulate(() => {
+      happen(:crash(1))
+      happen(:skip(60s))
+      wait(3s)
+    })
+
+    if process.exit_code() is not none { _ = start_command(arguments) }
+    expect soon(10s, is_in_step)
+  })
+}
+
 type Device = Int where 0 <= it <= players
 type Projector = Int where 1 <= it <= players
 
