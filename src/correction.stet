@@ -7,11 +7,20 @@ import ./timing { FrameRate }
 const nudge_per_frame = 10
 const max_nudged_frames = 3
 
+pub type AllowedFrames = Size where it >= 1
+
 pub data Limits {
   rate: FrameRate,
-  allowed_frames: Size,  // A dark player is shown once it's within this many frames.
-  jump_frames: Size,     // An error of more frames than this is large.
+  allowed_frames: AllowedFrames,  // A dark player is shown once it's within this many frames.
+  jump_frames: Size,              // An error of more frames than this is large.
 } where allowed_frames <= jump_frames
+
+// How close a measurement has to be to show a player. Frame numbers are rounded down, so a playing
+// player that's 2.9 frames behind reads as 2 now and then, but is 3 behind most of the time.
+// Keeping one frame in hand covers that.
+pub fn Limits.frames_to_show(self, sound_is_playing: Bool) -> Size {
+  if sound_is_playing { @allowed_frames - 1 } else { @allowed_frames }
+}
 
 pub type Correction =
   | wait  // Leave it as it is.

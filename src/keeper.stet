@@ -135,7 +135,9 @@ fn report_step(number: Int, state: Player, step: Step) {
   }
 
   is_vague = step.measurement is some(measured)
-    and not measured.drift.could_fit_within(state.limits.allowed_frames)
+    and not measured.drift.could_fit_within(
+      state.limits.frames_to_show(measured.answer.report.motion is :playing)
+    )
   notices.post(player_name(number), describe_picture(state.is_lit, is_vague))
 }
 

@@ -15,16 +15,17 @@ const stop_time = 5s
 
 // Holds a planetarium's video players in step with the soundtrack, until it's stopped.
 data Options {
-  soundtrack: settings.Peer,  // the sound system
-  players: Players,           // a video player: give this once for each
-  fps: FrameRate,             // the film's frames a second, such as 30 or 29.97
-  allowed_frames: u16 = 2,    // show a player once it's within this many frames
-  jump_frames: u16 = 6,       // black out and jump a player that's off by more than this
-  log: cli.File?,             // the CSV file to add each player's drift to (default drift.csv)
+  soundtrack: settings.Peer,   // the sound system
+  players: Players,            // a video player: give this once for each
+  fps: FrameRate,              // the film's frames a second, such as 30 or 29.97
+  allowed_frames: Frames = 2,  // show a player once it's within this many frames
+  jump_frames: Frames = 6,     // black out and jump a player that's off by more than this
+  log: cli.File?,              // the CSV file to add each player's drift to (default drift.csv)
 } where allowed_frames <= jump_frames, "--allowed-frames is above --jump-frames"
 
 Options is cli.Cli { players as "--player HOST:PORT", fps as "--fps RATE" }
 
+type Frames = u16 where it >= 1
 type Players = List<settings.Peer> where it.size > 0
 
 // Two tasks that drove one player would undo each other's corrections.

@@ -83,6 +83,17 @@ test "a small slip is nudged away, and a large one is blacked out and jumped" wi
   })
 }
 
+test "a player that's nudged into step isn't shown while it's still partly outside" with scenarios {
+  with_show(process => {
+    process.signal(:kill)
+    happen(:slip(1, -5))
+    wait(3ms * each(1..=11))  // This decides how far into a frame the next keeper's questions fall.
+    _ = start_command(arguments)
+    expect soon(1s, () => not lit()[0]) and soon(10s, () => lit()[0])
+    expect throughout(1s, () => frames_ahead()[0].abs() <= 2)
+  })
+}
+
 test "a pause holds every player on the same frame, with no blackout" with scenarios {
   with_show(_ => {
     happen(:pause)
@@ -275,6 +286,7 @@ table BadOptions | added: Str                                 | complaint: Str {
   no_player      | "--fps 30"                                 | "--player"
   no_rate        | "--player a:2"                             | "--fps"
   zero_rate      | "--player a:2 --fps 0"                     | "must be from 1 to 1000"
+  no_frames      | "--player a:2 --fps 30 --allowed-frames 0" | "--allowed-frames"
   limits         | "--player a:2 --fps 30 --allowed-frames 7" | "is above --jump-frames"
   same_player    | "--player a:2 --player A:2 --fps 30"       | `"a:2" is given twice`
   soundtrack     | "--player a:1 --fps 30"                    | `"a:1" is given twice`

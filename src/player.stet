@@ -62,15 +62,17 @@ pub fn Player.follow(edit self, sound: Reading, now: MonotonicTime) -> Step {
       and measured.answer.report.motion == if sound.is_playing { Motion.playing } else { :paused }
   }
 
-  // Unless it's partway through a jump, such a measurement does show it. A large error hides it.
+  // Unless it's partway through a jump, it's shown if it has a frame to spare.
   claim if result.measurement is some(measured) and old @phase is :following {
-    if measured.drift.is_within(@limits.allowed_frames)
+    if -@limits.allowed_frames < measured.drift.least
+        and measured.drift.most < @limits.allowed_frames
         and measured.answer.report.motion
           == (if sound.is_playing { Motion.playing } else { :paused }) {
       @is_lit
     }
   }
 
+  // A large error leaves it dark.
   claim if result.measurement is some(measured) and @is_lit {
     measured.drift.least <= @limits.jump_frames and measured.drift.most >= -@limits.jump_frames
   }
@@ -178,7 +180,8 @@ fn Player.correct(
     sound_is_playing: sound.is_playing,
   }
 
-  is_fit = situation.moves_with_sound() and measured.is_within(@limits.allowed_frames)
+  is_fit =
+    situation.moves_with_sound() and measured.is_within(@limits.frames_to_show(sound.is_playing))
   match correction.choose(situation, @limits) {
     :jump => @jump(sound, now)
     :hide => @black_out()

@@ -40,7 +40,8 @@ test "nothing is asked until the soundtrack has been heard" {
 test "a dark player is nudged, and shown only once it's within the allowed frames" {
   var player = dark_player()
   expect player.poll(1010, 28) == [:speed(970)]
-  expect player.poll(2010, 52) == [:show, :speed(980)]
+  expect player.poll(2010, 52) == [:speed(980)]  // It may really be 2.9 frames ahead.
+  expect player.poll(2410, 61) == [:show, :speed(990)]
   expect player.poll(3010, 75) == [:speed(1000)]
 }
 
