@@ -113,11 +113,7 @@ fn drive_player(number: Int, edit connection: Link, limits: Limits) {
   while not tasks.is_canceled() {
     if Sound.get() != state.sound {
       match Sound.get() {
-        some(sound) => {
-          step = state.follow(sound, Clock.monotonic())
-          connection.order(step.orders)
-          report_step(number, state, step)
-        }
+        some(sound) => follow_reading(number, connection, edit state, sound)
         none => connection.order(state.lose_soundtrack())
       }
     }
@@ -126,6 +122,19 @@ fn drive_player(number: Int, edit connection: Link, limits: Limits) {
     if state.ask(Clock.monotonic()) is some(question) { connection.ask(question) }
     listen(edit connection, edit state)
   }
+}
+
+fn follow_reading(number: Int, connection: Link, edit state: Player, sound: Reading) {
+  was_lit = state.is_lit
+  step = state.follow(sound, Clock.monotonic())
+
+  // A player that missed one order may have missed others, and a new connection starts it afresh.
+  if step.measurement is some(measured) and measured.answer.report.is_lit != was_lit {
+    fail Fault.missed_order
+  }
+
+  connection.order(step.orders)
+  report_step(number, state, step)
 }
 
 fn report_step(number: Int, state: Player, step: Step) {

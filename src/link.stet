@@ -18,6 +18,7 @@ pub table Fault | message: Str {
   hung_up       | "it closed the connection"
   silent        | "it didn't answer in time"
   bad_reply     | "its reply isn't one that was expected"
+  missed_order  | "its picture isn't as it was ordered"
 }
 
 pub type Link { connection: net.Conn, lines: streams.LineReader }

@@ -142,6 +142,28 @@ test "a player that hangs holds up no other, and comes back" with scenarios {
   })
 }
 
+test "a player that misses the order to show is put right" with scenarios {
+  with_dome(() => {
+    happen(:pause)
+    _ = start_command(arguments)
+    wait(4ms)
+    happen(:hang(1, 20ms))
+    expect soon(2s, is_in_step)
+  })
+}
+
+test "a player that lights up by itself is dropped, and measured again" with scenarios {
+  with_dome(() => {
+    happen(:lag(1, 300ms))
+    process = start_command(arguments)
+    wait(5s)
+    _ = Stage.hear(1, "show", Clock.monotonic(), Clock.monotonic())
+    expect lit()[0] and soon(1.5s, () => not lit()[0])
+    wait(1s)
+    expect notices_of(process, "player 1").has("out of reach: its picture isn't as it was ordered")
+  })
+}
+
 test "without the soundtrack the show runs on, and a skip that was missed is made up"
     with scenarios {
   with_show(_ => {

@@ -17,7 +17,7 @@ fn lit_player() -> Player {
 // Asks at this time, and hears the reply after the delay.
 fn Player.exchange(edit self, ms: Int, frame: u32, motion: Motion, delay: Int = 0) {
   question = @ask(at(ms)) else panic("a question is due")
-  @hear(Report { question, frame, motion }, at(ms + delay))
+  @hear(Report { question, frame, motion, is_lit: @is_lit }, at(ms + delay))
 }
 
 // An exchange, and then a reading of the playing soundtrack.
@@ -132,7 +132,7 @@ test "the reply to a question from before a skip does nothing, whenever it comes
   var player = lit_player()
   is_late = each(false, true)
   question = player.ask(at(110)) else panic("a question is due")
-  report = Report { question, frame: each(2, 1501, 1513), motion: each(Motion.all) }
+  report = Report { question, frame: each(2, 1501, 1513), motion: each(Motion.all), is_lit: true }
   if not is_late { player.hear(report, at(115)) }
   expect player.follow(playing(120, 60_000, skips: 1), at(120))
     == Step { orders: [:dark, :seek(1513)] }

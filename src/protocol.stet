@@ -18,7 +18,7 @@ pub type Order =
 pub type Motion = playing | paused | seeking
 
 // A player's answer to the question with this number.
-pub data Report { question: u64, frame: u32, motion: Motion }
+pub data Report { question: u64, frame: u32, motion: Motion, is_lit: Bool }
 
 pub fn question_line(number: u64) -> Text { "where {number}\n" }
 
@@ -31,11 +31,13 @@ pub table order_line(order: Order) -> Text {
 }
 
 pub fn parse_report(line: [u8]) -> Report? {
-  ["player", question, frame, motion] = (try line.utf8()).words().list() else return none
+  ["player", question, frame, motion, picture] = (try line.utf8()).words().list() else return none
+  if picture is not "lit" | "dark" { return none }
   Report {
     question: try question.to_u64(),
     frame: try u32.of(try frame.to_u64()),
     motion: try Motion.from_name(motion),
+    is_lit: picture == "lit",
   }
 }
 

@@ -9,19 +9,20 @@ test order_line {
 }
 
 test "a player's reply is read" {
-  expect parse_report("player 7 1500 seeking")
-    == Report { question: 7, frame: 1500, motion: :seeking }
-  expect parse_report("player 0 4294967295 playing")?.frame == 4_294_967_295
+  expect parse_report("player 7 1500 seeking dark")
+    == Report { question: 7, frame: 1500, motion: :seeking, is_lit: false }
+  expect parse_report("player 0 4294967295 playing lit")?.frame == 4_294_967_295
 }
 
 test "anything else from a player is refused" {
   line = each(
     "",
-    "player 7 1500",
+    "player 7 1500 playing",
     "player 7 1500 playing now",
-    "player 7 -1 playing",
-    "player 7 4294967296 playing",
-    "player 7 1500 rewinding",
+    "player 7 1500 playing lit now",
+    "player 7 -1 playing lit",
+    "player 7 4294967296 playing lit",
+    "player 7 1500 rewinding lit",
     "sound 7 1500 playing 0",
   )
   expect parse_report(line) is none
@@ -39,7 +40,7 @@ test "anything else from the soundtrack is refused, and so is the answer to anot
     "sound 7 1.5 playing 2",
     "sound 7 4294967296 playing 2",
     "sound 7 1500 seeking 2",
-    "player 7 1500 playing",
+    "player 7 1500 playing lit",
   )
   expect parse_reading(line, 7, between(5, 5)) is none
 }

@@ -1,6 +1,8 @@
 import ./helpers { at, between, playing }
 
-fn reply_to(question: u64) -> Report { Report { question, frame: 100, motion: :playing } }
+fn reply_to(question: u64) -> Report {
+  Report { question, frame: 100, motion: :playing, is_lit: true }
+}
 
 test "one question is open at a time, and they're 100 ms apart" {
   var questions = Questions.new()

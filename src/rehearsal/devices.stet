@@ -64,7 +64,7 @@ pub fn Projector.slip(edit self, frames: Int, now: MonotonicTime) {
 pub fn Projector.hear(edit self, line: Str, now: MonotonicTime) -> Text? {
   @catch_up(now)
   match line.words().list() {
-    ["where", number] => return "player {number} {@frame_at(now)} {@motion(now)}\n"
+    ["where", number] => return "player {number} {@frame_at(now)} {@motion(now)} {@picture()}\n"
     ["dark"] => @is_lit = false
     ["show"] => @is_lit = true
     ["play"] => @is_playing = true
@@ -87,6 +87,10 @@ fn Projector.motion(self, now: MonotonicTime) -> Text {
   if now < @since { "seeking" } else if @is_playing { "playing" } else { "paused" }
 }
 
+fn Projector.picture(self) -> Text {
+  if @is_lit { "lit" } else { "dark" }
+}
+
 fn Projector.frames_at(self, now: MonotonicTime) -> F64 {
   if not @is_playing or now < @since { return @frames }
   @frames + (now - @since).float_seconds() * @hardware.frames_per_second * F64(@speed) / 1000.0
@@ -101,11 +105,11 @@ test "a projector seeks, waits, and plays at the speed that it's given" {
   start = Clock.monotonic()
   var projector = Projector.new(Hardware { frames_per_second: 30.0, seek_time: 200ms }, start)
   _ = projector.hear("seek 100", start)
-  expect projector.hear("where 1", start + 100ms) == "player 1 0 seeking\n"
-  expect projector.hear("where 2", start + 1s) == "player 2 100 paused\n"
+  expect projector.hear("where 1", start + 100ms) == "player 1 0 seeking dark\n"
+  expect projector.hear("where 2", start + 1s) == "player 2 100 paused dark\n"
 
   for order in ["speed 1020", "play"] { _ = projector.hear(order, start + 1s) }
-  expect projector.hear("where 3", start + 11.01s) == "player 3 406 playing\n"
+  expect projector.hear("where 3", start + 11.01s) == "player 3 406 playing dark\n"
 }
 
 test "the soundtrack pauses, and counts its skips" {

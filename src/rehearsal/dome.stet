@@ -144,5 +144,5 @@ test "a player that crashes hangs up until it has booted, and then starts from t
   _ = dome.hear(1, "play", start, start)
   expect dome.apply(:crash(1), start + 1s) and not dome.apply(:crash(2), start + 1s)
   expect dome.hear(1, "where 1", start + 2s, start + 4s) == :hang_up
-  expect dome.hear(1, "where 1", start + 3s, start + 4s) == :reply("player 1 0 paused\n", 0s)
+  expect dome.hear(1, "where 1", start + 3s, start + 4s) == :reply("player 1 0 paused dark\n", 0s)
 }

@@ -8,7 +8,7 @@ test "each device answers at its own port, and the presenter's commands reach it
     connect_to("sound", 7000)
     connect_to("player", 7001)
     expect write("sound", "where 1\n", 1s)[0].contains("sound 1 90000 paused 1\n")
-    expect write("player", "where 2\n", 1s)[0].contains("player 2 5 paused\n")
+    expect write("player", "where 2\n", 1s)[0].contains("player 2 5 paused dark\n")
     rehearsal.close_input()
     expect rehearsal.wait_for_exit(1s) == 0
   })
