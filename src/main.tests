@@ -94,6 +94,19 @@ test "a player that's nudged into step isn't shown while it's still partly outsi
   })
 }
 
+test "the last frame of an error is nudged away too" with scenarios {
+  with_dome(() => {
+    _ = start_command(arguments)
+    for (player, frames) in [(1, -8), (1, 0), (1, 0), (2, -7), (2, -3)] {
+      wait(612ms)
+      happen(:slip(player, frames))
+    }
+
+    wait(14s)
+    expect throughout(5s, is_in_step)
+  })
+}
+
 test "a pause holds every player on the same frame, with no blackout" with scenarios {
   with_show(_ => {
     happen(:pause)
@@ -330,7 +343,7 @@ test "the picture comes back after faults in the network, the disk and the keepe
       wait(3s)
     })
 
-    if process.exit_code() is not none { _ = start_command(arguments) }
+    if process.wait_for_exit(1s) is not none { _ = start_command(arguments) }
     expect soon(10s, is_in_step)
   })
 }

@@ -60,12 +60,12 @@ test "a lit player stays lit while a small error is nudged away" {
 
 test "a large error gets a blackout, a jump ahead and a timed restart" {
   var player = lit_player()
-  expect player.poll(910, 21) == [:speed(1010)]
+  expect player.poll(810, 19) == [:speed(1010)]
   expect player.poll(1010, 18) == [:dark, :speed(1000), :seek(38)]
-  expect player.poll(1110, 18, :seeking) == [] and player.restart_time() is none
+  expect player.poll(1130, 18, :seeking) == [] and player.restart_time() is none
 
   // Frame 38 starts at 1520 ms, and the order takes 15 ms to arrive.
-  expect player.poll(1210, 38, :paused, delay: 30) == []
+  expect player.poll(1250, 38, :paused, delay: 30) == []
   expect player.restart_if_due(at(1504)) == []
   expect player.restart_if_due(at(1505)) == [:play]
   expect player.poll(1530, 38) == [:show]
@@ -74,7 +74,7 @@ test "a large error gets a blackout, a jump ahead and a timed restart" {
 test "a reply from before the restart isn't taken for a stall" {
   var player = dark_player()
   expect player.poll(1010, 0, :paused) == [:seek(38)]
-  expect player.poll(1110, 38, :paused) == []
+  expect player.poll(1130, 38, :paused) == []
   player.exchange(1510, 38, :paused)
   expect player.restart_if_due(at(1520)) == [:play]
   expect player.follow(playing(1530, 1530), at(1530)) == Step {}
@@ -91,7 +91,7 @@ test "a player that seeks too slowly is sent further ahead" {
 test "a player that lands on the wrong frame jumps again" {
   var player = dark_player()
   expect player.poll(1010, 0, :paused) == [:seek(38)]
-  expect player.poll(1110, 30, :paused) == [:seek(41)]
+  expect player.poll(1130, 30, :paused) == [:seek(41)]
 }
 
 test "a lit player that stalls in a seek goes dark" {
@@ -114,7 +114,7 @@ test "a pause holds the picture on the soundtrack's frame, and a resume plays on
 test "a pause calls off a timed restart" {
   var player = dark_player()
   expect player.poll(1010, 0, :paused) == [:seek(38)]
-  expect player.poll(1110, 38, :paused) == []
+  expect player.poll(1130, 38, :paused) == []
   expect player.follow(paused(1200, 1200), at(1200)).orders == [:seek(30)]
   expect player.restart_if_due(at(2000)) == []
 
@@ -146,7 +146,7 @@ test "the reply to a question from before a skip does nothing, whenever it comes
 test "without the soundtrack a player runs on, and old replies aren't used when it's back" {
   var player = lit_player()
   expect player.poll(1010, 26) == [:speed(990)]
-  player.exchange(1110, 28, :playing)
+  player.exchange(1130, 28, :playing)
   expect player.lose_soundtrack() == [:speed(1000)] and player.is_lit
   expect player.follow(playing(5000, 60_000), at(5000)) == Step {}
 }

@@ -6,8 +6,6 @@ import ./protocol { Report }
 import ./soundtrack { Reading }
 import ./timing { Exchange }
 
-const interval = 100ms
-
 pub data Answer { report: Report, exchange: Exchange }
 
 type State = idle(due: MonotonicTime) | awaiting(asked: MonotonicTime) | holding(Answer)
@@ -63,9 +61,13 @@ pub fn Questions.release(edit self, sound: Reading) -> Answer? {
 
   :holding(answer) = @state else return none
   if sound.exchange.asked < answer.exchange.answered { return none }
-  @state = :idle(answer.exchange.asked + interval)
+  @state = :idle(answer.exchange.asked + gap_after(@count))
   answer
 }
+
+// From 80 to 120 ms. With a steady gap, every question could fall at the same point in a frame, and
+// most of a frame of drift would go unseen.
+fn gap_after(question: u64) -> Duration { 80ms + 1ms * Int(question % 41 * 17 % 41) }
 
 // Gives up on every question so far, and makes a new one due.
 pub fn Questions.forget(edit self) {

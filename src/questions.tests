@@ -4,7 +4,7 @@ fn reply_to(question: u64) -> Report {
   Report { question, frame: 100, motion: :playing, is_lit: true }
 }
 
-test "one question is open at a time, and they're 100 ms apart" {
+test "one question is open at a time, and they're about 100 ms apart" {
   var questions = Questions.new()
   expect questions.ask(at(0)) == 1
   expect questions.ask(at(5)) is none and questions.waiting_since() == at(0)
@@ -12,8 +12,13 @@ test "one question is open at a time, and they're 100 ms apart" {
   questions.hear(reply_to(1), at(10))
   expect questions.waiting_since() is none
   expect questions.release(playing(20, 0)) is not none
-  expect questions.ask(at(99)) is none
-  expect questions.ask(at(100)) == 2
+  expect questions.ask(at(96)) is none
+  expect questions.ask(at(97)) == 2
+}
+
+test "the gaps between questions take every length from 80 to 120 ms" {
+  expect List.filled_by(41, n => gap_after(u64(n))).sorted()
+    == List.filled_by(41, n => 80ms + 1ms * n)
 }
 
 test "a reply is held until the soundtrack has been asked again, and is used once" {
