@@ -53,28 +53,39 @@ pub fn Player.hear(edit self, report: Report, now: MonotonicTime) {
 // Takes in a new reading of the soundtrack.
 pub fn Player.follow(edit self, sound: Reading, now: MonotonicTime) -> Step {
   spec is_skip = old @sound is some(before) and before.skips != sound.skips
+  spec right_motion = if sound.is_playing { Motion.playing } else { Motion.paused }
+  spec allowed = (old @limits).allowed_frames
+  spec large = (old @limits).jump_frames
 
   // A player is shown only on a measurement that's within the allowed frames.
   claim if result.orders.has(:show) {
-    result.measurement is some(measured)
-      and measured.drift.least >= -(old @limits).allowed_frames
-      and measured.drift.most <= (old @limits).allowed_frames
-      and measured.answer.report.motion == if sound.is_playing { Motion.playing } else { :paused }
+    result.measurement is some(Measurement { answer, drift: off })
+      and -allowed <= off.least <= off.most <= allowed
+      and answer.report.motion == right_motion
   }
 
   // Unless it's partway through a jump, it's shown if it has a frame to spare.
-  claim if result.measurement is some(measured) and old @phase is :following {
-    if -@limits.allowed_frames < measured.drift.least
-        and measured.drift.most < @limits.allowed_frames
-        and measured.answer.report.motion
-          == (if sound.is_playing { Motion.playing } else { :paused }) {
-      @is_lit
+  claim if result.measurement is some(Measurement { answer, drift: off }) {
+    if old @phase is :following and answer.report.motion == right_motion {
+      if -allowed < off.least and off.most < allowed { @is_lit }
     }
   }
 
-  // A large error leaves it dark.
-  claim if result.measurement is some(measured) and @is_lit {
-    measured.drift.least <= @limits.jump_frames and measured.drift.most >= -@limits.jump_frames
+  // A large error leaves it dark, and a small one doesn't black it out.
+  claim if result.measurement is some(Measurement { answer, drift: off }) {
+    if off.least > large or off.most < -large {
+      not @is_lit
+    } else {
+      if old @is_lit and answer.report.motion == right_motion { @is_lit }
+    }
+  }
+
+  // A nudge never takes it further from the soundtrack.
+  claim every order in result.orders {
+    if order is :speed(speed) and result.measurement is some(measured) {
+      (if measured.drift.least > 0 { speed <= 1000 })
+        and (if measured.drift.most < 0 { speed >= 1000 })
+    }
   }
 
   // A measurement comes from an open question, whose reply came before this reading was asked for.
