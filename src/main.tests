@@ -95,15 +95,20 @@ test "a player that's nudged into step isn't shown while it's still partly outsi
 }
 
 test "the last frame of an error is nudged away too" with scenarios {
-  with_dome(() => {
+  with_show(process => {
+    process.signal(:kill)
+    happen(:slip(2, -3))
+    wait(3ms * each(1..=11))  // This decides how far into a frame the next keeper's questions fall.
     _ = start_command(arguments)
-    for (player, frames) in [(1, -8), (1, 0), (1, 0), (2, -7), (2, -3)] {
-      wait(612ms)
-      happen(:slip(player, frames))
+    wait(15s)
+
+    var total = 0
+    for _ in 0..100 {
+      wait(7ms)
+      total += frames_ahead()[1]
     }
 
-    wait(14s)
-    expect throughout(5s, is_in_step)
+    expect total.abs() <= 50  // On average, it's within half a frame.
   })
 }
 
