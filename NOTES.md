@@ -4,7 +4,11 @@
 - **Which players and which sound system?** SPEC.md names none, so the keeper speaks a small line
   protocol over TCP. Real equipment needs a bridge to it.
 - **Where does the presenter pause and skip?** The keeper takes it to be at the sound system's own
-  console, and learns of it by asking the soundtrack.
+  console, and learns of it by asking the soundtrack, every 20 ms. So a correction that was already
+  decided can still reach a player just after a skip. The skip's blackout and jump follow it.
+- **Should a lit player go dark as soon as it's outside the allowed frames?** The keeper takes the
+  allowed frames to say when a dark player is shown. A lit one is nudged until its error is large.
+  Give `--jump-frames` the same value as `--allowed-frames` for the stricter reading.
 
 ## Rules that must always hold
 1. The soundtrack is never moved to suit a projector.
@@ -15,3 +19,25 @@
 5. A slow reply is never mistaken for drift.
 6. A projector that crashes comes back by itself, at the right frame.
 7. Trouble with one player, or with the log, never holds up the other players.
+
+## Other rules
+- A lit player is corrected only for the part of its drift that no delay could explain, by 1% of
+  speed for each frame. A dark one is steered by the middle of its range.
+- A playing player is shown with one frame to spare, so within 1 when 2 are allowed, since frame
+  numbers are rounded down. So at least 1 has to be allowed.
+- A player whose range is too wide to fit in the allowed frames stays dark, and the operator is told.
+- A jump lands half a second ahead, or one and a half times as far as that player's last jump took.
+  A player that arrives late or at the wrong frame jumps again. One that never finishes seeking
+  stays dark.
+- A pause has no blackout: each player steps to the soundtrack's frame, and holds it.
+- A skip blacks out every player at once. So does a move of over 250 ms that wasn't counted as one.
+- A player that plays during a pause, or stops during the show, is treated as a large error.
+- A device that takes over a second, or sends a line that makes no sense, is dropped and tried again
+  every 250 ms. So is a player that's lit or dark against its orders.
+- A player is told to go dark as it's dropped, and again when it connects, so starting the keeper
+  during a show blinks the dome.
+- While the soundtrack is out of reach, players run on at normal speed, lit or dark as they were.
+- Stopping the keeper ends any nudge, and leaves the players as they are.
+- The same address can't be given twice.
+- The log is added to once a second. If it can't be written, or 16 MB is waiting, the show goes on
+  and the missing rows are counted.
