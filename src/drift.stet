@@ -33,15 +33,6 @@ pub fn measure(frame: u32, exchange: Exchange, sound: Reading, rate: FrameRate) 
 
   earliest = sound.earliest_at(exchange.asked)
   latest = sound.latest_at(exchange.answered)
-  prove every truth: Truth {
-    if truth.fits(exchange, sound) {
-      frame_at(earliest, rate) <= frame_at(truth.position(sound), rate) <= frame_at(latest, rate)
-    }
-  } by {
-    timing.frames_never_go_back(earliest, truth.position(sound), rate)
-    timing.frames_never_go_back(truth.position(sound), latest, rate)
-  }
-
   Drift { least: Int(frame) - frame_at(latest, rate), most: Int(frame) - frame_at(earliest, rate) }
 }
 

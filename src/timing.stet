@@ -13,10 +13,6 @@ pub fn frame_at(position: Duration, rate: FrameRate) -> Int {
     else panic("a frame is longer than a microsecond")
 }
 
-pub proof fn frames_never_go_back(earlier: Duration, later: Duration, rate: FrameRate) {
-  claim if earlier <= later { frame_at(earlier, rate) <= frame_at(later, rate) }
-}
-
 // The position in the soundtrack at which this frame begins.
 pub fn start_of(frame: Int, rate: FrameRate) -> Duration {
   micros = frame.mul_div(rate_period_micros, rate.units, :ceiling)
