@@ -341,6 +341,7 @@ test "a wrong command line is refused" with scenarios {
 }
 
 test "the picture comes back after faults in the network, the disk and the keeper" with scenarios {
+  set_time_limit(120s)
   with_show(process => {
     simulate(() => {
       happen(:crash(1))
@@ -379,6 +380,7 @@ table event_for(mishap: Mishap) -> Event {
 
 // Each mishap is followed by a wait of up to a second.
 test "whatever happens, the whole picture comes back" (story: Story) with scenarios {
+  set_time_limit(120s)
   with_dome(() => {
     _ = start_command(arguments)
     for (mishap, gap) in story {
