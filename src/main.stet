@@ -9,6 +9,7 @@ import ./correction { Limits }
 import ./drift_log { Rows }
 import ./keeper
 import ./notices { Board, Notices }
+import ./player { Player }
 import ./timing { FrameRate }
 
 const stop_time = 5s
@@ -27,6 +28,15 @@ Options is cli.Cli { players as "--player HOST:PORT", fps as "--fps RATE" }
 
 type Frames = u16 where it >= 1
 type Players = List<settings.Peer> where it.size > 0
+
+// Every player is judged by the rate and the limits on the command line.
+claim before Player.follow(judged, _, _) {
+  any cli.read<Options>(_, _, _, _, _) returned options {
+    judged.limits.rate == options.fps
+      and judged.limits.allowed_frames == options.allowed_frames
+      and judged.limits.jump_frames == options.jump_frames
+  }
+}
 
 // Two tasks that drove one player would undo each other's corrections.
 fn repeated_address(peers: [settings.Peer]) -> Text? {

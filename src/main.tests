@@ -7,7 +7,8 @@ import ./rehearsal/dome { Dome, Event, Tally }
 import ./rehearsal/stage { Stage }
 
 const players = 3
-const arguments = "--soundtrack 127.0.0.1:7000 --player 127.0.0.1:7001 --player 127.0.0.1:7002 --player 127.0.0.1:7003 --fps 30"
+const devices = "--soundtrack 127.0.0.1:7000 --player 127.0.0.1:7001 --player 127.0.0.1:7002 --player 127.0.0.1:7003"
+const arguments = devices + " --fps 30"
 
 with Stage = Dome.new(players, 30.0, Clock.monotonic())
 
@@ -80,6 +81,65 @@ test "a small slip is nudged away, and a large one is blacked out and jumped" wi
     happen(:slip(3, each(-60, 60)))
     expect soon(200ms, () => lit() == [true, true, false])
     expect soon(1s, is_in_step) and Stage.tally().blackouts == 1
+  })
+}
+
+fn Dome.load_film(edit self, rate: F64, now: MonotonicTime) { self = Dome.new(players, rate, now) }
+
+test "a show at another rate is held in step, even hours in" with scenarios {
+  rate = each(23.976, 25.0, 29.97, 60.0)
+  Stage.load_film(rate, Clock.monotonic())
+  with_dome(() => {
+    _ = start_command("{devices} --fps {rate}")
+    expect soon(2s, is_in_step) and throughout(2s, is_in_step)
+
+    happen(:skip(3h))  // By here, 29.97 and 30 frames a second are 324 frames apart.
+    happen(:crash(2))
+    wait(5s)
+    expect throughout(2s, is_in_step)
+
+    happen(:pause)
+    wait(1s)
+    expect is_in_step() and Stage.tally().worst_reveal <= 2
+  })
+}
+
+// During a pause a measurement is exact, so each limit can be tried to the frame.
+table Setup | added: Str                            | allowed: Int | large: Int {
+  defaults  | ""                                    | 2            | 6
+  strict    | "--allowed-frames 1 --jump-frames 3"  | 1            | 3
+  loose     | "--allowed-frames 5 --jump-frames 12" | 5            | 12
+  same      | "--allowed-frames 4 --jump-frames 4"  | 4            | 4
+}
+
+test "a dark player is shown within --allowed-frames, and not a frame outside" with scenarios {
+  setup = each(Setup.all)
+  sign = each(-1, 1)
+  with_dome(() => {
+    happen(:pause)
+    happen(:skip(10.01s))  // This is frame 300, and the players start at frame 0.
+    happen(:slip(1, 300 + sign * setup.allowed))
+    happen(:slip(2, 300 + sign * (setup.allowed + 1)))
+    _ = start_command("{arguments} {setup.added}")
+    wait(100ms)  // Each has been measured, and none has had the time to finish a seek.
+    expect lit() == [true, false, false]
+    expect soon(2s, is_in_step) and Stage.tally().worst_reveal == setup.allowed
+  })
+}
+
+test "a lit player is blacked out beyond --jump-frames, and not a frame inside" with scenarios {
+  setup = each(Setup.all)
+  sign = each(-1, 1)
+  with_dome(() => {
+    happen(:pause)
+    happen(:skip(10.01s))
+    _ = start_command("{arguments} {setup.added}")
+    expect soon(2s, is_in_step)
+
+    happen(:slip(1, sign * setup.large))
+    happen(:slip(2, sign * (setup.large + 1)))
+    expect soon(200ms, () => lit() == [true, false, true])
+    expect soon(2s, is_in_step) and Stage.tally().blackouts == 1
   })
 }
 
