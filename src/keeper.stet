@@ -93,6 +93,19 @@ fn run_session(number: Int, edit connection: Link, limits: Limits) {
     if orders.has(:show) { last Player.follow returned step and step.orders.has(:show) }
   }
 
+  // Whatever state it was found in, it's dark and at its normal speed before it's measured.
+  claim before Player.follow(_, _, _) {
+    any Link.order(_, orders) returned _ { orders == [:dark, :speed(1000)] }
+  }
+
+  // The last thing that it's told is to go dark if it's dropped, or else to end any nudge.
+  claim if fails {
+    after drive_player failed _ { Link.say_farewell(orders: [:dark]) called }
+  }
+
+  claim if succeeds { Link.say_farewell(orders: [:speed(1000)]) called }
+  claim before Link.order(_, _) { not Link.say_farewell returned _ }
+
   _ = protocol.parse_report(connection.exchange(0)) else fail Fault.bad_reply
   drive_player(number, edit connection, limits) catch failure {
     if not tasks.is_canceled() {

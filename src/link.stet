@@ -76,6 +76,8 @@ pub fn Link.next_line(edit self) -> List<u8>? {
 // Tries to deliver some last orders, even after a cancel. It reads to the end, because closing
 // with a reply unread would reset the connection, and the player could lose them.
 pub fn Link.say_farewell(edit self, orders: [Order]) {
+  claim Link.order(orders: orders) called
+
   tasks.uncanceled(farewell_time, () => {
     @order(orders)
     Net.shutdown(@connection)

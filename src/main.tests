@@ -47,6 +47,11 @@ fn throughout(time: Duration, is_so: fn() -> Bool) -> Bool { not soon(time, () =
 
 fn happen(event: Event) { expect Stage.apply(event, Clock.monotonic()) }
 
+// Gives a player an order behind the keeper's back.
+fn meddle(player: Int, order: Str) {
+  expect Stage.hear(player, order, Clock.monotonic(), Clock.monotonic()) == :nothing
+}
+
 fn lit() -> List<Bool> { Stage.look(Clock.monotonic()).map(seen => seen.is_lit) }
 
 fn frames_ahead() -> List<Int> { Stage.look(Clock.monotonic()).map(seen => seen.frames_ahead) }
@@ -209,6 +214,34 @@ test "a player whose replies are too slow to measure stays dark" with scenarios 
   })
 }
 
+test "a player that's lit or nudged as the keeper connects is put right at once" with scenarios {
+  with_dome(() => {
+    happen(:hang(0, 5s))  // With no soundtrack there's no measurement, which might do it instead.
+    meddle(1, "show")
+    meddle(2, "speed 1030")
+    for order in ["show", "speed 970"] { meddle(3, order) }
+    _ = start_command(arguments)
+    expect soon(20ms, () => not lit().has(true) and Stage.speeds() == [1000, 1000, 1000])
+    expect throughout(4s, () => not lit().has(true))
+    expect soon(5s, is_in_step)
+  })
+}
+
+test "a player that's dropped isn't left lit" with scenarios {
+  with_show(process => {
+    // It's dropped after a second, and reads its next line once it has replied. Every later
+    // connection is given up on before it has answered, so only the farewell can black it out.
+    happen(:lag(1, 1.1s))
+    expect throughout(1s, is_in_step)
+    expect soon(2.2s, () => not lit()[0])
+    expect throughout(5s, () => lit() == [false, true, true])
+    expect notices_of(process, "player 1").last() == "out of reach: it didn't answer in time"
+
+    happen(:lag(1, 0s))
+    expect soon(2s, is_in_step)
+  })
+}
+
 test "a player that hangs holds up no other, and comes back" with scenarios {
   with_show(_ => {
     happen(:hang(1, 4s))
@@ -235,7 +268,7 @@ test "a player that lights up by itself is dropped, and measured again" with sce
     happen(:lag(1, 300ms))
     process = start_command(arguments)
     wait(5s)
-    _ = Stage.hear(1, "show", Clock.monotonic(), Clock.monotonic())
+    meddle(1, "show")
     expect lit()[0] and soon(1.5s, () => not lit()[0])
     wait(1s)
     expect notices_of(process, "player 1").has("out of reach: its picture isn't as it was ordered")
@@ -264,8 +297,9 @@ test "stopping the keeper leaves the show running, with no nudge left on" with s
   with_show(process => {
     happen(:slip(1, 5))
     wait(300ms)
-    process.signal(each(unix.SignalKind.int, :term))
-    expect process.wait_for_exit(1s) == 0
+    expect Stage.speeds()[0] == 970
+    process.signal(each(unix.SignalKind.int, :term, :hup))
+    expect process.wait_for_exit(1s) == 0 and Stage.speeds() == [1000, 1000, 1000]
 
     before = frames_ahead()[0]
     wait(5s)

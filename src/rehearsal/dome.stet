@@ -101,6 +101,9 @@ pub fn Dome.look(self, now: MonotonicTime) -> List<Sighting> {
   })
 }
 
+// The speed that each player was last given.
+pub fn Dome.speeds(self) -> List<Int> { @projectors.map(projector => projector.speed) }
+
 pub fn Dome.tally(self) -> Tally { @totals }
 
 fn Dome.tell_soundtrack(edit self, line: Str, now: MonotonicTime) -> Text? {
