@@ -35,7 +35,8 @@
 - A device that takes over a second, or sends a line that makes no sense, is dropped and tried again
   every 250 ms. So is a player that's lit or dark against its orders.
 - A player is told to go dark as it's dropped, and again when it connects, so starting the keeper
-  during a show blinks the dome.
+  during a show blinks the dome. The dropped connection stays open until the player answers on a
+  new one, so that it gets the order however late it reads it.
 - While the soundtrack is out of reach, players run on at normal speed, lit or dark as they were.
 - Stopping the keeper ends any nudge, and leaves the players as they are.
 - The same address can't be given twice.

@@ -21,7 +21,16 @@ pub table Fault | message: Str {
   missed_order  | "its picture isn't as it was ordered"
 }
 
-pub type Link { connection: net.Conn, lines: streams.LineReader }
+pub type Link {
+  connection: net.Conn,
+  lines: streams.LineReader,
+
+  // A player that was dropped for being slow may not have read its farewell yet. If that connection
+  // were closed, its late reply would reset it, and it would stay lit. So the connection is kept
+  // until the player answers on a new one.
+  dropped: net.Conn?,
+  has_said_farewell: Bool = false,
+}
 
 // Runs a session on one connection after another, until the task is canceled.
 pub fn keep_connected(
@@ -29,11 +38,16 @@ pub fn keep_connected(
   peer: settings.Peer,
   session: fn(edit Link) fails Fault | error.Error,
 ) {
+  var dropped: net.Conn? = none
   loop {
     {
       connection = net.connect_within(peer.host, peer.port, patience)
-      var link = Link { connection, lines: streams.LineReader.new_fail_fast(max_line_bytes) }
-      session(edit link)
+      lines = streams.LineReader.new_fail_fast(max_line_bytes)
+      var link = Link { connection, lines, dropped: dropped.take() }
+      session(edit link) catch failure {
+        dropped = if link.has_said_farewell { take link.connection } else { take link.dropped }
+        fail failure
+      }
     } catch failure {
       if tasks.is_canceled() { return }
       match failure {
@@ -59,7 +73,9 @@ pub fn Link.order(self, orders: [Order]) {
 // Asks a question and waits for the next line.
 pub fn Link.exchange(edit self, question: u64) -> List<u8> {
   @ask(question)
-  tasks.limit_waits(patience, () => @next_line()) else fail Fault.silent
+  line = tasks.limit_waits(patience, () => @next_line()) else fail Fault.silent
+  @dropped = none
+  line
 }
 
 // Returns none if the wait was interrupted, which loses no input.
@@ -78,6 +94,7 @@ pub fn Link.next_line(edit self) -> List<u8>? {
 pub fn Link.say_farewell(edit self, orders: [Order]) {
   claim Link.order(orders: orders) called
 
+  @has_said_farewell = true
   tasks.uncanceled(farewell_time, () => {
     @order(orders)
     Net.shutdown(@connection)

@@ -227,13 +227,14 @@ test "a player that's lit or nudged as the keeper connects is put right at once"
   })
 }
 
-test "a player that's dropped isn't left lit" with scenarios {
+test "a player that's dropped isn't left lit, however late it is" with scenarios {
   with_show(process => {
     // It's dropped after a second, and reads its next line once it has replied. Every later
     // connection is given up on before it has answered, so only the farewell can black it out.
-    happen(:lag(1, 1.1s))
+    lag = each(1.1s, 3s, 20s)
+    happen(:lag(1, lag))
     expect throughout(1s, is_in_step)
-    expect soon(2.2s, () => not lit()[0])
+    expect soon(lag - 800ms, () => not lit()[0])
     expect throughout(5s, () => lit() == [false, true, true])
     expect notices_of(process, "player 1").last() == "out of reach: it didn't answer in time"
 
