@@ -93,6 +93,23 @@ fn run_session(number: Int, edit connection: Link, limits: Limits) {
     if orders.has(:show) { last Player.follow returned step and step.orders.has(:show) }
   }
 
+  // Between the opening orders and the farewell, it's sent just what its Player decides. So nothing
+  // goes out straight from a reply, and the Player's claims about skips cover every correction.
+  claim before Link.order(_, orders) {
+    if drive_player returned _ or drive_player failed _ {
+      orders == [:dark] or orders == [:speed(1000)]
+    } else if not Link.order called {
+      orders == [:dark, :speed(1000)]
+    } else {
+      (last Player.follow returned step and orders == step.orders)
+        or (last Player.restart_if_due returned restart and orders == restart)
+        or (last Player.lose_soundtrack returned release and orders == release)
+    }
+  }
+
+  // A second Player would use the same numbers, and could take an old reply for a new one.
+  claim Player.new.calls.size <= 1
+
   // Whatever state it was found in, it's dark and at its normal speed before it's measured.
   claim before Player.follow(_, _, _) {
     any Link.order(_, orders) returned _ { orders == [:dark, :speed(1000)] }
@@ -120,6 +137,19 @@ fn run_session(number: Int, edit connection: Link, limits: Limits) {
 
 // Returns when the task is canceled.
 fn drive_player(number: Int, edit connection: Link, limits: Limits) {
+  // Each decision is sent before the next is made, and is never sent again.
+  claim before Link.order(_, _) {
+    Link.order.calls.size
+      == Player.follow.calls.size
+        + Player.restart_if_due.calls.size
+        + Player.lose_soundtrack.calls.size
+  }
+
+  // A decision is made on the soundtrack's latest reading, and so knows of every skip heard of.
+  claim before Player.follow(_, sound, _) {
+    last Sound.get returned some(latest) and sound == latest
+  }
+
   connection.order(player.opening_orders)
   notices.post(player_name(number), "dark")
   var state = Player.new(limits)
@@ -138,6 +168,11 @@ fn drive_player(number: Int, edit connection: Link, limits: Limits) {
 }
 
 fn follow_reading(number: Int, connection: Link, edit state: Player, sound: Reading) {
+  // No order that `follow` gives is left out.
+  claim if succeeds {
+    last Player.follow returned step and Link.order(orders: step.orders) returned _
+  }
+
   was_lit = state.is_lit
   step = state.follow(sound, Clock.monotonic())
 
@@ -171,6 +206,12 @@ table describe_picture(is_lit: Bool, is_vague: Bool) -> Str {
 
 // Waits for a reply, for news of the soundtrack, or until something is due.
 fn listen(edit connection: Link, edit state: Player) {
+  // A reply is only noted, and causes nothing until `follow` has seen that there was no skip.
+  claim never uses Net.write
+  claim before Player.hear(_, report, _) {
+    last protocol.parse_report returned some(parsed) and report == parsed
+  }
+
   reply_deadline = state.questions.waiting_since().map(asked => asked + link.patience)
   wake = min(reply_deadline else MonotonicTime.distant_future(), state.next_due())
   seen = state.sound

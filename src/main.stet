@@ -8,6 +8,7 @@ import ./backlog { Backlog }
 import ./correction { Limits }
 import ./drift_log { Rows }
 import ./keeper
+import ./link { Link }
 import ./notices { Board, Notices }
 import ./player { Player }
 import ./timing { FrameRate }
@@ -37,6 +38,10 @@ claim before Player.follow(judged, _, _) {
       and judged.limits.jump_frames == options.jump_frames
   }
 }
+
+// All that's sent to any device is covered by the claims of `run_session` and `Link.ask`.
+claim never uses Net.write except [Link.ask, Link.order]
+claim never uses Link.order except [keeper.run_session]
 
 // Two tasks that drove one player would undo each other's corrections.
 fn repeated_address(peers: [settings.Peer]) -> Text? {
