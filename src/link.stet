@@ -67,6 +67,13 @@ pub fn Link.ask(self, question: u64) {
 }
 
 pub fn Link.order(self, orders: [Order]) {
+  // The lines of these orders are sent, in order, and nothing else is.
+  claim before net.Conn.add(_, bytes) {
+    bytes == orders.map(protocol.order_line).join("").bytes and not net.Conn.add called
+  }
+
+  claim if succeeds and not orders.is_empty() { net.Conn.add returned _ }
+
   if not orders.is_empty() { @send(orders.map(protocol.order_line).join("")) }
 }
 

@@ -1,6 +1,7 @@
 // dome-keeper --soundtrack HOST:PORT --player HOST:PORT... --fps RATE
 import cli
 import io
+import net
 import settings
 import sockets
 import tasks
@@ -39,8 +40,9 @@ claim before Player.follow(judged, _, _) {
   }
 }
 
-// All that's sent to any device is covered by the claims of `run_session` and `Link.ask`.
+// All that's sent to any device is covered by the claims of `run_session` and of Link.
 claim never uses Net.write except [Link.ask, Link.order]
+claim never uses Net.write except [net.Conn.add]
 claim never uses Link.order except [keeper.run_session]
 
 // Two tasks that drove one player would undo each other's corrections.

@@ -31,6 +31,11 @@ pub table order_line(order: Order) -> Text {
 }
 
 pub fn parse_report(line: [u8]) -> Report? {
+  // The soundtrack's reply is never taken for a player's, which would get it orders.
+  claim if result is not none {
+    line.utf8() is some(text) and text.words().list()[0] == "player"
+  }
+
   ["player", question, frame, motion, picture] = (try line.utf8()).words().list() else return none
   if picture is not "lit" | "dark" { return none }
   Report {

@@ -24,6 +24,7 @@ test "anything else from a player is refused" {
     "player 7 4294967296 playing lit",
     "player 7 1500 rewinding lit",
     "sound 7 1500 playing 0",
+    "sound 7 1500 playing lit",
   )
   expect parse_report(line) is none
 }
@@ -41,6 +42,25 @@ test "anything else from the soundtrack is refused, and so is the answer to anot
     "sound 7 4294967296 playing 2",
     "sound 7 1500 seeking 2",
     "player 7 1500 playing lit",
+    "player 7 1500 playing 2",
   )
   expect parse_reading(line, 7, between(5, 5)) is none
+}
+
+test "a report reads back as it was written" (report: Report) {
+  picture = if report.is_lit { "lit" } else { "dark" }
+  line = "player {report.question} {report.frame} {report.motion.name} {picture}"
+  expect parse_report(line) == report
+}
+
+test "a reading reads back as it was written" (
+  question: u64,
+  position_ms: u32,
+  is_playing: Bool,
+  skips: u64,
+) {
+  motion = if is_playing { "playing" } else { "paused" }
+  exchange = between(5, 9)
+  expect parse_reading("sound {question} {position_ms} {motion} {skips}", question, exchange)
+    == Reading { exchange, position_ms, is_playing, skips }
 }
