@@ -26,6 +26,7 @@ pub type Player {
   phase: Phase = :following,
   lead: Duration = min_lead,  // How far ahead the next jump lands.
 }
+  claim @lead >= 500ms
   claim if @is_lit { @phase is :following }
 
   // A question that has been closed, as all are by a skip, is never open again.
@@ -53,6 +54,8 @@ pub fn Player.hear(edit self, report: Report, now: MonotonicTime) {
 // Takes in a new reading of the soundtrack.
 pub fn Player.follow(edit self, sound: Reading, now: MonotonicTime) -> Step {
   spec is_skip = old @sound is some(before) and before.skips != sound.skips
+  spec presenter = (old @sound).map(before => soundtrack.change_between(before, sound)) else none
+  spec rate = (old @limits).rate
   spec right_motion = if sound.is_playing { Motion.playing } else { Motion.paused }
   spec allowed = (old @limits).allowed_frames
   spec large = (old @limits).jump_frames
@@ -80,6 +83,37 @@ pub fn Player.follow(edit self, sound: Reading, now: MonotonicTime) -> Step {
     }
   }
 
+  // A large error gets a jump, unless the player is already seeking or partway through one.
+  claim if result.measurement is some(Measurement { answer, drift: off }) {
+    if (off.least > large or off.most < -large) and old @phase is :following {
+      answer.report.motion is :seeking or result.orders.last() is some(:seek(_))
+    }
+  }
+
+  // In a playing show, a small error gets a change of speed toward the soundtrack, and no jump.
+  claim if result.measurement is some(Measurement { answer, drift: off }) {
+    if old @phase is :following and sound.is_playing and answer.report.motion is :playing {
+      if off.least <= large and off.most >= -large {
+        result.orders.all(order => order is :show | :speed(_))
+          and (if off.least > 0 { @speed < 1000 })
+          and (if off.most < 0 { @speed > 1000 })
+      }
+    }
+  }
+
+  // A jump lands at least half a second ahead, or during a pause on the soundtrack's own frame.
+  claim every order in result.orders {
+    if order is :seek(target) {
+      if sound.is_playing {
+        target > timing.frame_at(sound.latest_at(now + 500ms), rate)
+          and @phase is :jumping(aim, _)
+          and aim == target
+      } else {
+        target == timing.frame_at(Duration.from_ms(sound.position_ms), rate)
+      }
+    }
+  }
+
   // A nudge never takes it further from the soundtrack.
   claim every order in result.orders {
     if order is :speed(speed) and result.measurement is some(measured) {
@@ -100,6 +134,22 @@ pub fn Player.follow(edit self, sound: Reading, now: MonotonicTime) -> Step {
     result.measurement is none and not @is_lit and @questions.first_usable() > old @questions.count
   }
 
+  // Any change closes them, even a move that wasn't counted, and calls off a restart that an
+  // earlier reply had set up.
+  claim if presenter is not none {
+    result.measurement is none
+      and @questions.first_usable() > old @questions.count
+      and @phase is not :cued(_, _)
+  }
+
+  // A skip is hidden and jumped after. A pause or a resume is followed with no blackout.
+  claim match presenter {
+    some(:skip) => not @is_lit and result.orders.last() is some(:seek(_))
+    some(:pause) => @is_lit == old @is_lit and result.orders.last() is some(:seek(_))
+    some(:resume) => result.orders == [:play]
+    none => true
+  }
+
   claim if result.measurement is none and not result.orders.is_empty() {
     old @sound is some(before) and soundtrack.change_between(before, sound) is not none
   }
@@ -109,6 +159,13 @@ pub fn Player.follow(edit self, sound: Reading, now: MonotonicTime) -> Step {
   claim if sound.is_playing and result.orders.any(order => order is :seek(_)) {
     not @is_lit and (if old @is_lit { result.orders[0] is :dark })
   }
+
+  // A blackout comes before any other order, and isn't undone by one.
+  claim if result.orders.has(:dark) { result.orders[0] is :dark and not result.orders.has(:show) }
+
+  // `speed` is what the player was last told, too.
+  claim result.orders.all(order => order is not :speed(_) or order == :speed(@speed))
+  claim @speed == old @speed or result.orders.has(:speed(@speed))
 
   claim @sound == sound and @limits == old @limits
 
@@ -130,7 +187,10 @@ pub fn Player.follow(edit self, sound: Reading, now: MonotonicTime) -> Step {
 // With nothing to compare it to, a player runs on at its normal speed, lit or dark as it was.
 pub fn Player.lose_soundtrack(edit self) -> List<Order> {
   claim result.all(order => order is :speed(1000)) and @is_lit == old @is_lit
-  claim @questions.first_usable() > old @questions.count
+  claim @speed == 1000 and (old @speed == 1000 or result == [:speed(1000)])
+
+  // A skip may be missed meanwhile, so no reply is kept, and no restart.
+  claim @questions.first_usable() > old @questions.count and @phase is :following
 
   @sound = none
   @phase = :following
@@ -154,6 +214,9 @@ fn Player.restart_time(self) -> MonotonicTime? {
 pub fn Player.restart_if_due(edit self, now: MonotonicTime) -> List<Order> {
   claim result.all(order => order is :play) and @is_lit == old @is_lit
 
+  // Only a player that's waiting at its target is restarted, and only once.
+  claim if not result.is_empty() { old @phase is :cued(_, _) and @phase is :following }
+
   due = @restart_time() else return []
   if now < due { return [] }
   @phase = :following
@@ -168,6 +231,7 @@ fn Player.follow_presenter(
   now: MonotonicTime,
 ) -> List<Order> {
   @questions.forget()
+  @phase = :following
   match change {
     :skip => @jump(sound, now)
     :pause => @run_at(normal_speed) + [@hold_with(sound)]

@@ -1,5 +1,5 @@
 // At 25 frames a second, a frame lasts 40 ms. The soundtrack plays from 0 as the clock starts.
-import ./helpers { at, paused, playing }
+import ./helpers { at, between, paused, playing }
 import ./protocol { Motion }
 
 fn dark_player() -> Player {
@@ -111,6 +111,26 @@ test "a pause holds the picture on the soundtrack's frame, and a resume plays on
   expect player.is_lit
 }
 
+test "a reply from before a pause or a resume isn't taken for a player that disobeyed" {
+  var player = lit_player()
+  player.exchange(1010, 25, :playing)
+  expect player.follow(paused(1030, 1025), at(1030)).orders == [:seek(25)]
+  expect player.follow(paused(1050, 1025), at(1050)) == Step {}
+
+  player.exchange(1060, 25, :paused)
+  expect player.follow(playing(1070, 1030), at(1070)).orders == [:play]
+  expect player.follow(playing(1090, 1050), at(1090)) == Step {}
+}
+
+test "during a pause a small error is stepped away, and a large one is blacked out first" {
+  var player = lit_player()
+  _ = player.follow(paused(1030, 1025), at(1030))
+  player.exchange(1040, 31, :paused)
+  expect player.follow(paused(1050, 1025), at(1050)).orders == [:seek(25)]
+  player.exchange(1200, 32, :paused)
+  expect player.follow(paused(1210, 1025), at(1210)).orders == [:dark, :seek(25)]
+}
+
 test "a pause calls off a timed restart" {
   var player = dark_player()
   expect player.poll(1010, 0, :paused) == [:seek(38)]
@@ -120,6 +140,34 @@ test "a pause calls off a timed restart" {
 
   player.exchange(2000, 30, :paused)
   expect player.follow(paused(2010, 1200), at(2010)).orders == [:show]
+}
+
+// It's waiting at frame 38, for a restart at 1520 ms.
+fn cued_player() -> Player {
+  var player = dark_player()
+  expect player.poll(1010, 0, :paused) == [:seek(38)]
+  expect player.poll(1130, 38, :paused) == []
+  player
+}
+
+test "a skip calls off a timed restart, counted or not, and so does losing the soundtrack" {
+  var skipped = cued_player(), lost = cued_player()
+  expect skipped.follow(playing(1200, 60_000, skips: each(0, 1)), at(1200)).orders == [:seek(1513)]
+  expect skipped.restart_if_due(at(9000)) == []
+
+  expect lost.lose_soundtrack() == []
+  expect lost.follow(playing(1500, 60_000), at(1500)) == Step {}
+  expect lost.restart_if_due(at(9000)) == []
+}
+
+test "a restart is due on time, between two questions and by a slow soundtrack" {
+  var player = cued_player()
+  _ = player.ask(at(1400))
+  expect player.next_due() == at(1520)
+
+  // The best guess is that the soundtrack looked halfway through, at 1440 ms.
+  _ = player.follow(Reading { ..playing(0, 1440), exchange: between(1400, 1480) }, at(1480))
+  expect player.next_due() == at(1520)
 }
 
 test "a skip blacks out at once, and jumps ahead of the new place or holds on it" {
