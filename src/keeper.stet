@@ -50,17 +50,30 @@ fn watch_soundtrack(peer: settings.Peer) {
 }
 
 fn poll_soundtrack(edit connection: Link) {
+  claim before Sound.set(latest) { last read_soundtrack returned reading and latest == reading }
+
   var question: u64 = 0
   loop {
     question += 1
-    asked = Clock.monotonic()
-    line = connection.exchange(question)
-    exchange = Exchange { asked, answered: Clock.monotonic() }
-    reading = protocol.parse_reading(line, question, exchange) else fail Fault.bad_reply
+    reading = read_soundtrack(edit connection, question)
     announce_soundtrack(Sound.get(), reading)
     Sound.set(reading)
-    if tasks.sleep(soundtrack_interval - exchange.round_trip()) is not :woke { return }
+    if tasks.sleep(soundtrack_interval - reading.exchange.round_trip()) is not :woke { return }
   }
+}
+
+fn read_soundtrack(edit connection: Link, question: u64) -> Reading {
+  // The reading's times are from before the question went out, and after the reply came in.
+  claim before Link.exchange(_, _) { Clock.monotonic called }
+  claim if succeeds {
+    (every Clock.monotonic returned time { result.exchange.asked <= time })
+      and after Link.exchange returned _ { Clock.monotonic returned result.exchange.answered }
+  }
+
+  asked = Clock.monotonic()
+  line = connection.exchange(question)
+  exchange = Exchange { asked, answered: Clock.monotonic() }
+  protocol.parse_reading(line, question, exchange) else fail Fault.bad_reply
 }
 
 fn announce_soundtrack(previous: Reading?, reading: Reading) {
@@ -150,6 +163,11 @@ fn drive_player(number: Int, edit connection: Link, limits: Limits) {
     last Sound.get returned some(latest) and sound == latest
   }
 
+  // A question is stamped before it's sent, and goes out under its own number.
+  claim before Link.ask(_, question) { last Player.ask returned some(asked) and asked == question }
+
+  claim before Player.ask(_, now) { last Clock.monotonic returned time and time == now }
+
   connection.order(player.opening_orders)
   notices.post(player_name(number), "dark")
   var state = Player.new(limits)
@@ -212,16 +230,15 @@ fn listen(edit connection: Link, edit state: Player) {
     last protocol.parse_report returned some(parsed) and report == parsed
   }
 
+  // It's stamped after it has arrived.
+  claim before Player.hear(_, _, now) {
+    next_line_or_news returned some(_)
+      and after next_line_or_news returned _ { Clock.monotonic returned now }
+  }
+
   reply_deadline = state.questions.waiting_since().map(asked => asked + link.patience)
   wake = min(reply_deadline else MonotonicTime.distant_future(), state.next_due())
-  seen = state.sound
-  line = tasks.cancel_when(
-    () => connection.next_line(),
-    () => {
-      _ = new_reading.wait_until(wake - Clock.monotonic(), () => Sound.get() != seen)
-    },
-  )
-
+  line = next_line_or_news(edit connection, state.sound, wake)
   now = Clock.monotonic()
   if line is some(reply) {
     state.hear(protocol.parse_report(reply) else fail Fault.bad_reply, now)
@@ -230,4 +247,14 @@ fn listen(edit connection: Link, edit state: Player) {
   if state.questions.waiting_since() is some(asked) and now >= asked + link.patience {
     fail Fault.silent
   }
+}
+
+// Returns none at `wake`, or as soon as there's a newer reading than the one that was seen.
+fn next_line_or_news(edit connection: Link, seen: Reading?, wake: MonotonicTime) -> List<u8>? {
+  tasks.cancel_when(
+    () => connection.next_line(),
+    () => {
+      _ = new_reading.wait_until(wake - Clock.monotonic(), () => Sound.get() != seen)
+    },
+  )
 }

@@ -40,6 +40,11 @@ pub fn Player.new(limits: Limits) -> Player { Player { limits } }
 
 // Returns the number of the question to send, if one is due.
 pub fn Player.ask(edit self, now: MonotonicTime) -> u64? {
+  claim self == Player { ..old self, questions: @questions }
+  claim if result is some(number) {
+    number == @questions.count and @questions.waiting_since() == now
+  }
+
   if @sound is none { none } else { @questions.ask(now) }
 }
 
@@ -47,6 +52,9 @@ pub fn Player.ask(edit self, now: MonotonicTime) -> u64? {
 pub fn Player.hear(edit self, report: Report, now: MonotonicTime) {
   claim if report.question < (old @questions).first_usable() { self == old self }
   claim self == Player { ..old self, questions: @questions }
+
+  claim @questions.held() == (old @questions).held()
+    or @questions.holds(report, (old @questions).waiting_since(), now)
 
   @questions.hear(report, now)
 }
@@ -65,6 +73,20 @@ pub fn Player.follow(edit self, sound: Reading, now: MonotonicTime) -> Step {
     result.measurement is some(Measurement { answer, drift: off })
       and -allowed <= off.least <= off.most <= allowed
       and answer.report.motion == right_motion
+  }
+
+  // The audience never sees a player come on at the wrong frame, nor one that was exactly right go
+  // dark or change speed, whenever the two devices really looked at their positions.
+  claim every truth: drift.Truth {
+    if result.measurement is some(Measurement { answer, .. })
+        and truth.fits(answer.exchange, sound) {
+      error = answer.report.frame - timing.frame_at(truth.position(sound), rate)
+      spare = if sound.is_playing { 1 } else { 0 }
+      (if result.orders.has(:show) { -allowed + spare <= error <= allowed - spare })
+        and (if error == 0 and old @is_lit and answer.report.motion == right_motion {
+          result.orders.all(order => order is :speed(1000))
+        })
+    }
   }
 
   // Unless it's partway through a jump, it's shown if it has a frame to spare.
@@ -124,7 +146,8 @@ pub fn Player.follow(edit self, sound: Reading, now: MonotonicTime) -> Step {
 
   // A measurement comes from an open question, whose reply came before this reading was asked for.
   claim if result.measurement is some(Measurement { answer, drift: measured }) {
-    answer.report.question >= (old @questions).first_usable()
+    (old @questions).held() == answer
+      and answer.report.question >= (old @questions).first_usable()
       and answer.exchange.answered <= sound.exchange.asked
       and measured == drift.measure(answer.report.frame, answer.exchange, sound, (old @limits).rate)
   }

@@ -22,6 +22,24 @@ pub spec fn Questions.first_usable(self) -> Int {
   if @state is :idle(_) { @count + 1 } else { @count }
 }
 
+// The reply that's waiting for a later reading of the soundtrack.
+pub spec fn Questions.held(self) -> Answer? {
+  if @state is :holding(answer) { answer } else { none }
+}
+
+// Whether that's this report, timed from its question to its arrival.
+pub spec fn Questions.holds(
+  self,
+  report: Report,
+  asked: MonotonicTime?,
+  now: MonotonicTime,
+) -> Bool {
+  @held() is some(answer)
+    and answer.report == report
+    and answer.exchange.asked == asked
+    and answer.exchange.answered == now
+}
+
 pub fn Questions.new() -> Questions {
   Questions { count: 0, state: :idle(MonotonicTime.distant_past()) }
 }
