@@ -42,3 +42,8 @@ test "the range holds the true drift, however the delays are split" (
   truth = Int(frame) - (Int(start_us) + player_looked * 1000) / 40_000
   expect drift.least <= truth <= drift.most
 }
+
+test "a range could fit if it's no wider than both sides together" {
+  expect Drift { least: 10, most: 14 }.could_fit_within(2)
+  expect not Drift { least: -2, most: 3 }.could_fit_within(2)
+}

@@ -196,10 +196,43 @@ test "a chapter skip is hidden until the players have caught up" with scenarios 
   })
 }
 
+test "a skip is hidden within 20 ms and a round trip, whenever it comes" with scenarios {
+  with_show(_ => {
+    wait(5ms * each(0..8))
+    happen(:skip(60s))
+    wait(25ms)
+    expect not lit().has(true)
+  })
+}
+
 test "slow replies cause no correction" with scenarios {
   with_show(_ => {
     happen(:lag(each(0, 1), 800ms))
     expect throughout(8s, is_in_step) and Stage.tally().blackouts == 0
+  })
+}
+
+test "a slow exchange isn't taken for drift, whichever half of it was slow" with scenarios {
+  with_show(process => {
+    device = each(0, 1)
+    (before_looking, after_looking) = each((800ms, 0s), (400ms, 400ms), (0s, 800ms))
+    happen(:delay(device, before_looking))
+    happen(:lag(device, after_looking))
+    expect throughout(6s, is_in_step) and Stage.tally().blackouts == 0
+
+    rows = stop_and_read_log(process, 1).filter(row => row.drift_max - row.drift_min >= 20)
+    expect rows.size >= 2 and rows.all(row => row.drift_min <= 1 and row.drift_max >= -1)
+  })
+}
+
+test "a player whose reply makes no sense is blacked out at once, and comes back" with scenarios {
+  with_show(process => {
+    happen(:garble(1))
+    expect soon(150ms, () => lit() == [false, true, true])
+    expect throughout(200ms, () => not lit()[0]) and soon(150ms, is_in_step)
+    wait(100ms)
+    expect notices_of(process, "player 1")[2..]
+      == ["out of reach: its reply isn't one that was expected", "dark", "lit"]
   })
 }
 
@@ -283,6 +316,23 @@ test "without the soundtrack the show runs on, and a skip that was missed is mad
     expect throughout(1.5s, is_in_step)
     happen(:skip(60s))
     expect soon(4s, is_in_step)
+  })
+}
+
+test "no nudge is left on while the soundtrack is out of reach" with scenarios {
+  with_show(process => {
+    happen(:slip(1, 5))
+    wait(300ms)
+    expect Stage.speeds()[0] == 970
+    (trouble, noticed, reason) = each(
+      (Event.crash(0), 40ms, "it closed the connection"),
+      (Event.garble(0), 40ms, "its reply isn't one that was expected"),
+      (Event.hang(0, 3s), 1040ms, "it didn't answer in time"),
+    )
+    happen(trouble)
+    expect soon(noticed, () => Stage.speeds() == [1000, 1000, 1000])
+    expect soon(4s, () => Stage.speeds()[0] < 1000) and Stage.tally().blackouts == 0
+    expect notices_of(process, "soundtrack")[1] == "out of reach: {reason}"
   })
 }
 
@@ -460,6 +510,8 @@ type Mishap =
   | crash(Device)
   | hang(Device, centiseconds: u8)
   | lag(Device, ms: u8)
+  | delay(Device, ms: u8)
+  | garble(Device)
 
 type Story = List<(Mishap, u8)> where it.size <= 12
 
@@ -471,6 +523,8 @@ table event_for(mishap: Mishap) -> Event {
   :crash(device)        => :crash(device)
   :hang(device, time)   => :hang(device, 10ms * time)
   :lag(device, time)    => :lag(device, 1ms * time)
+  :delay(device, time)  => :delay(device, 1ms * time)
+  :garble(device)       => :garble(device)
 }
 
 // Each mishap is followed by a wait of up to a second.
@@ -483,7 +537,10 @@ test "whatever happens, the whole picture comes back" (story: Story) with scenar
       wait(4ms * gap)
     }
 
-    for device in 0..=players { happen(:lag(device, 0s)) }
+    for device in 0..=players {
+      happen(:lag(device, 0s))
+      happen(:delay(device, 0s))
+    }
 
     // A player that's still being nudged passes in and out of step, so let them all settle first.
     wait(14s)

@@ -9,9 +9,11 @@ pub type Event =
   | play
   | skip(to: Duration)
   | slip(player: Int, frames: Int)
-  | crash(device: Int)                 // It drops its connections. A player also loses its place.
-  | hang(device: Int, time: Duration)  // It ignores all that it's sent.
-  | lag(device: Int, time: Duration)   // From now on, its replies are this late.
+  | crash(device: Int)                  // It drops its connections. A player also loses its place.
+  | hang(device: Int, time: Duration)   // It ignores all that it's sent.
+  | lag(device: Int, time: Duration)    // From now on, its replies are this late.
+  | delay(device: Int, time: Duration)  // From now on, it takes this long to get to each question.
+  | garble(device: Int)                 // Its next reply makes no sense.
 
 pub type Response = reply(line: Text, after: Duration) | nothing | hang_up
 
@@ -19,6 +21,8 @@ data Health {
   down_until: MonotonicTime = MonotonicTime.distant_past(),
   hung_until: MonotonicTime = MonotonicTime.distant_past(),
   lag: Duration = 0s,
+  delay: Duration = 0s,
+  will_garble: Bool = false,
 }
 
 // What a person standing under the dome would see of one player.
@@ -73,6 +77,8 @@ pub fn Dome.apply(edit self, event: Event, now: MonotonicTime) -> Bool {
     }
     :hang(device, time) if 0 <= device < @health.size => @health[device].hung_until = now + time
     :lag(device, time) if 0 <= device < @health.size => @health[device].lag = time
+    :delay(device, time) if 0 <= device < @health.size => @health[device].delay = time
+    :garble(device) if 0 <= device < @health.size => @health[device].will_garble = true
     else => return false
   }
 
@@ -91,7 +97,14 @@ pub fn Dome.hear(
   if connected < health.down_until { return :hang_up }
   if now < health.hung_until { return :nothing }
   reply = if device == 0 { @tell_soundtrack(line, now) } else { @tell_player(device, line, now) }
-  if reply is some(text) { :reply(text, health.lag) } else { :nothing }
+  text = reply else return :nothing
+  is_garbled = replace(edit @health[device].will_garble, false)
+  :reply(if is_garbled { "pardon?\n" } else { text }, health.lag)
+}
+
+// How long a device takes to get to this line.
+pub fn Dome.delay_for(self, device: Int, line: Str) -> Duration {
+  if line.starts_with("where") { @health[device].delay } else { 0s }
 }
 
 pub fn Dome.look(self, now: MonotonicTime) -> List<Sighting> {

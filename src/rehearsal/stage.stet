@@ -7,7 +7,7 @@ import ./dome { Dome }
 
 const max_line_bytes = 256
 
-pub shared port Stage = Dome { apply, hear, look, tally }
+pub shared port Stage = Dome { apply, delay_for, hear, look, tally }
 
 // Listens for each device, at ports that count up from the soundtrack's.
 pub fn listen(first_port: net.Port, players: Size) -> List<net.Conn> {
@@ -36,13 +36,18 @@ fn talk(device: Int, client: net.Conn) {
   connected = Clock.monotonic()
   var lines = streams.LineReader.new(max_line_bytes)
   while client.next_line(edit lines) {
-    match Stage.hear(device, lines.line().utf8_lossy(), connected, Clock.monotonic()) {
-      :reply(line, delay) => {
-        if delay > 0s and tasks.sleep(delay) is not :woke { return }
-        client.add(line)
+    line = lines.line().utf8_lossy()
+    if not waits_out(Stage.delay_for(device, line)) { return }
+    match Stage.hear(device, line, connected, Clock.monotonic()) {
+      :reply(text, lag) => {
+        if not waits_out(lag) { return }
+        client.add(text)
       }
       :nothing => {}
       :hang_up => return
     }
   }
 }
+
+// Returns false if the task is canceled first.
+fn waits_out(time: Duration) -> Bool { time <= 0s or tasks.sleep(time) is :woke }
