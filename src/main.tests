@@ -425,6 +425,23 @@ test "each player's drift is logged ten times a second, up to the stop" with sce
   })
 }
 
+test "the log goes where --log says, every second, and a later run adds to it" with scenarios {
+  with_dome(() => {
+    var earlier = ""
+    for _ in 0..2 {
+      process = start_command("{arguments} --log show.csv")
+      wait(1.1s)
+      log = read_file("show.csv") else panic("there's a log")
+      expect log.starts_with(earlier) and log.lines().size >= earlier.lines().size + 8 * players
+      expect log.starts_with("time,player,") and log.count("time,player,") == 1
+      process.signal(:kill)
+      earlier = log
+    }
+
+    expect read_file("drift.csv") is none
+  })
+}
+
 test "a reply that's on its way during a skip isn't used" with scenarios {
   with_show(process => {
     happen(:lag(1, 150ms))
