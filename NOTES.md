@@ -38,7 +38,8 @@
   during a show blinks the dome. The dropped connection stays open until the player answers on a
   new one, so that it gets the order however late it reads it.
 - While the soundtrack is out of reach, players run on at normal speed, lit or dark as they were.
-- Stopping the keeper ends any nudge, and leaves the players as they are.
+- Stopping the keeper ends any nudge, and leaves the players as they are. It waits up to a second
+  for a slow player to take that order.
 - The same address can't be given twice.
 - The log is added to once a second. If it can't be written, or 16 MB is waiting, the show goes on
   and the missing rows are counted.

@@ -14,6 +14,9 @@ import ./timing { Exchange }
 // This is how late the keeper may learn of a pause or a skip, so it's less than a typical frame.
 const soundtrack_interval = 20ms
 
+// How long a dropped player has to close its connection, before the keeper goes on to a new one.
+const drop_time = 200ms
+
 const new_reading = tasks.Notify.new()
 
 shared port Sound = Latest { get, set }
@@ -139,13 +142,14 @@ fn run_session(number: Int, edit connection: Link, limits: Limits) {
   _ = protocol.parse_report(connection.exchange(0)) else fail Fault.bad_reply
   drive_player(number, edit connection, limits) catch failure {
     if not tasks.is_canceled() {
-      connection.say_farewell([:dark])  // Its picture may be frozen, or drifting unwatched.
+      connection.say_farewell([:dark], drop_time)  // Its picture may be frozen, or drifting.
       fail failure
     }
   }
 
   // The keeper is being stopped. The show goes on without it, so no nudge may be left running.
-  connection.say_farewell([:speed(protocol.normal_speed)])
+  // The connection ends with the keeper, so the player gets all of its usual time to reply first.
+  connection.say_farewell([:speed(protocol.normal_speed)], link.patience)
 }
 
 // Returns when the task is canceled.

@@ -11,7 +11,6 @@ import ./protocol { Order }
 pub const patience = 1s
 
 const retry_pause = 250ms
-const farewell_time = 200ms
 const max_line_bytes = 256  // The longest reply has about 70.
 
 pub table Fault | message: Str {
@@ -96,13 +95,13 @@ pub fn Link.next_line(edit self) -> List<u8>? {
   copy @lines.line()
 }
 
-// Tries to deliver some last orders, even after a cancel. It reads to the end, because closing
-// with a reply unread would reset the connection, and the player could lose them.
-pub fn Link.say_farewell(edit self, orders: [Order]) {
+// Tries to deliver some last orders, even after a cancel. It reads to the end, for up to `time`,
+// because closing with a reply unread would reset the connection, and the player could lose them.
+pub fn Link.say_farewell(edit self, orders: [Order], time: Duration) {
   claim Link.order(orders: orders) called
 
   @has_said_farewell = true
-  tasks.uncanceled(farewell_time, () => {
+  tasks.uncanceled(time, () => {
     @order(orders)
     Net.shutdown(@connection)
     while @connection.next() is not none {}

@@ -358,6 +358,19 @@ test "stopping the keeper leaves the show running, with no nudge left on" with s
   })
 }
 
+test "stopping the keeper ends the nudge of a player that's slow to reply, too" with scenarios {
+  with_show(process => {
+    happen(:lag(1, each(150ms, 500ms, 950ms)))
+    happen(:slip(1, -5))
+    expect soon(2s, () => Stage.speeds()[0] == 1030)
+    wait(10ms)  // The next question is on its way.
+    process.signal(:term)
+    expect process.wait_for_exit(1.5s) == 0
+    wait(1s)
+    expect Stage.speeds() == [1000, 1000, 1000] and not lit().has(false)
+  })
+}
+
 // What the operator has been told of one subject, without the times.
 fn notices_of(process: HostProcess, subject: Str) -> List<Text> {
   process.stdout().lines().filter_map(line => copy try line.cut_text(" {subject}: ").1)
