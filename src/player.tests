@@ -1,6 +1,7 @@
 // At 25 frames a second, a frame lasts 40 ms. The soundtrack plays from 0 as the clock starts.
 import ./helpers { at, between, paused, playing }
 import ./protocol { Motion }
+import ./timing { FrameRate }
 
 fn dark_player() -> Player {
   var player = Player.new(Limits { rate: 25, allowed_frames: 2, jump_frames: 6 })
@@ -197,4 +198,50 @@ test "without the soundtrack a player runs on, and old replies aren't used when 
   player.exchange(1130, 28, :playing)
   expect player.lose_soundtrack() == [:speed(1000)] and player.is_lit
   expect player.follow(playing(5000, 60_000), at(5000)) == Step {}
+}
+
+// Anything that a device could say, however little sense it makes.
+type News =
+  | reply(frame: u32, Motion)
+  | reading(position_ms: u32, is_playing: Bool, skips: u8)
+  | steady  // The soundtrack has gone on as it was.
+  | lost
+
+// A panic in one player's task would end the keeper for all of them.
+test "no replies make a player panic, or change its picture or speed without an order" (
+  rate: FrameRate,
+  story: List<(News, u16)>,
+) {
+  var player = Player.new(Limits { rate, allowed_frames: 2, jump_frames: 6 })
+  var ms = 0, is_lit = false, speed = 1000
+  for (news, gap) in story {
+    _ = player.ask(at(ms))
+    ms += gap
+    orders = player.take_in(news, ms) + player.restart_if_due(at(ms))
+    for order in orders {
+      if order is :show | :dark { is_lit = order is :show }
+      if order is :speed(given) { speed = given }
+    }
+
+    expect player.is_lit == is_lit and player.speed == speed
+    _ = player.next_due()
+  }
+}
+
+fn Player.take_in(edit self, news: News, ms: Int) -> List<Order> {
+  match news {
+    :reply(frame, motion) => {
+      @hear(Report { question: @questions.count, frame, motion, is_lit: @is_lit }, at(ms))
+      []
+    }
+    :reading(position_ms, is_playing, skips) => {
+      @follow(Reading { ..playing(ms, position_ms, skips), is_playing }, at(ms)).orders
+    }
+    :steady => {
+      before = @sound else return []
+      position_ms = u32.wrap(before.earliest_at(at(ms)).ms())
+      @follow(Reading { ..before, exchange: between(ms, ms), position_ms }, at(ms)).orders
+    }
+    :lost => @lose_soundtrack()
+  }
 }
