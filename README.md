@@ -56,20 +56,45 @@ close its connection if it restarts.
 
 ## What's proved
 
-- The soundtrack's connection carries only questions, and no connection gets an order until it has
-  answered as a player.
-- A player is told to show its picture only on a measurement whose whole range is within the allowed
-  frames. That range holds the true drift however the delays were split, if the soundtrack ran
-  steadily by the keeper's clock in between.
-- A reply is used only after the soundtrack has answered a later question. If the soundtrack's count
-  of skips has changed, no reply to a question asked so far is ever used.
-- A measured error that's certainly large leaves the player dark. While the soundtrack plays, a
-  player is dark before it's told to jump.
-- A smaller error never blacks out a player that's playing or paused along with the soundtrack. A
-  player that's certainly ahead is never sped up by a nudge, nor one that's behind slowed down, and
-  no nudge is over 3%.
+- **The soundtrack is left alone.** Its connection carries only questions, and no connection gets an
+  order until a line that starts with `player` has been read as a player's reply.
+- **The command line is obeyed.** Every measurement is judged by the `--fps`, `--allowed-frames` and
+  `--jump-frames` that were given.
+- **A player starts dark.** It's told to go dark and to run at normal speed before it's measured.
+  After that, its last order is to go dark if it's dropped, or to end any nudge if the keeper stops.
+- **It's shown only when it's close.** That takes a measurement whose whole range is within the
+  allowed frames, with one to spare while the soundtrack plays. One that has a frame to spare, moves
+  as the soundtrack does and isn't partway through a jump is shown.
+- **A slow reply isn't drift.** Each question is timed before it leaves, and each reply after it
+  arrives. The range then holds the true drift however the delays were split, and a lit player that
+  was exactly in step gets no blackout, jump or nudge from that measurement.
+- **A reply from before a skip does nothing.** A reply is used only after the soundtrack has answered
+  a later question. If that shows a skip, a pause or a resume, no reply to a question asked so far is
+  ever used, and any timed restart is called off. Between its first orders and its last, a player is
+  sent only what these rules decide, and each decision once.
+- **A large error is hidden.** One that's certain, or a skip, leaves the player dark, and gets a jump
+  unless a seek or a jump is already under way. A skip always gets one. The order to go dark comes
+  first. A jump is aimed over half a second ahead, or during a pause at the soundtrack's frame.
+- **A small error is nudged.** It never blacks out a player that's playing or paused along with the
+  soundtrack. While both play, outside a jump, one that's certainly ahead is slowed down and one
+  that's certainly behind is sped up, by 3% at most.
 
-The rest is only tested: reading and writing the lines, stamping them with the time, noticing a skip
-that wasn't counted, the aim and timing of a jump, following pauses, reconnecting, the log, and that
-one player's trouble doesn't hold up the others. The tests run whole shows against the pretend dome,
-with generated mishaps and injected faults. It hasn't been run with real projectors.
+### Where the proofs stop
+
+- They're about what the keeper sends. That a player gets an order and obeys it is only tested.
+- The true drift is the drift as the player looked at its position, if the soundtrack ran steadily
+  by the keeper's clock until its next reading. A player can slip after that.
+- A skip counts from when the keeper hears of it (see NOTES.md). A change in the soundtrack's count
+  is proved to be taken as a skip. Noticing a move that wasn't counted is only tested.
+- They don't say that anything happens in time, or at all: that questions keep being asked, that
+  replies are kept, or that a restart comes.
+- They don't rule out a panic, which would stop the keeper. Overflow, and that a reply's time isn't
+  before its question's, are checked at run time.
+
+### What's only tested
+
+The words of each order and the fields of each reply, passing readings from the soundtrack's task to
+the players', the timing of a restart, reconnecting, the notices, the log, and that one player's
+trouble doesn't hold up the others. The tests run whole shows against the pretend dome, at several
+rates and limits, with generated mishaps and injected faults. It hasn't been run with real
+projectors.

@@ -53,6 +53,7 @@ pub fn Player.hear(edit self, report: Report, now: MonotonicTime) {
   claim if report.question < (old @questions).first_usable() { self == old self }
   claim self == Player { ..old self, questions: @questions }
 
+  // A reply that's kept is timed from its own question until now.
   claim @questions.held() == (old @questions).held()
     or @questions.holds(report, (old @questions).waiting_since(), now)
 
@@ -149,7 +150,7 @@ pub fn Player.follow(edit self, sound: Reading, now: MonotonicTime) -> Step {
     (old @questions).held() == answer
       and answer.report.question >= (old @questions).first_usable()
       and answer.exchange.answered <= sound.exchange.asked
-      and measured == drift.measure(answer.report.frame, answer.exchange, sound, (old @limits).rate)
+      and measured == drift.measure(answer.report.frame, answer.exchange, sound, rate)
   }
 
   // A skip closes every question so far, and only the presenter or a measurement causes an order.
