@@ -276,6 +276,16 @@ test "a player that's dropped isn't left lit, however late it is" with scenarios
   })
 }
 
+test "a player that's found lit goes dark, even if it never answers in time" with scenarios {
+  with_dome(() => {
+    happen(:skip(60s))
+    meddle(1, "show")
+    happen(:lag(1, 1.1s))
+    _ = start_command(arguments)
+    expect soon(2s, () => lit() == [false, true, true])
+  })
+}
+
 test "a player that hangs holds up no other, and comes back" with scenarios {
   with_show(_ => {
     happen(:hang(1, 4s))
