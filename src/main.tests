@@ -286,6 +286,34 @@ test "a player that's found lit goes dark, even if it never answers in time" wit
   })
 }
 
+// A hang loses whatever the player is sent meanwhile, which may be its farewell or a first
+// question.
+test "a player that's lit at the wrong frame goes dark, however it got there and however slow" (
+  was_lit_by_keeper: Bool,
+  hang: u8,
+  delay: u8,
+  lag: u8,
+) with scenarios {
+  set_time_limit(120s)
+  with_dome(() => {
+    if was_lit_by_keeper {
+      _ = start_command(arguments)
+      expect soon(2s, is_in_step)
+    } else {
+      meddle(1, "show")
+    }
+
+    happen(:slip(1, 3000))
+    happen(:hang(1, 20ms * hang))
+    happen(:delay(1, 20ms * delay))
+    happen(:lag(1, 20ms * lag))
+    if not was_lit_by_keeper { _ = start_command(arguments) }
+
+    // There's time for one slow answer after the hang, and to connect before and after it.
+    expect soon(20ms * (Int(hang) + delay + lag) + 4s, () => not lit()[0])
+  })
+}
+
 test "a player that hangs holds up no other, and comes back" with scenarios {
   with_show(_ => {
     happen(:hang(1, 4s))
