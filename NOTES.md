@@ -37,6 +37,8 @@
 - A player is told to go dark as it's dropped, and again when it connects, so starting the keeper
   during a show blinks the dome. The dropped connection stays open until the player answers on a
   new one, so that it gets the order however late it reads it.
+- A player that takes over a second to give its first answer is still told to go dark, if that
+  answer says that it's lit. A device that never answers as a player gets no orders.
 - While the soundtrack is out of reach, players run on at normal speed, lit or dark as they were.
 - Stopping the keeper ends any nudge, and leaves the players as they are. It waits up to a second
   for a slow player to take that order.

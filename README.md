@@ -57,7 +57,8 @@ close its connection if it restarts.
 ## What's proved
 
 - **The soundtrack is left alone.** Its connection carries only questions, and no connection gets an
-  order until a line that starts with `player` has been read as a player's reply.
+  order until a reply that starts with `player` has been read. That the reply came from the same
+  address, on that connection or late on an earlier one, is only tested.
 - **The command line is obeyed.** Every measurement is judged by the `--fps`, `--allowed-frames` and
   `--jump-frames` that were given.
 - **A player starts dark.** It's told to go dark and to run at normal speed before it's measured.

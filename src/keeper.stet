@@ -139,7 +139,7 @@ fn run_session(number: Int, edit connection: Link, limits: Limits) {
   claim if succeeds { Link.say_farewell(orders: [:speed(1000)]) called }
   claim before Link.order(_, _) { not Link.say_farewell returned _ }
 
-  _ = protocol.parse_report(connection.exchange(0)) else fail Fault.bad_reply
+  recognize_player(edit connection)
   drive_player(number, edit connection, limits) catch failure {
     if not tasks.is_canceled() {
       connection.say_farewell([:dark], drop_time)  // Its picture may be frozen, or drifting.
@@ -150,6 +150,16 @@ fn run_session(number: Int, edit connection: Link, limits: Limits) {
   // The keeper is being stopped. The show goes on without it, so no nudge may be left running.
   // The connection ends with the keeper, so the player gets all of its usual time to reply first.
   connection.say_farewell([:speed(protocol.normal_speed)], link.patience)
+}
+
+// Fails unless the device at this address answers as a player.
+fn recognize_player(edit connection: Link) {
+  // One that's lit is taken on however late it said so, or it would never be told to go dark.
+  if connection.late_greeting() is some(line) and protocol.parse_report(line)?.is_lit == true {
+    return
+  }
+
+  _ = protocol.parse_report(connection.greet()) else fail Fault.bad_reply
 }
 
 // Returns when the task is canceled.

@@ -23,13 +23,22 @@ pub table Fault | message: Str {
 pub type Link {
   connection: net.Conn,
   lines: streams.LineReader,
-
-  // A player that was dropped for being slow may not have read its farewell yet. If that connection
-  // were closed, its late reply would reset it, and it would stay lit. So the connection is kept
-  // until the player answers on a new one.
-  dropped: net.Conn?,
-  has_said_farewell: Bool = false,
+  earlier: Earlier,
+  ending: Ending = :close,
 }
+
+// Connections that a slow player was given up on. They're kept until it answers on a new one.
+type Earlier {
+  // It may not have read its farewell yet. If this were closed, its late reply would reset the
+  // connection, and it would stay lit.
+  dropped: net.Conn? = none,
+
+  // It may yet answer its greeting here, which is the only way to learn that it's lit.
+  unanswered: net.Conn? = none,
+}
+
+// What becomes of a connection when its session fails.
+type Ending = close | keep_as_dropped | keep_as_unanswered
 
 // Runs a session on one connection after another, until the task is canceled.
 pub fn keep_connected(
@@ -37,14 +46,20 @@ pub fn keep_connected(
   peer: settings.Peer,
   session: fn(edit Link) fails Fault | error.Error,
 ) {
-  var dropped: net.Conn? = none
+  var earlier = Earlier {}
   loop {
     {
       connection = net.connect_within(peer.host, peer.port, patience)
       lines = streams.LineReader.new_fail_fast(max_line_bytes)
-      var link = Link { connection, lines, dropped: dropped.take() }
+      var link = Link { connection, lines, earlier: replace(edit earlier, Earlier {}) }
       session(edit link) catch failure {
-        dropped = if link.has_said_farewell { take link.connection } else { take link.dropped }
+        earlier = take link.earlier
+        match link.ending {
+          :close => {}
+          :keep_as_dropped => earlier.dropped = take link.connection
+          :keep_as_unanswered => earlier.unanswered = take link.connection
+        }
+
         fail failure
       }
     } catch failure {
@@ -80,8 +95,31 @@ pub fn Link.order(self, orders: [Order]) {
 pub fn Link.exchange(edit self, question: u64) -> List<u8> {
   @ask(question)
   line = tasks.limit_waits(patience, () => @next_line()) else fail Fault.silent
-  @dropped = none
+  @earlier = Earlier {}
   line
+}
+
+// The first exchange with a player. An answer that's too late for this comes from `late_greeting`.
+pub fn Link.greet(edit self) -> List<u8> {
+  @exchange(0) catch Fault(fault) {
+    if fault is :silent and @earlier.unanswered is none {
+      Net.shutdown(@connection)  // A player that takes one connection at a time has to move on.
+      @ending = :keep_as_unanswered
+    }
+
+    fail fault
+  }
+}
+
+// The answer to a greeting on an earlier connection, if it has come since that was given up on.
+pub fn Link.late_greeting(edit self) -> List<u8>? {
+  if Net.peek(try @earlier.unanswered) is :quiet { return none }
+  connection = try @earlier.unanswered.take()
+  var lines = streams.LineReader.new_fail_fast(max_line_bytes)
+
+  // If that connection broke, the next greeting that's late takes its place.
+  has_line = tasks.limit_waits(patience, () => connection.next_line(edit lines)) catch _ { false }
+  if has_line { copy lines.line() } else { none }
 }
 
 // Returns none if the wait was interrupted, which loses no input.
@@ -100,7 +138,7 @@ pub fn Link.next_line(edit self) -> List<u8>? {
 pub fn Link.say_farewell(edit self, orders: [Order], time: Duration) {
   claim Link.order(orders: orders) called
 
-  @has_said_farewell = true
+  @ending = :keep_as_dropped
   tasks.uncanceled(time, () => {
     @order(orders)
     Net.shutdown(@connection)

@@ -376,8 +376,9 @@ test "no nudge is left on while the soundtrack is out of reach" with scenarios {
 
 test "a soundtrack that's listed as a player gets no orders" with scenarios {
   with_dome(() => {
+    happen(:lag(0, each(0s, 1.1s)))
     _ = start_command("--soundtrack localhost:7000 --player 127.0.0.1:7000 --fps 30")
-    wait(2s)
+    wait(4s)
     expect Stage.tally() == Tally {}
   })
 }
