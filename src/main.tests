@@ -335,6 +335,19 @@ test "a player that misses the order to show is put right" with scenarios {
   })
 }
 
+test "a player that misses a nudge is put right, lit or dark" with scenarios {
+  with_show(process => {
+    is_lit = each(true, false)
+    if not is_lit { process.signal(:kill) }
+    happen(:slip(2, -4))
+    if not is_lit { _ = start_command(arguments) }
+    expect soon(200ms, () => Stage.speeds()[1] == 1030) and lit()[1] == is_lit
+
+    meddle(2, "speed 1000")  // It's as if that order had never come.
+    expect soon(8s, is_in_step)
+  })
+}
+
 test "a player that lights up by itself is dropped, and measured again" with scenarios {
   with_dome(() => {
     happen(:lag(1, 300ms))
