@@ -114,12 +114,13 @@ pub fn Player.follow(edit self, sound: Reading, now: MonotonicTime) -> Step {
   }
 
   // In a playing show, a small error gets a change of speed toward the soundtrack, and no jump.
+  // The order is sent whatever was sent before, since the player may have missed that.
   claim if result.measurement is some(Measurement { answer, drift: off }) {
     if old @phase is :following and sound.is_playing and answer.report.motion is :playing {
       if off.least <= large and off.most >= -large {
         result.orders.all(order => order is :show | :speed(_))
-          and (if off.least > 0 { @speed < 1000 })
-          and (if off.most < 0 { @speed > 1000 })
+          and (if off.least > 0 { @speed < 1000 and result.orders.has(:speed(@speed)) })
+          and (if off.most < 0 { @speed > 1000 and result.orders.has(:speed(@speed)) })
       }
     }
   }
