@@ -22,7 +22,8 @@
 
 ## Other rules
 - A lit player is corrected only for the part of its drift that no delay could explain, by 1% of
-  speed for each frame. A dark one is steered by the middle of its range.
+  speed for each frame. A dark one is steered by the middle of its range. A nudge is sent again
+  with each measurement, in case the player missed it.
 - A playing player is shown with one frame to spare, so within 1 when 2 are allowed, since frame
   numbers are rounded down. So at least 1 has to be allowed.
 - A player whose range is too wide to fit in the allowed frames stays dark, and the operator is told.

@@ -78,7 +78,7 @@ close its connection if it restarts.
   first. A jump is aimed over half a second ahead, or during a pause at the soundtrack's frame.
 - **A small error is nudged.** It never blacks out a player that's playing or paused along with the
   soundtrack. While both play, outside a jump, one that's certainly ahead is slowed down and one
-  that's certainly behind is sped up, by 3% at most.
+  that's certainly behind is sped up, by 3% at most. Each such measurement sends the order.
 
 ### Where the proofs stop
 

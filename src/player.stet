@@ -341,8 +341,9 @@ fn Player.black_out(edit self) -> List<Order> {
   [:dark]
 }
 
+// A nudge is repeated for as long as it's needed, since a reply doesn't say whether it was taken.
 fn Player.run_at(edit self, speed: Speed) -> List<Order> {
-  if @speed == speed { return [] }
+  if @speed == normal_speed and speed == normal_speed { return [] }
   @speed = speed
   [:speed(speed)]
 }

@@ -55,7 +55,7 @@ test "a reply that's too slow to tell doesn't show a player" {
 test "a lit player stays lit while a small error is nudged away" {
   var player = lit_player()
   expect player.poll(1010, 19) == [:speed(1030)]
-  expect player.poll(2010, 45) == []
+  expect player.poll(2010, 45) == [:speed(1030)]
   expect player.poll(3010, 75) == [:speed(1000)]
 }
 
