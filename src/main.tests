@@ -423,6 +423,19 @@ test "stopping the keeper ends the nudge of a player that's slow to reply, too" 
   })
 }
 
+test "no nudge is left on a player that was dropped before the keeper stopped" with scenarios {
+  with_show(process => {
+    happen(:slip(1, 5))
+    expect soon(300ms, () => Stage.speeds()[0] == 970)
+    happen(:lag(1, 1.5s))
+    wait(4s)
+    process.signal(:term)
+    expect process.wait_for_exit(1.5s) == 0
+    wait(2s)
+    expect Stage.speeds() == [1000, 1000, 1000] and lit() == [false, true, true]
+  })
+}
+
 // What the operator has been told of one subject, without the times.
 fn notices_of(process: HostProcess, subject: Str) -> List<Text> {
   process.stdout().lines().filter_map(line => copy try line.cut_text(" {subject}: ").1)
