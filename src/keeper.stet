@@ -137,6 +137,10 @@ fn run_session(number: Int, edit connection: Link, limits: Limits) {
   }
 
   claim if succeeds { Link.say_farewell(orders: [:speed(1000)]) called }
+
+  // However the session ends, no nudge is left running with nobody to watch it.
+  claim before Link.say_farewell(_, orders, _) { orders.last() == :speed(1000) }
+
   claim before Link.order(_, _) { not Link.say_farewell returned _ }
 
   recognize_player(edit connection)
