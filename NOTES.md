@@ -35,9 +35,9 @@
 - A player that plays during a pause, or stops during the show, is treated as a large error.
 - A device that takes over a second, or sends a line that makes no sense, is dropped and tried again
   every 250 ms. So is a player that's lit or dark against its orders.
-- A player is told to go dark as it's dropped, and again when it connects, so starting the keeper
-  during a show blinks the dome. The dropped connection stays open until the player answers on a
-  new one, so that it gets the order however late it reads it.
+- A player is told to go dark and end any nudge as it's dropped, and again when it connects, so
+  starting the keeper during a show blinks the dome. The dropped connection stays open until the
+  player answers on a new one, so that it gets the orders however late it reads them.
 - A player that takes over a second to give its first answer is still told to go dark, if that
   answer says that it's lit. A device that never answers as a player gets no orders.
 - While the soundtrack is out of reach, players run on at normal speed, lit or dark as they were.

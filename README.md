@@ -62,7 +62,7 @@ close its connection if it restarts.
 - **The command line is obeyed.** Every measurement is judged by the `--fps`, `--allowed-frames` and
   `--jump-frames` that were given.
 - **A player starts dark.** It's told to go dark and to run at normal speed before it's measured.
-  After that, its last order is to go dark if it's dropped, or to end any nudge if the keeper stops.
+  After that, its last orders end any nudge, and black it out if it's dropped.
 - **It's shown only when it's close.** That takes a measurement whose whole range is within the
   allowed frames, with one to spare while the soundtrack plays. One that has a frame to spare, moves
   as the soundtrack does and isn't partway through a jump is shown.

@@ -113,7 +113,7 @@ fn run_session(number: Int, edit connection: Link, limits: Limits) {
   // goes out straight from a reply, and the Player's claims about skips cover every correction.
   claim before Link.order(_, orders) {
     if drive_player returned _ or drive_player failed _ {
-      orders == [:dark] or orders == [:speed(1000)]
+      orders == [:dark, :speed(1000)] or orders == [:speed(1000)]
     } else if not Link.order called {
       orders == [:dark, :speed(1000)]
     } else {
@@ -131,22 +131,22 @@ fn run_session(number: Int, edit connection: Link, limits: Limits) {
     any Link.order(_, orders) returned _ { orders == [:dark, :speed(1000)] }
   }
 
-  // The last thing that it's told is to go dark if it's dropped, or else to end any nudge.
+  // Its last orders are a farewell, which blacks it out if it's dropped.
   claim if fails {
-    after drive_player failed _ { Link.say_farewell(orders: [:dark]) called }
+    after drive_player failed _ { Link.say_farewell(orders: [:dark, :speed(1000)]) called }
   }
 
   claim if succeeds { Link.say_farewell(orders: [:speed(1000)]) called }
+  claim before Link.order(_, _) { not Link.say_farewell returned _ }
 
   // However the session ends, no nudge is left running with nobody to watch it.
   claim before Link.say_farewell(_, orders, _) { orders.last() == :speed(1000) }
 
-  claim before Link.order(_, _) { not Link.say_farewell returned _ }
-
   recognize_player(edit connection)
   drive_player(number, edit connection, limits) catch failure {
     if not tasks.is_canceled() {
-      connection.say_farewell([:dark], drop_time)  // Its picture may be frozen, or drifting.
+      // Its picture may be frozen, or drifting.
+      connection.say_farewell([:dark, :speed(protocol.normal_speed)], drop_time)
       fail failure
     }
   }
