@@ -562,6 +562,17 @@ test "a disk that has hung doesn't hold up the show" with scenarios {
   })
 }
 
+test "stopping with the disk still hung reports the rows that are missing" with scenarios {
+  with_show(process => {
+    set_disk_fault(:stalled("drift.csv"))
+    wait(each(0s, 2s))  // The stop comes before a write, or during one.
+    process.signal(:term)
+    expect process.wait_for_exit(7s) == 1
+    expect process.stderr().lines().last() is some(line)
+      and line.strip_prefix("dome-keeper: rows missing from the log: ") is not none
+  })
+}
+
 table BadOptions | added: Str                                 | complaint: Str {
   no_player      | "--fps 30"                                 | "--player"
   no_rate        | "--player a:2"                             | "--fps"
