@@ -45,4 +45,4 @@
   for a slow player to take that order.
 - The same address can't be given twice.
 - The log is added to once a second. If it can't be written, or 16 MB is waiting, the show goes on
-  and the missing rows are counted.
+  and the missing rows are counted. So are those that are still unwritten 5 s after a stop.

@@ -45,10 +45,10 @@ pub fn write_until_canceled(path: Path) -> Int {
 fn write_rows(path: Path) -> Int {
   batch = Rows.drain()
 
-  // A file call would otherwise stop every task until the disk answered.
-  tasks.uncanceled(
-    forever,
-    () => cores.without_blocking(() => io.append_lines(path, batch.text, header)),
+  // A file call would otherwise stop every task until the disk answered. A write may take any time
+  // during the show, but is given up on 5 s after a stop.
+  as_cleanup(
+    () => cores.without_blocking(() => io.append_lines(path, batch.text, header))
   ) catch failure {
     notices.post("log", "can't be written: {failure}")
     return batch.lines + batch.dropped

@@ -14,7 +14,8 @@ import ./notices { Board, Notices }
 import ./player { Player }
 import ./timing { FrameRate }
 
-const stop_time = 5s
+// The log gets 5 s for its last write, and there has to be time after that to report a failure.
+const stop_time = 6s
 
 // Holds a planetarium's video players in step with the soundtrack, until it's stopped.
 data Options {
