@@ -4,11 +4,22 @@
 - **Which players and which sound system?** SPEC.md names none, so the keeper speaks a small line
   protocol over TCP. Real equipment needs a bridge to it.
 - **Where does the presenter pause and skip?** The keeper takes it to be at the sound system's own
-  console, and learns of it by asking the soundtrack, every 20 ms. So a correction that was already
-  decided can still reach a player just after a skip. The skip's blackout and jump follow it.
+  console, and learns of it by asking the soundtrack, every 20 ms. Until it hears of a skip, it acts
+  on earlier replies, and may even show a player. The skip's blackout and jump follow within about
+  20 ms, or two of the soundtrack's round trips if it's slow. To close the gap, the console would
+  have to tell the keeper before it skips.
 - **Should a lit player go dark as soon as it's outside the allowed frames?** The keeper takes the
   allowed frames to say when a dark player is shown. A lit one is nudged until its error is large.
   Give `--jump-frames` the same value as `--allowed-frames` for the stricter reading.
+- **Should a lit player go dark when replies are too slow to measure it?** It stays lit, and the
+  operator isn't told, though the log shows the wide range. With replies of 800 ms, it can stay 20
+  frames off. The alternative is a blackout of a player that may be exactly right.
+- **Do real players start the moment that they're told to play?** The restart allows only for the
+  network's delay. One that starts more than `--jump-frames` late jumps again each time, and stays
+  dark. The alternative is to learn each player's start-up time, or to have an option for it.
+- **Should one slow seek lengthen the next jump without limit?** It does, so after a seek that
+  stalled for 10 s, a player is dark for 15 s more. A limit would bring it back sooner, but a player
+  that's always slower than the limit would never come back.
 
 ## Rules that must always hold
 1. The soundtrack is never moved to suit a projector.
@@ -30,19 +41,22 @@
 - A jump lands half a second ahead, or one and a half times as far as that player's last jump took.
   A player that arrives late or at the wrong frame jumps again. One that never finishes seeking
   stays dark.
-- A pause has no blackout: each player steps to the soundtrack's frame, and holds it.
+- A pause has no blackout: each player steps to the soundtrack's frame, and holds it. If the show
+  resumes before that seek has finished, the player starts late, which may be a large error.
 - A skip blacks out every player at once. So does a move of over 250 ms that wasn't counted as one.
 - A player that plays during a pause, or stops during the show, is treated as a large error.
 - A device that takes over a second, or sends a line that makes no sense, is dropped and tried again
-  every 250 ms. So is a player that's lit or dark against its orders.
+  every 250 ms. So is a player that's lit or dark against its orders. A player's second starts again
+  at each pause, resume, skip or timed restart, and stops while the soundtrack is out of reach.
 - A player is told to go dark and end any nudge as it's dropped, and again when it connects, so
   starting the keeper during a show blinks the dome. The dropped connection stays open until the
   player answers on a new one, so that it gets the orders however late it reads them.
 - A player that takes over a second to give its first answer is still told to go dark, if that
   answer says that it's lit. A device that never answers as a player gets no orders.
 - While the soundtrack is out of reach, players run on at normal speed, lit or dark as they were.
+  A skip or a pause in that time isn't announced, and is corrected like any other error afterward.
 - Stopping the keeper ends any nudge, and leaves the players as they are. It waits up to a second
   for a slow player to take that order.
-- The same address can't be given twice.
+- The same address can't be given twice. Two names for one device aren't noticed.
 - The log is added to once a second. If it can't be written, or 16 MB is waiting, the show goes on
   and the missing rows are counted. So are those that are still unwritten 5 s after a stop.

@@ -59,8 +59,8 @@ close its connection if it restarts.
 - **The soundtrack is left alone.** Its connection carries only questions, and no connection gets an
   order until a reply that starts with `player` has been read. That the reply came from the same
   address, on that connection or late on an earlier one, is only tested.
-- **The command line is obeyed.** Every measurement is judged by the `--fps`, `--allowed-frames` and
-  `--jump-frames` that were given.
+- **The rate and the limits are obeyed.** Every measurement is judged by the `--fps`,
+  `--allowed-frames` and `--jump-frames` that were given.
 - **A player starts dark.** It's told to go dark and to run at normal speed before it's measured.
   After that, its last orders end any nudge, and black it out if it's dropped.
 - **It's shown only when it's close.** That takes a measurement whose whole range is within the
@@ -86,7 +86,10 @@ close its connection if it restarts.
 - The true drift is the drift as the player looked at its position, if the soundtrack ran steadily
   by the keeper's clock until its next reading. A player can slip after that.
 - A skip counts from when the keeper hears of it (see NOTES.md). A change in the soundtrack's count
-  is proved to be taken as a skip. Noticing a move that wasn't counted is only tested.
+  is proved to be taken as a skip, unless the soundtrack was out of reach in between. Then it's
+  proved only that no earlier reply is used. Noticing a move that wasn't counted is only tested.
+- An error that a slow reply could explain isn't certain, so a lit player on a slow link can stay
+  well out of step.
 - They don't say that anything happens in time, or at all: that questions keep being asked, that
   replies are kept, or that a restart comes.
 - They don't rule out a panic, which would stop the keeper. Overflow, and that a reply's time isn't
@@ -95,7 +98,7 @@ close its connection if it restarts.
 ### What's only tested
 
 The words of each order and the fields of each reply, passing readings from the soundtrack's task to
-the players', the timing of a restart, reconnecting, the notices, the log, and that one player's
-trouble doesn't hold up the others. The tests run whole shows against the pretend dome, at several
-rates and limits, with generated mishaps and injected faults. It hasn't been run with real
-projectors.
+the players', the timing of a restart, reconnecting, blacking out a player that's too slow to answer
+in time, the notices, the log, and that one player's trouble doesn't hold up the others. The tests
+run whole shows against the pretend dome, at several rates and limits, with generated mishaps and
+injected faults. It hasn't been run with real projectors.
