@@ -1,16 +1,6 @@
 # Notes
 
 ## Open questions
-- **Which players and which sound system?** SPEC.md names none, so the keeper speaks a small line
-  protocol over TCP. Real equipment needs a bridge to it.
-- **Where does the presenter pause and skip?** The keeper takes it to be at the sound system's own
-  console, and learns of it by asking the soundtrack, every 20 ms. Until it hears of a skip, it acts
-  on earlier replies, and may even show a player. The skip's blackout and jump follow within about
-  20 ms, or two of the soundtrack's round trips if it's slow. To close the gap, the console would
-  have to tell the keeper before it skips.
-- **Should a lit player go dark as soon as it's outside the allowed frames?** The keeper takes the
-  allowed frames to say when a dark player is shown. A lit one is nudged until its error is large.
-  Give `--jump-frames` the same value as `--allowed-frames` for the stricter reading.
 - **Should a lit player go dark when replies are too slow to measure it?** It stays lit, and the
   operator isn't told, though the log shows the wide range. With replies of 800 ms, it can stay 20
   frames off. The alternative is a blackout of a player that may be exactly right.
@@ -32,6 +22,11 @@
 7. Trouble with one player, or with the log, never holds up the other players.
 
 ## Other rules
+- A pause or a skip counts from when the keeper hears of it. It asks the soundtrack every 20 ms, so
+  that takes about 20 ms, or two of the soundtrack's round trips if it's slow. Until then it acts on
+  earlier replies, and may even show a player.
+- The allowed frames say when a dark player is shown. A lit one is nudged until its error is above
+  `--jump-frames`.
 - A lit player is corrected only for the part of its drift that no delay could explain, by 1% of
   speed for each frame. A dark one is steered by the middle of its range. A nudge is sent again
   with each measurement, in case the player missed it.

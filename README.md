@@ -39,8 +39,8 @@ have read its position at any moment between the question and the reply.
 
 ## The protocol
 
-The keeper connects to each device over TCP, and each message is a line. Frame 0 belongs at the
-start of the soundtrack.
+The keeper connects to each device over TCP, and each message is a line. Real equipment needs a
+bridge to this. Frame 0 belongs at the start of the soundtrack.
 
 | To | Line | What the device does |
 |-|-|-|
