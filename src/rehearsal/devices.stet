@@ -29,9 +29,13 @@ pub fn Soundtrack.answer(self, line: Str, now: MonotonicTime) -> Text? {
   "sound {number} {@position_at(now).ms()} {motion} {@skips}\n"
 }
 
+pub type Motion = playing | paused | seeking
+
 pub data Hardware {
   frames_per_second: F64,  // What it really plays at normal speed, which is a little off.
   seek_time: Duration,
+  start_time: Duration = 0s,  // How long it holds its frame after `play`.
+  says_while_starting: Motion = :playing,
 }
 
 pub type Projector {
@@ -42,6 +46,7 @@ pub type Projector {
   frames: F64 = 0.0,  // Where it was at `since`, which is in the future during a seek.
   since: MonotonicTime,
   frame_before_seek: Int = 0,
+  moves_at: MonotonicTime = MonotonicTime.distant_past(),
 }
 
 // It starts up dark, and paused on the first frame.
@@ -54,6 +59,9 @@ pub fn Projector.frame_at(self, now: MonotonicTime) -> Int {
   @frames_at(now).floor().to_int() else panic("a show is finite")
 }
 
+// Whether it has been told to play, and has yet to start.
+pub fn Projector.is_starting(self, now: MonotonicTime) -> Bool { @is_playing and now < @moves_at }
+
 // Moves the picture by this many frames, as a hiccup in the decoder would.
 pub fn Projector.slip(edit self, frames: Int, now: MonotonicTime) {
   @catch_up(now)
@@ -64,16 +72,22 @@ pub fn Projector.slip(edit self, frames: Int, now: MonotonicTime) {
 pub fn Projector.hear(edit self, line: Str, now: MonotonicTime) -> Text? {
   @catch_up(now)
   match line.words().list() {
-    ["where", number] => return "player {number} {@frame_at(now)} {@motion(now)} {@picture()}\n"
+    ["where", number] =>
+      return "player {number} {@frame_at(now)} {@motion(now).name} {@picture()}\n"
     ["dark"] => @is_lit = false
     ["show"] => @is_lit = true
-    ["play"] => @is_playing = true
+    ["play"] => @play()
     ["speed", speed] => @speed = try speed.to_int()
     ["seek", frame] => @seek(try frame.to_int(), now)
     else => {}
   }
 
   none
+}
+
+fn Projector.play(edit self) {
+  if not @is_playing { @moves_at = @since + @hardware.start_time }
+  @is_playing = true
 }
 
 fn Projector.seek(edit self, frame: Int, now: MonotonicTime) {
@@ -83,8 +97,10 @@ fn Projector.seek(edit self, frame: Int, now: MonotonicTime) {
   @since = now + @hardware.seek_time
 }
 
-fn Projector.motion(self, now: MonotonicTime) -> Text {
-  if now < @since { "seeking" } else if @is_playing { "playing" } else { "paused" }
+fn Projector.motion(self, now: MonotonicTime) -> Motion {
+  if now < @since { return :seeking }
+  if @is_starting(now) { return @hardware.says_while_starting }
+  if @is_playing { :playing } else { :paused }
 }
 
 fn Projector.picture(self) -> Text {
@@ -92,8 +108,9 @@ fn Projector.picture(self) -> Text {
 }
 
 fn Projector.frames_at(self, now: MonotonicTime) -> F64 {
-  if not @is_playing or now < @since { return @frames }
-  @frames + (now - @since).float_seconds() * @hardware.frames_per_second * F64(@speed) / 1000.0
+  from = max(@since, @moves_at)
+  if not @is_playing or now < from { return @frames }
+  @frames + (now - from).float_seconds() * @hardware.frames_per_second * F64(@speed) / 1000.0
 }
 
 fn Projector.catch_up(edit self, now: MonotonicTime) {
@@ -110,6 +127,23 @@ test "a projector seeks, waits, and plays at the speed that it's given" {
 
   for order in ["speed 1020", "play"] { _ = projector.hear(order, start + 1s) }
   expect projector.hear("where 3", start + 11.01s) == "player 3 406 playing dark\n"
+}
+
+test "a projector that starts late holds its frame, from the end of any seek" {
+  start = Clock.monotonic()
+  says_while_starting = each(Motion.all)
+  hardware = Hardware {
+    frames_per_second: 30.0,
+    seek_time: 200ms,
+    start_time: 500ms,
+    says_while_starting,
+  }
+
+  var projector = Projector.new(hardware, start)
+  for order in ["seek 100", "play"] { _ = projector.hear(order, start) }
+  expect projector.hear("where 1", start + 690ms)
+    == "player 1 100 {says_while_starting.name} dark\n"
+  expect projector.hear("where 2", start + 1.71s) == "player 2 130 playing dark\n"
 }
 
 test "the soundtrack pauses, and counts its skips" {

@@ -1,6 +1,6 @@
 // A whole pretend dome, and the things that can happen to it. Device 0 is the soundtrack, and the
 // players are numbered from 1.
-import ./devices { Hardware, Projector, Soundtrack }
+import ./devices { Hardware, Motion, Projector, Soundtrack }
 
 const boot_time = 2s
 
@@ -9,11 +9,13 @@ pub type Event =
   | play
   | skip(to: Duration)
   | slip(player: Int, frames: Int)
-  | crash(device: Int)                  // It drops its connections. A player also loses its place.
-  | hang(device: Int, time: Duration)   // It ignores all that it's sent.
-  | lag(device: Int, time: Duration)    // From now on, its replies are this late.
+  | crash(device: Int)  // It drops its connections. A player also loses its place.
+  | hang(device: Int, time: Duration)  // It ignores all that it's sent.
+  | lag(device: Int, time: Duration)  // From now on, its replies are this late.
   | delay(device: Int, time: Duration)  // From now on, it takes this long to get to each question.
-  | garble(device: Int)                 // Its next reply makes no sense.
+  | garble(device: Int)  // Its next reply makes no sense.
+  | seek_in(player: Int, time: Duration)  // From now on, its seeks take this long.
+  | start_in(player: Int, time: Duration, says: Motion)  // It holds this long after each `play`.
 
 pub type Response = reply(line: Text, after: Duration) | nothing | hang_up
 
@@ -33,6 +35,7 @@ pub data Tally {
 
   // The same, at its last reply before that. This leaves out a showing that raced with an event.
   worst_measured: Int = 0,
+  shown_while_starting: Int = 0,
   blackouts: Int = 0,
   orders_to_soundtrack: Int = 0,
 }
@@ -44,6 +47,7 @@ pub type Dome {
   health: List<Health>,
   errors_when_asked: Map<Int, Int> = Map(),  // For each player that's replied since the last event.
   totals: Tally = Tally {},
+  times_shown: List<Int>,
 }
 
 // The players' clocks are up to 0.2% off, and they take from 150 to 350 ms to seek.
@@ -58,7 +62,8 @@ pub fn Dome.new(players: Size, frames_per_second: F64, now: MonotonicTime) -> Do
   })
 
   health = List.filled(players + 1, Health {})
-  Dome { frames_per_second, sound: Soundtrack.new(now), projectors, health }
+  times_shown = List.filled(players, 0)
+  Dome { frames_per_second, sound: Soundtrack.new(now), projectors, health, times_shown }
 }
 
 // Returns false if the event names a device that isn't there.
@@ -79,6 +84,13 @@ pub fn Dome.apply(edit self, event: Event, now: MonotonicTime) -> Bool {
     :lag(device, time) if 0 <= device < @health.size => @health[device].lag = time
     :delay(device, time) if 0 <= device < @health.size => @health[device].delay = time
     :garble(device) if 0 <= device < @health.size => @health[device].will_garble = true
+    :seek_in(player, time) if 1 <= player < @health.size => {
+      @projectors[player - 1].hardware.seek_time = time
+    }
+    :start_in(player, time, says) if 1 <= player < @health.size => {
+      @projectors[player - 1].hardware.start_time = time
+      @projectors[player - 1].hardware.says_while_starting = says
+    }
     else => return false
   }
 
@@ -117,6 +129,9 @@ pub fn Dome.look(self, now: MonotonicTime) -> List<Sighting> {
 // The speed that each player was last given.
 pub fn Dome.speeds(self) -> List<Int> { @projectors.map(projector => projector.speed) }
 
+// How many times each player has been shown.
+pub fn Dome.showings(self) -> List<Int> { @times_shown }
+
 pub fn Dome.tally(self) -> Tally { @totals }
 
 fn Dome.tell_soundtrack(edit self, line: Str, now: MonotonicTime) -> Text? {
@@ -129,6 +144,8 @@ fn Dome.tell_player(edit self, player: Int, line: Str, now: MonotonicTime) -> Te
   error = (@projectors[player - 1].frame_at(now) - @right_frame(now)).abs()
   if line.starts_with("where") { @errors_when_asked[player] = error }
   if line == "show" {
+    @times_shown[player - 1] += 1
+    if @projectors[player - 1].is_starting(now) { @totals.shown_while_starting += 1 }
     @totals.worst_reveal = max(@totals.worst_reveal, error)
     if @errors_when_asked.get(player) is some(measured) {
       @totals.worst_measured = max(@totals.worst_measured, measured)
@@ -152,6 +169,15 @@ test "the dome notices a player that's shown at the wrong frame, and an order to
   expect dome.look(start + 1s) == [Sighting { is_lit: true, frames_ahead: -30 }]
   expect dome.hear(0, "seek 0", start, start + 1s) == :nothing
   expect dome.tally() == Tally { worst_reveal: 30, orders_to_soundtrack: 1 }
+}
+
+test "the dome counts each showing, and notices one that comes before the player has started" {
+  start = Clock.monotonic()
+  var dome = Dome.new(2, 30.0, start)
+  expect dome.apply(:start_in(2, 20ms, :playing), start)
+  for line in ["play", "show", "dark"] { _ = dome.hear(2, line, start, start) }
+  _ = dome.hear(2, "show", start, start + 20ms)
+  expect dome.showings() == [0, 2] and dome.tally().shown_while_starting == 1
 }
 
 test "a player that crashes hangs up until it has booted, and then starts from the first frame" {
