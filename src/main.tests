@@ -3,6 +3,7 @@ import csv
 import sim
 import unix
 import server/scenarios { HostProcess, read_file, run_command, set_disk_fault, start_command, wait }
+import ./rehearsal/devices as pretend { Motion }
 import ./rehearsal/dome { Dome, Event, Tally }
 import ./rehearsal/stage { Stage }
 
@@ -106,6 +107,51 @@ test "a show at another rate is held in step, even hours in" with scenarios {
     happen(:pause)
     wait(1s)
     expect is_in_step() and Stage.tally().worst_reveal <= 2
+  })
+}
+
+// Gives the dome seeks of 80 ms, and players that hold their frames this long after `play`.
+fn fit_out(rate: F64, holds: [Duration], says: Motion = :playing) {
+  Stage.load_film(rate, Clock.monotonic())
+  for index, hold in holds {
+    happen(:seek_in(index + 1, 80ms))
+    happen(:start_in(index + 1, hold, says))
+  }
+}
+
+fn is_all_lit() -> Bool { not lit().has(false) }
+
+fn is_within_allowed() -> Bool { is_all_lit() and frames_ahead().all(off => off.abs() <= 2) }
+
+test "players that start late are shown once, and once more after a skip" with scenarios {
+  with_dome(() => {
+    fit_out(60.0, [130ms, 250ms, 500ms])
+    _ = start_command("{devices} --fps 60")
+    expect soon(5s, is_all_lit) and throughout(19s, is_within_allowed)
+    expect Stage.showings() == [1, 1, 1]
+
+    happen(:skip(10m))
+    wait(2s)
+    expect throughout(2s, is_within_allowed) and Stage.showings() == [2, 2, 2]
+  })
+}
+
+test "players that start late are lit for good after a resume and a crash" with scenarios {
+  with_dome(() => {
+    fit_out(30.0, [5ms, 130ms, 500ms], each(Motion.all))
+    _ = start_command(arguments)
+    expect soon(5s, is_all_lit) and throughout(2s, is_within_allowed)
+
+    happen(:pause)
+    wait(2s)
+    happen(:play)
+    wait(3s)
+    expect throughout(3s, is_all_lit)
+    expect Stage.showings() == [1, 1, 2] and Stage.tally().blackouts == 1
+
+    for player in 1..=players { happen(:crash(player)) }
+    expect soon(2s + 5s, is_all_lit) and throughout(2s, is_within_allowed)  // They boot in 2 s.
+    expect Stage.showings() == [2, 2, 3]
   })
 }
 
