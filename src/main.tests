@@ -155,6 +155,74 @@ test "players that start late are lit for good after a resume and a crash" with 
   })
 }
 
+table Film | rate: F64 {
+  cinema   | 23.976
+  pal      | 25.0
+  ntsc     | 29.97
+  smooth   | 60.0
+}
+
+// How the keeper finds the dome. Only in the first does a player begin with a jump.
+type Opening = behind | in_step | paused
+
+type HoldMs = Int where 0 <= it <= 500
+
+test "however late a player starts, up to the limit, it's lit soon and for good" (
+  film: Film,
+  holds_ms: [HoldMs; players],
+  says: Motion,
+  opening: Opening,
+  skip_after_ms: u8,
+) with scenarios {
+  set_time_limit(120s)
+  with_dome(() => {
+    fit_out(film.rate, [0s, 0s, 0s])
+    for player in 1..=players {
+      if opening is :in_step { meddle(player, "play") }
+      happen(:start_in(player, 1ms * holds_ms[player - 1], says))
+    }
+
+    if opening is :paused { happen(:pause) }
+    _ = start_command("{devices} --fps {film.rate}")
+    expect soon(5s, is_all_lit) and throughout(1s, is_within_allowed)
+    expect Stage.showings() == [1, 1, 1]
+
+    wait(1ms * skip_after_ms)
+    happen(:skip(10m))
+    happen(:play)
+    wait(2s)
+    expect throughout(1s, is_within_allowed) and Stage.showings() == [2, 2, 2]
+
+    happen(:pause)
+    wait(500ms)
+    happen(:play)
+    wait(3s)
+    expect throughout(1s, is_all_lit) and Stage.tally().shown_while_starting == 0
+
+    // The keeper hears of a resume up to 20 ms late, and rounding may move the error by a frame.
+    for index, shown in Stage.showings() {
+      frames_late = F64(holds_ms[index]) * film.rate / 1000.0
+      expect shown is 2 | 3
+      if frames_late < 3.5 { expect shown == 2 }
+      if frames_late > 7.5 { expect shown == 3 }
+    }
+  })
+}
+
+test "a player that starts later than the limit never flashes" (
+  film: Film,
+  extra: [u8; players],
+  says: Motion,
+) with scenarios {
+  set_time_limit(120s)
+  with_dome(() => {
+    fit_out(film.rate, extra.map(steps => 501ms + 4ms * steps), says)
+    _ = start_command("{devices} --fps {film.rate}")
+    wait(8s)
+    expect Stage.tally().blackouts == 0 and Stage.tally().shown_while_starting == 0
+  })
+}
+
 // During a pause a measurement is exact, so each limit can be tried to the frame.
 table Setup | added: Str                            | allowed: Int | large: Int {
   defaults  | ""                                    | 2            | 6
@@ -664,19 +732,21 @@ type Mishap =
   | lag(Device, ms: u8)
   | delay(Device, ms: u8)
   | garble(Device)
+  | start_in(Projector, HoldMs, Motion)
 
 type Story = List<(Mishap, u8)> where it.size <= 12
 
 table event_for(mishap: Mishap) -> Event {
-  :pause                => :pause
-  :play                 => :play
-  :skip(seconds)        => :skip(1s * seconds)
-  :slip(player, frames) => :slip(player, frames)
-  :crash(device)        => :crash(device)
-  :hang(device, time)   => :hang(device, 10ms * time)
-  :lag(device, time)    => :lag(device, 1ms * time)
-  :delay(device, time)  => :delay(device, 1ms * time)
-  :garble(device)       => :garble(device)
+  :pause                      => :pause
+  :play                       => :play
+  :skip(seconds)              => :skip(1s * seconds)
+  :slip(player, frames)       => :slip(player, frames)
+  :crash(device)              => :crash(device)
+  :hang(device, time)         => :hang(device, 10ms * time)
+  :lag(device, time)          => :lag(device, 1ms * time)
+  :delay(device, time)        => :delay(device, 1ms * time)
+  :garble(device)             => :garble(device)
+  :start_in(player, ms, says) => :start_in(player, 1ms * ms, says)
 }
 
 // Each mishap is followed by a wait of up to a second.
@@ -698,5 +768,10 @@ test "whatever happens, the whole picture comes back" (story: Story) with scenar
     wait(14s)
     expect throughout(1s, is_in_step)
     expect Stage.tally().orders_to_soundtrack == 0 and Stage.tally().worst_measured <= 2
+
+    // A slip looks like movement, and a hang may lose the seek that would have ended a start.
+    if story.all(((mishap, _)) => mishap is not :slip(_, _) | :hang(_, _)) {
+      expect Stage.tally().shown_while_starting == 0
+    }
   })
 }
