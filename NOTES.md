@@ -1,12 +1,13 @@
 # Notes
 
 ## Open questions
+- **Is a jump that misses by a little a "small error" under rule 4?** The keeper takes it to be part
+  of the large error that caused the jump, as it does a seek that lands on the wrong frame. So a
+  dark player whose start delay was misjudged jumps once more. A nudge can't meet the time limits:
+  at 30 frames a second, a start that's 200 ms late would take about 6 s more.
 - **Should a lit player go dark when replies are too slow to measure it?** It stays lit, and the
   operator isn't told, though the log shows the wide range. With replies of 800 ms, it can stay 20
   frames off. The alternative is a blackout of a player that may be exactly right.
-- **Do real players start the moment that they're told to play?** The restart allows only for the
-  network's delay. One that starts more than `--jump-frames` late jumps again each time, and stays
-  dark. The alternative is to learn each player's start-up time, or to have an option for it.
 - **Should one slow seek lengthen the next jump without limit?** It does, so after a seek that
   stalled for 10 s, a player is dark for 15 s more. A limit would bring it back sooner, but a player
   that's always slower than the limit would never come back.
@@ -18,8 +19,10 @@
 4. A small error gets only a slight speed change, toward the soundtrack. A large one is blacked out
    before the player jumps.
 5. A slow reply is never mistaken for drift.
-6. A projector that crashes comes back by itself, at the right frame.
+6. A projector that crashes, or is slow to start or seek, comes back by itself, at the right frame.
 7. Trouble with one player, or with the log, never holds up the other players.
+8. After a jump in a playing show, no player is shown before it's been seen to move.
+9. What's learned about a player never comes from a reply to a question asked before a skip.
 
 ## Other rules
 - A pause or a skip counts from when the keeper hears of it. It asks the soundtrack every 20 ms, so
@@ -33,13 +36,20 @@
 - A playing player is shown with one frame to spare, so within 1 when 2 are allowed, since frame
   numbers are rounded down. So at least 1 has to be allowed.
 - A player whose range is too wide to fit in the allowed frames stays dark, and the operator is told.
-- A jump lands half a second ahead, or one and a half times as far as that player's last jump took.
-  A player that arrives late or at the wrong frame jumps again. One that never finishes seeking
-  stays dark.
+- A jump allows for the player's start delay, and for one and a half times as long as its last seek
+  took. It lands at least half a second ahead. A player that arrives late or at the wrong frame
+  jumps again. One that never finishes seeking stays dark.
+- A start delay is timed at each jump, unless replies are too slow, and is learned afresh on each
+  connection. From `play` until it moves, the player is asked about every 20 ms. If the delay has
+  changed and made it miss, it jumps once more, and is nudged if it then misses by a little. It also
+  jumps again if it hasn't moved within 600 ms and a frame.
+- A dark player has to be seen to move after a resume too. That takes a frame, so below about 5
+  frames a second it adds over 250 ms to a prompt player's return.
 - A pause has no blackout: each player steps to the soundtrack's frame, and holds it. If the show
   resumes before that seek has finished, the player starts late, which may be a large error.
 - A skip blacks out every player at once. So does a move of over 250 ms that wasn't counted as one.
-- A player that plays during a pause, or stops during the show, is treated as a large error.
+- A player that plays during a pause, or stops during the show, is treated as a large error. After
+  a resume it has 600 ms and a frame to start, and until then only its drift counts.
 - A device that takes over a second, or sends a line that makes no sense, is dropped and tried again
   every 250 ms. So is a player that's lit or dark against its orders. A player's second starts again
   at each pause, resume, skip or timed restart, and stops while the soundtrack is out of reach.

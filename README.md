@@ -54,6 +54,11 @@ bridge to this. Frame 0 belongs at the start of the soundtrack.
 A player takes its lines in order, and replies only to `where`. It has to start up dark, and to
 close its connection if it restarts.
 
+It may hold its frame for a steady time of **up to 500 ms** after `play`, and answer `playing`,
+`paused` or `seeking` meanwhile. The keeper learns each player's delay at its first jump, and sends
+`play` that much earlier. A player that takes longer, or whose delay keeps changing, may stay dark.
+A resume can't be foreseen, so there a late start is nudged or blacked out like any other error.
+
 ## What's proved
 
 - **The soundtrack is left alone.** Its connection carries only questions, and no connection gets an
@@ -65,20 +70,25 @@ close its connection if it restarts.
   After that, its last orders end any nudge, and black it out if it's dropped.
 - **It's shown only when it's close.** That takes a measurement whose whole range is within the
   allowed frames, with one to spare while the soundtrack plays. One that has a frame to spare, moves
-  as the soundtrack does and isn't partway through a jump is shown.
+  as the soundtrack does and isn't waiting to restart or to move is shown.
+- **It isn't shown before it moves.** Once it's told to play, a player isn't shown in a playing show
+  until it answers `playing` from past the frame that it held, or is sent to seek again. That this
+  is remembered when it's dropped and reconnects is only tested.
 - **A slow reply isn't drift.** Each question is timed before it leaves, and each reply after it
   arrives. The range then holds the true drift however the delays were split, and a lit player that
   was exactly in step gets no blackout, jump or nudge from that measurement.
 - **A reply from before a skip does nothing.** A reply is used only after the soundtrack has answered
   a later question. If that shows a skip, a pause or a resume, no reply to a question asked so far is
   ever used, and any timed restart is called off. Between its first orders and its last, a player is
-  sent only what these rules decide, and each decision once.
+  sent only what these rules decide, and each decision once. Its seeks and its starts are timed only
+  by replies that are used.
 - **A large error is hidden.** One that's certain, or a skip, leaves the player dark, and gets a jump
   unless a seek or a jump is already under way. A skip always gets one. The order to go dark comes
   first. A jump is aimed over half a second ahead, or during a pause at the soundtrack's frame.
 - **A small error is nudged.** It never blacks out a player that's playing or paused along with the
-  soundtrack. While both play, outside a jump, one that's certainly ahead is slowed down and one
-  that's certainly behind is sped up, by 3% at most. Each such measurement sends the order.
+  soundtrack, or that's within its time to start. While both play, outside a jump and its restart,
+  one that's certainly ahead is slowed down and one that's certainly behind is sped up, by 3% at
+  most. Each such measurement sends the order.
 
 ### Where the proofs stop
 
@@ -98,7 +108,7 @@ close its connection if it restarts.
 ### What's only tested
 
 The words of each order and the fields of each reply, passing readings from the soundtrack's task to
-the players', the timing of a restart, reconnecting, blacking out a player that's too slow to answer
+the players', the timing of a restart, learning a start delay, reconnecting, blacking out a player that's too slow to answer
 in time, the notices, the log, and that one player's trouble doesn't hold up the others. The tests
 run whole shows against the pretend dome, at several rates and limits, with generated mishaps and
 injected faults. It hasn't been run with real projectors.

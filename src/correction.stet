@@ -30,7 +30,13 @@ pub type Correction =
   | jump   // Black it out, and send it to the right frame.
 
 // What a measurement says of a player, and what the keeper knew as it was made.
-pub data Situation { drift: Drift, motion: Motion, is_lit: Bool, sound_is_playing: Bool }
+pub data Situation {
+  drift: Drift,
+  motion: Motion,
+  is_lit: Bool,
+  sound_is_playing: Bool,
+  is_starting: Bool = false,  // It has been told to play, and still has time to start.
+}
 
 // Whether the player is playing while the soundtrack plays, or paused while it's paused.
 pub fn Situation.moves_with_sound(self) -> Bool {
@@ -44,6 +50,7 @@ pub fn choose(situation: Situation, limits: Limits) -> Correction {
   // A large error always ends in the dark, and a small one never does.
   claim if is_large { result is :jump | :hide }
   claim if not is_large and situation.moves_with_sound() { result is not :jump | :hide }
+  claim if not is_large and situation.is_starting { result is not :jump | :hide }
 
   // A player that's certainly ahead is slowed down, and one that's certainly behind is sped up.
   claim if not is_large and situation.moves_with_sound() and situation.sound_is_playing {
@@ -65,7 +72,11 @@ pub fn choose(situation: Situation, limits: Limits) -> Correction {
     return if is_far { :hide } else { :wait }
   }
 
-  if is_far or not situation.moves_with_sound() { return :jump }
+  if is_far { return :jump }
+  if not situation.moves_with_sound() {
+    return if situation.is_starting { :wait } else { :jump }
+  }
+
   if not situation.sound_is_playing {
     return if error == 0 { :wait } else { :align }
   }

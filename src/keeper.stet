@@ -4,6 +4,7 @@ import settings
 import tasks
 import ./correction { Limits }
 import ./drift_log
+import ./hold { Hold }
 import ./link { Fault, Link }
 import ./notices
 import ./player { Player, Step }
@@ -90,14 +91,15 @@ fn announce_soundtrack(previous: Reading?, reading: Reading) {
 fn player_name(number: Int) -> Text { "player {number}" }
 
 fn keep_player(number: Int, peer: settings.Peer, limits: Limits) {
+  var hold: Hold? = none  // A player that's dropped as it starts has still to be seen to move.
   link.keep_connected(
     player_name(number),
     peer,
-    (edit connection) => run_session(number, edit connection, limits),
+    (edit connection) => run_session(number, edit connection, limits, edit hold),
   )
 }
 
-fn run_session(number: Int, edit connection: Link, limits: Limits) {
+fn run_session(number: Int, edit connection: Link, limits: Limits, edit hold: Hold?) {
   claim never uses Net.write except [Link.ask, Link.order]
 
   // A mistaken address could be the soundtrack's, so nothing gets an order before it has answered
@@ -143,7 +145,7 @@ fn run_session(number: Int, edit connection: Link, limits: Limits) {
   claim before Link.say_farewell(_, orders, _) { orders.last() == :speed(1000) }
 
   recognize_player(edit connection)
-  drive_player(number, edit connection, limits) catch failure {
+  drive_player(number, edit connection, limits, edit hold) catch failure {
     if not tasks.is_canceled() {
       // Its picture may be frozen, or drifting.
       connection.say_farewell([:dark, :speed(protocol.normal_speed)], drop_time)
@@ -167,7 +169,7 @@ fn recognize_player(edit connection: Link) {
 }
 
 // Returns when the task is canceled.
-fn drive_player(number: Int, edit connection: Link, limits: Limits) {
+fn drive_player(number: Int, edit connection: Link, limits: Limits, edit hold: Hold?) {
   // Each decision is sent before the next is made, and is never sent again.
   claim before Link.order(_, _) {
     Link.order.calls.size
@@ -188,7 +190,7 @@ fn drive_player(number: Int, edit connection: Link, limits: Limits) {
 
   connection.order(player.opening_orders)
   notices.post(player_name(number), "dark")
-  var state = Player.new(limits)
+  var state = Player.new(limits, hold)
   while not tasks.is_canceled() {
     if Sound.get() != state.sound {
       match Sound.get() {
@@ -198,6 +200,7 @@ fn drive_player(number: Int, edit connection: Link, limits: Limits) {
     }
 
     connection.order(state.restart_if_due(Clock.monotonic()))
+    hold = state.hold
     if state.ask(Clock.monotonic()) is some(question) { connection.ask(question) }
     listen(edit connection, edit state)
   }

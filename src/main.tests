@@ -155,6 +155,18 @@ test "players that start late are lit for good after a resume and a crash" with 
   })
 }
 
+test "a player that's dropped as it starts isn't shown before it has moved" with scenarios {
+  with_dome(() => {
+    fit_out(30.0, [500ms])
+    _ = start_command(arguments)
+    expect soon(5s, is_all_lit)
+    happen(:skip(10m))
+    wait(300ms + 20ms * each(0..6))
+    happen(:garble(1))
+    expect soon(5s, is_all_lit) and Stage.tally().shown_while_starting == 0
+  })
+}
+
 table Film | rate: F64 {
   cinema   | 23.976
   pal      | 25.0
@@ -307,6 +319,15 @@ test "a chapter skip is hidden until the players have caught up" with scenarios 
     happen(:skip(each(0s, 20m)))
     expect soon(50ms, () => not lit().has(true))
     expect soon(1s, is_in_step)
+  })
+}
+
+test "a prompt player is back half a second and a few frames after a skip" with scenarios {
+  fit_out(30.0, [0s, 0s, 0s])
+  with_show(_ => {
+    wait(7ms * each(0..6))
+    happen(:skip(60s))
+    expect soon(50ms, () => not lit().has(true)) and soon(650ms, is_in_step)
   })
 }
 

@@ -1,21 +1,21 @@
 // Keeps one player in step. It's told what was heard and when, and returns the orders to send.
 import ./correction { Correction, Limits, Situation }
 import ./drift
+import ./hold { Hold }
+import ./pace { Pace }
 import ./protocol { Motion, Order, Report, Speed, normal_speed }
 import ./questions { Answer, Questions }
 import ./soundtrack { Change, Reading }
 import ./timing
 
-// A jump lands at least this far ahead of the soundtrack.
-const min_lead = 500ms
-
 // These put a player in the state that `Player.new` takes for granted.
 pub const opening_orders: List<Order> = [:dark, :speed(normal_speed)]
 
 type Phase =
-  | following                                   // It should be doing what the soundtrack does.
+  | following  // It should be doing what the soundtrack does.
   | jumping(target: Int, since: MonotonicTime)  // It's seeking to a frame ahead of the soundtrack.
-  | cued(target: Int, one_way: Duration)        // It's there, and waits for its restart.
+  | cued(target: Int, one_way: Duration)  // It's there, and waits for its restart.
+  | restarted(target: Int, arrived: MonotonicTime)  // It has had `play`, and its start is timed.
 
 pub type Player {
   pub readonly limits: Limits,
@@ -23,10 +23,11 @@ pub type Player {
   pub readonly sound: Reading? = none,  // The soundtrack's latest reading.
   pub readonly is_lit: Bool = false,
   pub readonly speed: Speed = normal_speed,
+  pub readonly hold: Hold?,
   phase: Phase = :following,
-  lead: Duration = min_lead,  // How far ahead the next jump lands.
+  pace: Pace = Pace.new(),
+  has_redone_start: Bool = false,  // In this jump. Once is enough for a player that's steady.
 }
-  claim @lead >= 500ms
   claim if @is_lit { @phase is :following }
 
   // A question that has been closed, as all are by a skip, is never open again.
@@ -36,7 +37,8 @@ pub data Measurement { answer: Answer, drift: drift.Drift }
 
 pub data Step { orders: List<Order> = [], measurement: Measurement? = none }
 
-pub fn Player.new(limits: Limits) -> Player { Player { limits } }
+// The hold is what was left of one as an earlier connection to this player ended.
+pub fn Player.new(limits: Limits, hold: Hold? = none) -> Player { Player { limits, hold } }
 
 // Returns the number of the question to send, if one is due.
 pub fn Player.ask(edit self, now: MonotonicTime) -> u64? {
@@ -68,6 +70,10 @@ pub fn Player.follow(edit self, sound: Reading, now: MonotonicTime) -> Step {
   spec right_motion = if sound.is_playing { Motion.playing } else { Motion.paused }
   spec allowed = (old @limits).allowed_frames
   spec large = (old @limits).jump_frames
+  spec has_moved = old @hold is some(Hold { frame: some(held), .. })
+    and result.measurement is some(Measurement { answer, .. })
+    and answer.report.motion is :playing
+    and answer.report.frame > held
 
   // A player is shown only on a measurement that's within the allowed frames.
   claim if result.orders.has(:show) {
@@ -90,12 +96,28 @@ pub fn Player.follow(edit self, sound: Reading, now: MonotonicTime) -> Step {
     }
   }
 
-  // Unless it's partway through a jump, it's shown if it has a frame to spare.
+  // Unless it's waiting to restart or to move, it's shown if it has a frame to spare.
   claim if result.measurement is some(Measurement { answer, drift: off }) {
-    if old @phase is :following and answer.report.motion == right_motion {
-      if -allowed < off.least and off.most < allowed { @is_lit }
+    if old @phase is :following | :restarted(_, _) and answer.report.motion == right_motion {
+      if old @hold is none or not sound.is_playing or has_moved {
+        if -allowed < off.least and off.most < allowed { @is_lit }
+      }
     }
   }
+
+  // In a playing show, one that has been told to play isn't shown until it's past the frame that it
+  // held. That frame is the jump's target, or one that it has given since.
+  claim if result.orders.has(:play) { @hold == Hold { since: now, frame: none } }
+  claim if old @hold is some(held) and sound.is_playing and presenter is none and not has_moved {
+    not result.orders.has(:show) and match @hold {
+      some(still) => still.frame == held.frame
+        or (result.measurement is some(measured) and still.frame == measured.answer.report.frame)
+      none => result.orders.last() is some(:seek(_))
+    }
+  }
+
+  // Nothing is learned about a player without a measurement, and so from before a skip.
+  claim if result.measurement is none { @pace == old @pace }
 
   // A large error leaves it dark, and a small one doesn't black it out.
   claim if result.measurement is some(Measurement { answer, drift: off }) {
@@ -110,6 +132,15 @@ pub fn Player.follow(edit self, sound: Reading, now: MonotonicTime) -> Step {
   claim if result.measurement is some(Measurement { answer, drift: off }) {
     if (off.least > large or off.most < -large) and old @phase is :following {
       answer.report.motion is :seeking or result.orders.last() is some(:seek(_))
+    }
+  }
+
+  // Nor does a small one black out a player that still has time to start, whatever it answers.
+  claim if result.measurement is some(Measurement { answer, drift: off }) {
+    if old @hold is some(held)
+        and answer.exchange.asked <= held.since + 500ms
+        and sound.is_playing {
+      if old @is_lit and off.least <= large and off.most >= -large { @is_lit }
     }
   }
 
@@ -164,7 +195,7 @@ pub fn Player.follow(edit self, sound: Reading, now: MonotonicTime) -> Step {
   claim if presenter is not none {
     result.measurement is none
       and @questions.first_usable() > old @questions.count
-      and @phase is not :cued(_, _)
+      and @phase is not :cued(_, _) | :restarted(_, _)
   }
 
   // A skip is hidden and jumped after. A pause or a resume is followed with no blackout.
@@ -200,10 +231,12 @@ pub fn Player.follow(edit self, sound: Reading, now: MonotonicTime) -> Step {
 
   answer = @questions.release(sound) else return Step {}
   measured = drift.measure(answer.report.frame, answer.exchange, sound, @limits.rate)
+  @hold = if sound.is_playing and @hold is some(held) { held.after_reply(answer) } else { none }
   orders = match @phase {
-    :following => @correct(answer.report, measured, sound, now)
+    :following => @correct(answer, measured, sound, now)
     :jumping(target, since) => @check_jump(answer, target, since, sound, now)
     :cued(_, _) => []
+    :restarted(target, arrived) => @check_start(answer, measured, target, arrived, sound, now)
   }
 
   Step { orders, measurement: Measurement { answer, drift: measured } }
@@ -216,6 +249,7 @@ pub fn Player.lose_soundtrack(edit self) -> List<Order> {
 
   // A skip may be missed meanwhile, so no reply is kept, and no restart.
   claim @questions.first_usable() > old @questions.count and @phase is :following
+  claim @hold == old @hold and @pace == old @pace
 
   @sound = none
   @phase = :following
@@ -233,18 +267,28 @@ pub fn Player.next_due(self) -> MonotonicTime {
 // When a player that has jumped has to be told to play.
 fn Player.restart_time(self) -> MonotonicTime? {
   :cued(target, one_way) = @phase else return none
-  (try @sound).time_of(timing.start_of(target, @limits.rate)) - one_way
+  (try @sound).time_of(timing.start_of(target, @limits.rate)) - one_way - @pace.start_delay
 }
 
 pub fn Player.restart_if_due(edit self, now: MonotonicTime) -> List<Order> {
   claim result.all(order => order is :play) and @is_lit == old @is_lit
 
   // Only a player that's waiting at its target is restarted, and only once.
-  claim if not result.is_empty() { old @phase is :cued(_, _) and @phase is :following }
+  claim if not result.is_empty() { old @phase is :cued(_, _) and @phase is :restarted(_, _) }
 
+  // From then on it has to be seen to leave its target.
+  claim @pace == old @pace
+  claim if result.is_empty() {
+    @hold == old @hold
+  } else {
+    old @phase is :cued(target, _) and @hold == Hold { since: now, frame: target }
+  }
+
+  :cued(target, one_way) = @phase else return []
   due = @restart_time() else return []
   if now < due { return [] }
-  @phase = :following
+  @phase = :restarted(target, now + one_way)
+  @hold = Hold { since: now, frame: target }
   @questions.forget()
   [:play]
 }
@@ -260,13 +304,16 @@ fn Player.follow_presenter(
   match change {
     :skip => @jump(sound, now)
     :pause => @run_at(normal_speed) + [@hold_with(sound)]
-    :resume => [:play]
+    :resume => {
+      @hold = Hold { since: now, frame: none }
+      [:play]
+    }
   }
 }
 
 fn Player.correct(
   edit self,
-  report: Report,
+  answer: Answer,
   measured: drift.Drift,
   sound: Reading,
   now: MonotonicTime,
@@ -275,13 +322,15 @@ fn Player.correct(
 
   situation = Situation {
     drift: measured,
-    motion: report.motion,
+    motion: answer.report.motion,
     is_lit: @is_lit,
     sound_is_playing: sound.is_playing,
+    is_starting: @is_starting(answer),
   }
 
-  is_fit =
-    situation.moves_with_sound() and measured.is_within(@limits.frames_to_show(sound.is_playing))
+  is_fit = @hold is none
+    and situation.moves_with_sound()
+    and measured.is_within(@limits.frames_to_show(sound.is_playing))
   match correction.choose(situation, @limits) {
     :jump => @jump(sound, now)
     :hide => @black_out()
@@ -291,11 +340,18 @@ fn Player.correct(
   }
 }
 
+// Whether it hadn't moved since `play` as it answered, and still had time to.
+fn Player.is_starting(self, answer: Answer) -> Bool {
+  @hold is some(held) and not held.is_overdue(answer.exchange.asked, @limits.rate)
+}
+
 fn Player.jump(edit self, sound: Reading, now: MonotonicTime) -> List<Order> {
+  if @phase is :following { @has_redone_start = false }
   orders = @black_out() + @run_at(normal_speed)
   if not sound.is_playing { return orders + [@hold_with(sound)] }
-  target = timing.frame_at(sound.latest_at(now + @lead), @limits.rate) + 1
+  target = timing.frame_at(sound.latest_at(now + @pace.lead()), @limits.rate) + 1
   @phase = :jumping(target, now)
+  @hold = none
   orders + [:seek(target)]
 }
 
@@ -312,18 +368,52 @@ fn Player.check_jump(
 
   if answer.report.motion is :seeking { return [] }
   one_way = answer.exchange.one_way()
-
-  // The next jump allows half as long again as this one needed.
-  @lead = max(min_lead, (now + one_way - since) * 3 / 2)
+  @pace.time_seek(now + one_way - since)
 
   @phase = :cued(target, one_way)
   is_there = answer.report.motion is :paused and answer.report.frame == target
   if is_there and @restart_time() is some(due) and now <= due { [] } else { @jump(sound, now) }
 }
 
+// Waits for a restarted player to move, and learns from that how early to send its next `play`.
+fn Player.check_start(
+  edit self,
+  answer: Answer,
+  measured: drift.Drift,
+  target: Int,
+  arrived: MonotonicTime,
+  sound: Reading,
+  now: MonotonicTime,
+) -> List<Order> {
+  proved require not @is_lit
+
+  // A slow reply may have held up `play` too, and then the start can't be timed.
+  if measured.could_fit_within(@limits.allowed_frames) {
+    if @is_starting(answer) {
+      @questions.hurry()
+      return []
+    }
+
+    if @hold is not none { return @jump(sound, now) }
+    expected = @pace.start_delay
+    @pace.time_start(arrived, answer.report.frame - target, answer.exchange, @limits.rate)
+
+    // It missed for a reason that's now known, and a nudge would keep it dark for seconds.
+    has_missed = not measured.is_within(@limits.frames_to_show(sound.is_playing))
+    if has_missed and @pace.start_delay != expected and not @has_redone_start {
+      @has_redone_start = true
+      return @jump(sound, now)
+    }
+  }
+
+  @phase = :following
+  @correct(answer, measured, sound, now)
+}
+
 // Holds the frame at which the soundtrack is paused.
 fn Player.hold_with(edit self, sound: Reading) -> Order {
   @phase = :following
+  @hold = none
   :seek(timing.frame_at(sound.position(), @limits.rate))
 }
 

@@ -69,7 +69,8 @@ test "a large error gets a blackout, a jump ahead and a timed restart" {
   expect player.poll(1250, 38, :paused, delay: 30) == []
   expect player.restart_if_due(at(1504)) == []
   expect player.restart_if_due(at(1505)) == [:play]
-  expect player.poll(1530, 38) == [:show]
+  expect player.poll(1530, 38) == []  // It's on the right frame, but hasn't been seen to move.
+  expect player.poll(1570, 39) == [:show]
 }
 
 test "a reply from before the restart isn't taken for a stall" {
@@ -149,6 +150,84 @@ fn cued_player() -> Player {
   expect player.poll(1010, 0, :paused) == [:seek(38)]
   expect player.poll(1130, 38, :paused) == []
   player
+}
+
+fn restarted_player() -> Player {
+  var player = cued_player()
+  expect player.restart_if_due(at(1520)) == [:play]
+  player
+}
+
+test "a player that starts late jumps again, and is told to play that much earlier" {
+  var player = restarted_player()
+  expect player.poll(1530, 38, each(Motion.all)) == []
+  expect player.next_due() <= at(1530)
+
+  // It has played for 40 to 80 ms, so it held its frame for about 160. That's only a small error.
+  expect player.poll(1740, 39) == [:seek(57)]
+  expect player.poll(1860, 57, :paused) == []
+  expect player.restart_if_due(at(2119)) == [] and player.restart_if_due(at(2120)) == [:play]
+  expect player.poll(2270, 57) == []
+  expect player.poll(2330, 58) == [:show]
+}
+
+test "a start that misses by a little is redone once for each jump, and then nudged" {
+  var player = restarted_player()
+  expect player.poll(1740, 39) == [:seek(57)]
+  expect player.poll(1860, 57, :paused) == [] and player.restart_if_due(at(2120)) == [:play]
+  expect player.poll(2180, 58) == [:speed(970)]  // This time it was prompt.
+
+  expect player.follow(playing(3000, 3000, skips: 1), at(3000)).orders == [:speed(1000), :seek(88)]
+  player.exchange(3100, 88, :paused)
+  expect player.follow(playing(3100, 3100, skips: 1), at(3100)).orders == []
+  expect player.restart_if_due(at(3520)) == [:play]
+  player.exchange(3740, 89, :playing)
+  expect player.follow(playing(3740, 3740, skips: 1), at(3740)).orders == [:seek(107)]
+}
+
+test "a player that never starts jumps again, once it has had its time" {
+  var player = restarted_player()
+  motion = each(Motion.all)
+  expect player.poll(2160, 38, motion) == []
+  expect player.poll(2161, 38, motion) == [:seek(67)]
+}
+
+test "a start isn't timed by a prompt player's rounding, a slow reply or one from before a skip" {
+  var prompt = restarted_player(), slow = restarted_player(), skipped = restarted_player()
+  expect prompt.poll(each(1561, 1599), 39) == [:show]
+
+  _ = slow.poll(1520, 38, delay: 240)
+  _ = slow.poll(1780, 39)
+
+  skipped.exchange(1740, 39, :playing)
+  _ = skipped.follow(playing(1750, 60_000, skips: 1), at(1750))
+  expect [prompt, slow, skipped].all(player => player.pace.start_delay == 0s)
+}
+
+test "a player that's starting stays dark, even across a loss of the soundtrack" {
+  var player = restarted_player()
+  expect player.lose_soundtrack() == [] and player.follow(playing(1525, 1525), at(1525)) == Step {}
+  expect player.poll(1530, 38) == []
+  expect player.poll(1650, 41) == [:show]
+}
+
+test "after a resume, a dark player is shown only once it has moved" {
+  var player = dark_player()
+  expect player.follow(paused(20, 20), at(20)).orders == [:seek(0)]
+  expect player.follow(playing(30, 30), at(30)).orders == [:play]
+  expect player.poll(35, 0) == []
+  expect player.poll(150, 3) == [:show]
+}
+
+test "after a resume, a lit player has its time to start from the end of its seek, and no more" {
+  var player = Player.new(Limits { rate: 25, allowed_frames: 2, jump_frames: 100 })
+  _ = player.follow(playing(0, 0), at(0))
+  expect player.poll(10, 0) == [:show]
+  expect player.follow(paused(20, 20), at(20)).orders == [:seek(0)]
+  expect player.follow(playing(30, 30), at(30)).orders == [:play]
+  expect player.poll(300, 0, :seeking) == []
+  expect player.poll(940, 0, :paused) == []
+  expect player.poll(1060, 0, :paused) == [:dark, :seek(40)]
 }
 
 test "a skip calls off a timed restart, counted or not, and so does losing the soundtrack" {

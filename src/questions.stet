@@ -87,6 +87,11 @@ pub fn Questions.release(edit self, sound: Reading) -> Answer? {
 // most of a frame of drift would go unseen.
 fn gap_after(question: u64) -> Duration { 80ms + 1ms * Int(question % 41 * 17 % 41) }
 
+// Makes the next question due now, unless one is open.
+pub fn Questions.hurry(edit self) {
+  if @state is :idle(_) { @state = :idle(MonotonicTime.distant_past()) }
+}
+
 // Gives up on every question so far, and makes a new one due.
 pub fn Questions.forget(edit self) {
   claim @count == old @count and @first_usable() > @count

@@ -1,0 +1,44 @@
+// What has been learned of how long one player takes to seek and to start.
+import ./timing { Exchange, FrameRate }
+
+// A player may hold its frame for this long after `play`.
+pub const max_start_delay = 500ms
+
+// A jump lands at least this far ahead of the soundtrack.
+const min_lead = 500ms
+
+// This covers a seek of 80 ms, the gap between two questions, and a reading of the soundtrack.
+const min_seek_allowance = 220ms
+
+pub type Pace {
+  pub readonly start_delay: Duration = 0s,  // From when `play` arrives until it moves.
+  seek_allowance: Duration = 0s,
+}
+  claim 0s <= @start_delay <= 500ms
+
+pub fn Pace.new() -> Pace { Pace {} }
+
+// How far ahead of the soundtrack the next jump lands.
+pub fn Pace.lead(self) -> Duration {
+  claim result >= 500ms
+
+  max(min_lead, max(min_seek_allowance, @seek_allowance) + @start_delay)
+}
+
+// The next jump allows half as long again as this one needed.
+pub fn Pace.time_seek(edit self, needed: Duration) { @seek_allowance = needed * 3 / 2 }
+
+// Takes in a reply that shows how many whole frames have been played since `play` arrived. That
+// gives only a range, so the delay is kept if it fits, and a prompt player's stays at zero.
+pub fn Pace.time_start(
+  edit self,
+  arrived: MonotonicTime,
+  frames: Int,
+  exchange: Exchange,
+  rate: FrameRate,
+) {
+  least = exchange.asked - arrived - timing.start_of(frames + 1, rate)
+  most = exchange.answered - arrived - timing.start_of(frames, rate)
+  if least <= @start_delay <= most { return }
+  @start_delay = min(max((least + most) / 2, 0s), max_start_delay)
+}
