@@ -235,6 +235,26 @@ test "a player that starts later than the limit never flashes" (
   })
 }
 
+test "a player whose seek stalls is lit soon after the stall" with scenarios {
+  fit_out(30.0, [0s, 0s, 0s])
+  with_show(_ => {
+    happen(:seek_in(1, 10s))
+    happen(:skip(60s))
+    wait(100ms)
+    happen(:seek_in(1, 80ms))
+    expect soon(13.9s, is_in_step)
+  })
+}
+
+test "a player whose every seek takes 4 s comes back, and holds up no other" with scenarios {
+  with_dome(() => {
+    fit_out(30.0, [each(0s, 500ms), 0s, 0s])
+    happen(:seek_in(1, 4s))
+    _ = start_command(arguments)
+    expect soon(1s, () => lit() == [false, true, true]) and soon(19s, is_in_step)
+  })
+}
+
 // During a pause a measurement is exact, so each limit can be tried to the frame.
 table Setup | added: Str                            | allowed: Int | large: Int {
   defaults  | ""                                    | 2            | 6
