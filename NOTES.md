@@ -8,9 +8,6 @@
 - **Should a lit player go dark when replies are too slow to measure it?** It stays lit, and the
   operator isn't told, though the log shows the wide range. With replies of 800 ms, it can stay 20
   frames off. The alternative is a blackout of a player that may be exactly right.
-- **Should one slow seek lengthen the next jump without limit?** It does, so after a seek that
-  stalled for 10 s, a player is dark for 15 s more. A limit would bring it back sooner, but a player
-  that's always slower than the limit would never come back.
 
 ## Rules that must always hold
 1. The soundtrack is never moved to suit a projector.
@@ -39,6 +36,9 @@
 - A jump allows for the player's start delay, and for one and a half times as long as its last seek
   took. It lands at least half a second ahead. A player that arrives late or at the wrong frame
   jumps again. One that never finishes seeking stays dark.
+- A seek gets more than 2.5 s only if the last two both called for it, or the only one so far did.
+  A player that then has over 2.5 s to wait, and would be back sooner by jumping again, does so,
+  once for each jump. So one stall costs under 4 s, but a run of stalls can cost more.
 - A start delay is timed at each jump, unless replies are too slow, and is learned afresh on each
   connection. From `play` until it moves, the player is asked about every 20 ms. If the delay has
   changed and made it miss, it jumps once more, and is nudged if it then misses by a little. It also

@@ -108,7 +108,7 @@ A resume can't be foreseen, so there a late start is nudged or blacked out like 
 ### What's only tested
 
 The words of each order and the fields of each reply, passing readings from the soundtrack's task to
-the players', the timing of a restart, learning a start delay, reconnecting, blacking out a player that's too slow to answer
+the players', the timing of a restart, learning a start delay, coming back after a stalled seek, reconnecting, blacking out a player that's too slow to answer
 in time, the notices, the log, and that one player's trouble doesn't hold up the others. The tests
 run whole shows against the pretend dome, at several rates and limits, with generated mishaps and
 injected faults. It hasn't been run with real projectors.

@@ -10,9 +10,13 @@ const min_lead = 500ms
 // This covers a seek of 80 ms, the gap between two questions, and a reading of the soundtrack.
 const min_seek_allowance = 220ms
 
+// This is enough for a seek of 1.5 s. One that calls for more may only have stalled.
+const max_ordinary_allowance = 2.5s
+
 pub type Pace {
   pub readonly start_delay: Duration = 0s,  // From when `play` arrives until it moves.
   seek_allowance: Duration = 0s,
+  last_called_for: Duration = forever,  // The allowance that the last seek alone would have given.
 }
   claim 0s <= @start_delay <= 500ms
 
@@ -25,8 +29,19 @@ pub fn Pace.lead(self) -> Duration {
   max(min_lead, max(min_seek_allowance, @seek_allowance) + @start_delay)
 }
 
-// The next jump allows half as long again as this one needed.
-pub fn Pace.time_seek(edit self, needed: Duration) { @seek_allowance = needed * 3 / 2 }
+// The next jump allows half as long again as this one needed. A very slow seek is believed only if
+// it's the first, or as far as the one before bears it out.
+pub fn Pace.time_seek(edit self, needed: Duration) {
+  called_for = needed * 3 / 2
+  @seek_allowance = min(called_for, max(max_ordinary_allowance, @last_called_for))
+  @last_called_for = called_for
+}
+
+// Whether a player that has this long to wait for its restart had better jump again. That happens
+// when a stall was believed.
+pub fn Pace.is_needless_wait(self, wait: Duration) -> Bool {
+  wait > max(max_ordinary_allowance, @lead())
+}
 
 // Takes in a reply that shows how many whole frames have been played since `play` arrived. That
 // gives only a range, so the delay is kept if it fits, and a prompt player's stays at zero.

@@ -17,6 +17,10 @@ type Phase =
   | cued(target: Int, one_way: Duration)  // It's there, and waits for its restart.
   | restarted(target: Int, arrived: MonotonicTime)  // It has had `play`, and its start is timed.
 
+// The reasons for which this jump has been redone by choice. Each is allowed once, or an erratic
+// player could go on jumping forever.
+data Redone { for_wait: Bool = false, for_start: Bool = false }
+
 pub type Player {
   pub readonly limits: Limits,
   pub readonly questions: Questions = Questions.new(),
@@ -26,7 +30,7 @@ pub type Player {
   pub readonly hold: Hold?,
   phase: Phase = :following,
   pace: Pace = Pace.new(),
-  has_redone_start: Bool = false,  // In this jump. Once is enough for a player that's steady.
+  redone: Redone = Redone {},
 }
   claim if @is_lit { @phase is :following }
 
@@ -346,7 +350,7 @@ fn Player.is_starting(self, answer: Answer) -> Bool {
 }
 
 fn Player.jump(edit self, sound: Reading, now: MonotonicTime) -> List<Order> {
-  if @phase is :following { @has_redone_start = false }
+  if @phase is :following { @redone = Redone {} }
   orders = @black_out() + @run_at(normal_speed)
   if not sound.is_playing { return orders + [@hold_with(sound)] }
   target = timing.frame_at(sound.latest_at(now + @pace.lead()), @limits.rate) + 1
@@ -355,7 +359,8 @@ fn Player.jump(edit self, sound: Reading, now: MonotonicTime) -> List<Order> {
   orders + [:seek(target)]
 }
 
-// Cues a player that has reached its target in time, and jumps again if it was late or missed.
+// Cues a player that has reached its target in time, and jumps again if it was late or missed, or
+// is far too early.
 fn Player.check_jump(
   edit self,
   answer: Answer,
@@ -372,7 +377,11 @@ fn Player.check_jump(
 
   @phase = :cued(target, one_way)
   is_there = answer.report.motion is :paused and answer.report.frame == target
-  if is_there and @restart_time() is some(due) and now <= due { [] } else { @jump(sound, now) }
+  due = @restart_time() else return @jump(sound, now)
+  if not is_there or now > due { return @jump(sound, now) }
+  if @redone.for_wait or not @pace.is_needless_wait(due - now) { return [] }
+  @redone.for_wait = true
+  @jump(sound, now)
 }
 
 // Waits for a restarted player to move, and learns from that how early to send its next `play`.
@@ -400,8 +409,8 @@ fn Player.check_start(
 
     // It missed for a reason that's now known, and a nudge would keep it dark for seconds.
     has_missed = not measured.is_within(@limits.frames_to_show(sound.is_playing))
-    if has_missed and @pace.start_delay != expected and not @has_redone_start {
-      @has_redone_start = true
+    if has_missed and @pace.start_delay != expected and not @redone.for_start {
+      @redone.for_start = true
       return @jump(sound, now)
     }
   }
