@@ -616,6 +616,27 @@ test "the operator is told of each change, once" with scenarios {
   })
 }
 
+const lit_but_vague = "lit, and replies are too slow to measure it"
+
+test "the operator is told of a lit player that can't be measured, which stays lit" with scenarios {
+  with_show(process => {
+    happen(:lag(1, 800ms))
+    wait(200ms)  // Just one reply is slow.
+    happen(:lag(1, 0s))
+    wait(5s)
+    expect notices_of(process, "player 1") == ["dark", "lit"]
+
+    happen(:lag(1, 800ms))
+    wait(5s)
+    expect notices_of(process, "player 1")[2..] == [lit_but_vague]
+    wait(3s)
+    happen(:lag(1, 0s))
+    wait(1s)
+    expect notices_of(process, "player 1")[2..] == [lit_but_vague, "lit"]
+    expect Stage.tally().blackouts == 0
+  })
+}
+
 test "the show goes on when nobody reads the notices" with scenarios {
   with_show(process => {
     process.close_output()
