@@ -1,6 +1,7 @@
 // These tests run the real main against the rehearsal's pretend dome, on a simulated network.
 import csv
 import sim
+import time as calendar
 import unix
 import server/scenarios { HostProcess, read_file, run_command, set_disk_fault, start_command, wait }
 import ./rehearsal/devices as pretend { Motion }
@@ -646,6 +647,7 @@ test "the show goes on when nobody reads the notices" with scenarios {
 }
 
 data Row {
+  time: Text,
   player: Int,
   frame: Int,
   motion: Text,
@@ -676,6 +678,33 @@ test "each player's drift is logged ten times a second, up to the stop" with sce
     jump = rows.last_where(row => row.orders.starts_with("dark;")) else panic("it jumped")
     expect 19 <= jump.drift_min <= jump.drift_max <= 21
     expect jump.picture == "dark" and jump.orders.contains("seek")
+  })
+}
+
+data Spell { is_soundtrack: Bool, lag: u8, length: u8 }
+type Spells = List<Spell> where it.size <= 4
+
+test "the notices of a lit player say what its log does, however replies slow down" (spells: Spells)
+    with scenarios {
+  set_time_limit(120s)
+  with_show(process => {
+    for spell in spells {
+      happen(:lag(if spell.is_soundtrack { 0 } else { 1 }, 3ms * spell.lag))
+      wait(1s + 10ms * spell.length)
+    }
+
+    var expected: List<Text> = ["dark"], first_wide: Moment? = none
+    for row in stop_and_read_log(process, 1).filter(row => row.picture == "lit") {
+      time = calendar.parse(row.time) else panic("that's a time")
+      is_wide = row.drift_max - row.drift_min > 2  // It couldn't fit within a frame either way.
+      first_wide = if is_wide { first_wide else time } else { none }
+      wide_for = time - (first_wide else time)
+      if wide_for == 2s { return }  // The log's times are rounded, so it could go either way.
+      expected.push(if wide_for > 2s { lit_but_vague } else { "lit" })
+    }
+
+    expected.dedup()
+    expect notices_of(process, "player 1") == expected
   })
 }
 
