@@ -5,9 +5,6 @@
   of the large error that caused the jump, as it does a seek that lands on the wrong frame. So a
   dark player whose start delay was misjudged jumps once more. A nudge can't meet the time limits:
   at 30 frames a second, a start that's 200 ms late would take about 6 s more.
-- **Should a lit player go dark when replies are too slow to measure it?** It stays lit, and the
-  operator isn't told, though the log shows the wide range. With replies of 800 ms, it can stay 20
-  frames off. The alternative is a blackout of a player that may be exactly right.
 
 ## Rules that must always hold
 1. The soundtrack is never moved to suit a projector.
@@ -33,6 +30,8 @@
 - A playing player is shown with one frame to spare, so within 1 when 2 are allowed, since frame
   numbers are rounded down. So at least 1 has to be allowed.
 - A player whose range is too wide to fit in the allowed frames stays dark, and the operator is told.
+  A lit one stays lit. The operator is told at the first such measurement that's 2 s into an
+  unbroken run of them, and again at the next that's narrow enough, as any is during a pause.
 - A jump allows for the player's start delay, and for one and a half times as long as its last seek
   took. It lands at least half a second ahead. A player that arrives late or at the wrong frame
   jumps again. One that never finishes seeking stays dark.

@@ -31,6 +31,8 @@ The keeper prints a line whenever a player or the soundtrack changes. Players ar
 order given. It exits with 0 when stopped, with 1 if rows are missing from the log, and with 2 for a
 wrong command line.
 
+A player that's `lit, and replies are too slow to measure it` may be well out of step, so look at it.
+
     time,player,frame,motion,drift_min,drift_max,round_trip_ms,picture,orders
     2027-01-07T09:45:59.608Z,1,16,playing,0,0,0.2,lit,show
 

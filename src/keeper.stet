@@ -10,6 +10,7 @@ import ./notices
 import ./player { Player, Step }
 import ./protocol
 import ./soundtrack { Reading }
+import ./status { Status }
 import ./timing { Exchange }
 
 // This is how late the keeper may learn of a pause or a skip, so it's less than a typical frame.
@@ -190,11 +191,11 @@ fn drive_player(number: Int, edit connection: Link, limits: Limits, edit hold: H
 
   connection.order(player.opening_orders)
   notices.post(player_name(number), "dark")
-  var state = Player.new(limits, hold)
+  var state = Player.new(limits, hold), player_status = Status.new()
   while not tasks.is_canceled() {
     if Sound.get() != state.sound {
       match Sound.get() {
-        some(sound) => follow_reading(number, connection, edit state, sound)
+        some(sound) => follow_reading(number, connection, edit state, edit player_status, sound)
         none => connection.order(state.lose_soundtrack())
       }
     }
@@ -206,7 +207,13 @@ fn drive_player(number: Int, edit connection: Link, limits: Limits, edit hold: H
   }
 }
 
-fn follow_reading(number: Int, connection: Link, edit state: Player, sound: Reading) {
+fn follow_reading(
+  number: Int,
+  connection: Link,
+  edit state: Player,
+  edit player_status: Status,
+  sound: Reading,
+) {
   // No order that `follow` gives is left out.
   claim if succeeds {
     last Player.follow returned step and Link.order(orders: step.orders) returned _
@@ -221,26 +228,18 @@ fn follow_reading(number: Int, connection: Link, edit state: Player, sound: Read
   }
 
   connection.order(step.orders)
-  report_step(number, state, step)
+  report_step(number, state, edit player_status, step)
 }
 
-fn report_step(number: Int, state: Player, step: Step) {
+fn report_step(number: Int, state: Player, edit player_status: Status, step: Step) {
   if step == Step {} { return }
   if step.measurement is some(measured) {
     drift_log.record(number, measured, state.is_lit, step.orders)
   }
 
-  is_vague = step.measurement is some(measured)
-    and not measured.drift.could_fit_within(
-      state.limits.frames_to_show(measured.answer.report.motion is :playing)
-    )
-  notices.post(player_name(number), describe_picture(state.is_lit, is_vague))
-}
-
-table describe_picture(is_lit: Bool, is_vague: Bool) -> Str {
-  true  | _     => "lit"
-  false | false => "dark"
-  false | true  => "dark, and replies are too slow to measure it"
+  if player_status.describe(state, step, Clock.monotonic()) is some(words) {
+    notices.post(player_name(number), words)
+  }
 }
 
 // Waits for a reply, for news of the soundtrack, or until something is due.
