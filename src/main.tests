@@ -1,9 +1,12 @@
 // These tests run the real main against the rehearsal's pretend dome, on a simulated network.
 import csv
+import io
 import sim
 import time as calendar
 import unix
-import server/scenarios { HostProcess, read_file, run_command, set_disk_fault, start_command, wait }
+import server/scenarios {
+  HostProcess, main_host, read_file, run_command, set_disk_fault, start_command, wait,
+}
 import ./rehearsal/devices as pretend { Motion }
 import ./rehearsal/dome { Dome, Event, Tally }
 import ./rehearsal/stage { Stage }
@@ -764,6 +767,22 @@ test "a disk that has hung doesn't hold up the show" with scenarios {
     expect soon(4s, is_in_step)
     set_disk_fault(:ok)
     expect stop_and_read_log(process, 2).size >= 50
+  })
+}
+
+test "a log that's locked is reported as stuck, and loses no row" with scenarios {
+  with_show(process => {
+    lock = main_host().run_function(() => io.lock("drift.csv") catch e { panic("{e}") })
+    wait(10s)
+    expect notices_of(process, "log") == ["being written", "stuck, and rows are waiting"]
+
+    _ = take lock
+    wait(1s)
+    expect notices_of(process, "log")[2..] == ["being written"]
+
+    // At 30 frames a second, its rows are at most 5 frames apart.
+    frames = stop_and_read_log(process, 1).filter(row => row.picture == "lit").map(row => row.frame)
+    expect frames.size >= 100 and (every at in 1..frames.size { frames[at] - frames[at - 1] <= 5 })
   })
 }
 
