@@ -772,17 +772,52 @@ test "a disk that has hung doesn't hold up the show" with scenarios {
 
 test "a log that's locked is reported as stuck, and loses no row" with scenarios {
   with_show(process => {
-    lock = main_host().run_function(() => io.lock("drift.csv") catch e { panic("{e}") })
-    wait(10s)
+    block_log(:locked_file, 10s)
     expect notices_of(process, "log") == ["being written", "stuck, and rows are waiting"]
 
-    _ = take lock
     wait(1s)
     expect notices_of(process, "log")[2..] == ["being written"]
 
     // At 30 frames a second, its rows are at most 5 frames apart.
     frames = stop_and_read_log(process, 1).filter(row => row.picture == "lit").map(row => row.frame)
     expect frames.size >= 100 and (every at in 1..frames.size { frames[at] - frames[at - 1] <= 5 })
+  })
+}
+
+type Blockage = locked_file | hung_disk
+
+fn block_log(blockage: Blockage, time: Duration) {
+  match blockage {
+    :locked_file => {
+      _lock = main_host().run_function(() => io.lock("drift.csv") catch e { panic("{e}") })
+      wait(time)
+    }
+    :hung_disk => {
+      set_disk_fault(:stalled("drift.csv"))
+      wait(time)
+      set_disk_fault(:ok)
+    }
+  }
+}
+
+type Blockages = List<(Blockage, Bool)> where 1 <= it.size <= 2
+
+test "each write that takes 5 s is reported, whatever holds it up, and no other" (
+  blockages: Blockages,
+) with scenarios {
+  set_time_limit(120s)
+  with_show(process => {
+    var expected: List<Text> = ["being written"]
+    for (blockage, is_long) in blockages {
+      // A write begins within a second of the blockage.
+      block_log(blockage, if is_long { 6.1s } else { 4.9s })
+      if is_long { expected.push("stuck, and rows are waiting") }
+      expect notices_of(process, "log") == expected
+
+      wait(500ms)
+      if is_long { expected.push("being written") }
+      expect notices_of(process, "log") == expected
+    }
   })
 }
 
