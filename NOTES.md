@@ -64,3 +64,4 @@
 - The same address can't be given twice. Two names for one device aren't noticed.
 - The log is added to once a second. If it can't be written, or 16 MB is waiting, the show goes on
   and the missing rows are counted. So are those that are still unwritten 5 s after a stop.
+- A write to the log that has taken 5 s is reported as stuck, and is still waited for.

@@ -10,6 +10,7 @@ import ./protocol { Order }
 
 const header = "time,player,frame,motion,drift_min,drift_max,round_trip_ms,picture,orders\n"
 const write_interval = 1s
+const stuck_after = 5s
 
 pub shared port Rows = Backlog { add, drain }
 
@@ -47,8 +48,9 @@ fn write_rows(path: Path) -> Int {
 
   // A file call would otherwise stop every task until the disk answered. A write may take any time
   // during the show, but is given up on 5 s after a stop.
-  as_cleanup(
-    () => cores.without_blocking(() => io.append_lines(path, batch.text, header))
+  tasks.cancel_when(
+    () => as_cleanup(() => cores.without_blocking(() => io.append_lines(path, batch.text, header))),
+    report_if_stuck,
   ) catch failure {
     notices.post("log", "can't be written: {failure}")
     return batch.lines + batch.dropped
@@ -59,4 +61,10 @@ fn write_rows(path: Path) -> Int {
     if batch.dropped > 0 { "rows were dropped, as the disk is too slow" } else { "being written" },
   )
   batch.dropped
+}
+
+// Runs beside a write. It returns only once it's canceled, since returning would cancel the write.
+fn report_if_stuck() {
+  if tasks.sleep(stuck_after) is :woke { notices.post("log", "stuck, and rows are waiting") }
+  _ = tasks.sleep(forever)
 }

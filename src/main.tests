@@ -821,6 +821,18 @@ test "each write that takes 5 s is reported, whatever holds it up, and no other"
   })
 }
 
+test "a write that's stuck is still waited for, however long it takes and past a stop"
+    with scenarios {
+  with_show(process => {
+    lock = main_host().run_function(() => io.lock("drift.csv") catch e { panic("{e}") })
+    wait(each(0s, 2s, 15s))
+    process.signal(:term)
+    wait(4s)
+    _ = take lock
+    expect process.wait_for_exit(1s) == 0
+  })
+}
+
 test "stopping with the disk still hung reports the rows that are missing" with scenarios {
   with_show(process => {
     set_disk_fault(:stalled("drift.csv"))
