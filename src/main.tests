@@ -5,7 +5,7 @@ import sim
 import time as calendar
 import unix
 import server/scenarios {
-  HostProcess, main_host, read_file, run_command, set_disk_fault, start_command, wait,
+  HostProcess, heal_network, main_host, read_file, run_command, set_disk_fault, start_command, wait,
 }
 import ./rehearsal/devices as pretend { Motion }
 import ./rehearsal/dome { Dome, Event, Tally }
@@ -481,6 +481,22 @@ test "a player that hangs holds up no other, and comes back" with scenarios {
     wait(1s)
     expect lit()[1..] == [true, true] and frames_ahead()[1..].all(off => off.abs() <= 1)
     expect soon(6s, is_in_step)
+  })
+}
+
+test "connecting to a player that's switched off is given up after a second, and tried again"
+    with scenarios {
+  with_dome(() => {
+    main_host().block_port(main_host(), 7002)
+    process = start_command(arguments)
+    wait(990ms)
+    expect notices_of(process, "player 2") == [] and lit() == [true, false, true]
+    wait(30ms)
+    expect notices_of(process, "player 2") == ["out of reach: the peer timed out"]
+
+    wait(each(0s, 700ms, 4s))
+    heal_network()
+    expect soon(3s, is_in_step)
   })
 }
 
