@@ -878,6 +878,19 @@ test "a wrong command line is refused" with scenarios {
   })
 }
 
+test "a refused command line prints nothing but its complaint" with scenarios {
+  with_dome(() => {
+    (added, complaint) = each(
+      ("--player 127.0.0.1:7001", "--fps"),
+      ("--fps 30", "--player"),
+      ("--player 127.0.0.1:7001 --fps 60 --allowed-frames 7", "--jump-frames"),
+      ("--player 127.0.0.1:7000 --fps 60", "twice"),
+    )
+    result = run_command("--soundtrack 127.0.0.1:7000 {added}")
+    expect result.exit_code == 2 and result.stdout == "" and result.stderr.contains(complaint)
+  })
+}
+
 test "the picture comes back after faults in the network, the disk and the keeper" with scenarios {
   set_time_limit(120s)
   with_show(process => {
