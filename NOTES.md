@@ -5,6 +5,8 @@
   of the large error that caused the jump, as it does a seek that lands on the wrong frame. So a
   dark player whose start delay was misjudged jumps once more. A nudge can't meet the time limits:
   at 30 frames a second, a start that's 200 ms late would take about 6 s more.
+- **Which limit gives way below about 5 frames a second?** Seeing a player move takes a whole frame,
+  which there is over the 250 ms that a prompt player may lose. The keeper waits for the frame.
 
 ## Rules that must always hold
 1. The soundtrack is never moved to suit a projector.
@@ -42,8 +44,10 @@
   connection. From `play` until it moves, the player is asked about every 20 ms. If the delay has
   changed and made it miss, it jumps once more, and is nudged if it then misses by a little. It also
   jumps again if it hasn't moved within 600 ms and a frame.
-- A dark player has to be seen to move after a resume too. That takes a frame, so below about 5
-  frames a second it adds over 250 ms to a prompt player's return.
+- A late starter that was lit with no jump, as when the keeper starts during a show, needs two jumps
+  at its first skip. With seeks of 80 ms, that's just within 2 s.
+- A dark player has to be seen to move after a resume too. One that the keeper hasn't told to play
+  is taken at its word when it answers `playing`.
 - A pause has no blackout: each player steps to the soundtrack's frame, and holds it. If the show
   resumes before that seek has finished, the player starts late, which may be a large error.
 - A skip blacks out every player at once. So does a move of over 250 ms that wasn't counted as one.

@@ -29,9 +29,12 @@ rehearsal, and `look` to see where the players really are. Ctrl-C stops the keep
 
 The keeper prints a line whenever a player or the soundtrack changes. Players are numbered in the
 order given. It exits with 0 when stopped, with 1 if rows are missing from the log, and with 2 for a
-wrong command line.
+wrong command line. Two notices call for a look:
 
-A player that's `lit, and replies are too slow to measure it` may be well out of step, so look at it.
+- `lit, and replies are too slow to measure it`: that player may be well out of step.
+- `log: stuck, and rows are waiting`: a write has taken 5 s, perhaps because the file is locked.
+
+The log looks like this:
 
     time,player,frame,motion,drift_min,drift_max,round_trip_ms,picture,orders
     2027-01-07T09:45:59.608Z,1,16,playing,0,0,0.2,lit,show
@@ -74,8 +77,8 @@ A resume can't be foreseen, so there a late start is nudged or blacked out like 
   allowed frames, with one to spare while the soundtrack plays. One that has a frame to spare, moves
   as the soundtrack does and isn't waiting to restart or to move is shown.
 - **It isn't shown before it moves.** Once it's told to play, a player isn't shown in a playing show
-  until it answers `playing` from past the frame that it held, or is sent to seek again. That this
-  is remembered when it's dropped and reconnects is only tested.
+  until it answers `playing` from past the frame that it held, is sent to seek again, or is
+  measured during a pause. That this is remembered when it's dropped and reconnects is only tested.
 - **A slow reply isn't drift.** Each question is timed before it leaves, and each reply after it
   arrives. The range then holds the true drift however the delays were split, and a lit player that
   was exactly in step gets no blackout, jump or nudge from that measurement.
@@ -110,7 +113,8 @@ A resume can't be foreseen, so there a late start is nudged or blacked out like 
 ### What's only tested
 
 The words of each order and the fields of each reply, passing readings from the soundtrack's task to
-the players', the timing of a restart, learning a start delay, coming back after a stalled seek, reconnecting, blacking out a player that's too slow to answer
-in time, the notices, the log, and that one player's trouble doesn't hold up the others. The tests
-run whole shows against the pretend dome, at several rates and limits, with generated mishaps and
-injected faults. It hasn't been run with real projectors.
+the players', the timing of a restart, learning a start delay, how long a player has to start, coming
+back after a stalled seek, connecting and reconnecting, blacking out a player that's too slow to
+answer in time, the notices, the log, and that one player's trouble doesn't hold up the others. The
+tests run whole shows against the pretend dome, at several rates and limits, with generated mishaps
+and injected faults. It hasn't been run with real projectors.
