@@ -39,7 +39,9 @@
   jumps again. One that never finishes seeking stays dark.
 - A seek gets more than 2.5 s only if the last two both called for it, or the only one so far did.
   A player that then has over 2.5 s to wait, and would be back sooner by jumping again, does so,
-  once for each jump. So one stall costs under 4 s, but a run of stalls can cost more.
+  once for each jump. So one stall costs under 4 s, but a run of stalls can cost more. A first seek
+  of under 2 s can pass for an ordinary one, and learning a start delay then comes on top of its
+  wait, which can take the total a little over 4 s.
 - A start delay is timed at each jump, unless replies are too slow, and is learned afresh on each
   connection. From `play` until it moves, the player is asked about every 20 ms. If the delay has
   changed and made it miss, it jumps once more, and is nudged if it then misses by a little. It also

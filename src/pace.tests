@@ -51,6 +51,7 @@ type StartMs = Int where 0 <= it <= 500
 type OrdinaryMs = Int where 0 <= it <= 1500
 type SeekMs = Int where 0 <= it <= 30_000
 type StallMs = Int where 2000 <= it <= 120_000
+type ShortStallMs = Int where 400 <= it < 2000
 type History = List<OrdinaryMs> where it.size <= 3
 
 fn bench_after(start_ms: Int, history: [OrdinaryMs]) -> Bench {
@@ -71,6 +72,18 @@ test "a player is lit within 4 s of a stall, however long, and whatever came bef
   stall_count = if is_stalled_twice and not history.is_empty() { 2 } else { 1 }
   stalls = List.filled(stall_count, Int(stall_ms))
   expect bench.skip(stalls + List.filled(9, 80), stalls.sum() + 4000) is not none
+}
+
+// A first seek of under 2 s can't be told from an ordinary one, so it isn't cut short.
+test "a short stall costs under 4 s too, besides learning a start delay" (
+  start_ms: StartMs,
+  stall_ms: ShortStallMs,
+) {
+  var prompt = Bench.new(0), learned = bench_after(start_ms, [80]), unknown = Bench.new(start_ms)
+  seeks = [Int(stall_ms)] + List.filled(9, 80)
+  expect prompt.skip(seeks, stall_ms + 4000) is not none
+  expect learned.skip(seeks, stall_ms + 4000) is not none
+  expect unknown.skip(seeks, stall_ms + 4300) is not none
 }
 
 test "a player whose every other seek stalls is lit within 4 s of the first" (stall_ms: StallMs) {
