@@ -1,16 +1,11 @@
 # Notes
 
 ## Open questions
-- **Is a jump that misses by a little a "small error" under rule 4?** The keeper takes it to be part
-  of the large error that caused the jump, as it does a seek that lands on the wrong frame. So a
-  dark player whose start delay was misjudged jumps once more. A nudge can't meet the time limits:
-  at 30 frames a second, a start that's 200 ms late would take about 6 s more.
-- **Which limit gives way below about 5 frames a second?** Seeing a player move takes a whole frame,
-  which there is over the 250 ms that a prompt player may lose. The keeper waits for the frame.
+None.
 
 ## Rules that must always hold
 1. The soundtrack is never moved to suit a projector.
-2. A player stays dark until it's measured within the allowed number of frames.
+2. A player stays dark until it's measured within the allowed frames of its clip's right frame.
 3. Replies to questions asked before a chapter skip never cause a correction.
 4. A small error gets only a slight speed change, toward the soundtrack. A large one is blacked out
    before the player jumps.
@@ -19,8 +14,16 @@
 7. Trouble with one player, or with the log, never holds up the other players.
 8. After a jump in a playing show, no player is shown before it's been seen to move.
 9. What's learned about a player never comes from a reply to a question asked before a skip.
+10. No player is shown during a gap, or told to seek to a frame that's in no clip.
+11. A player that isn't ready never delays another's start or blackout.
+12. A lit player is blacked out before either it or the soundtrack passes its clip's last frame, as
+    far as the measurements tell, even if the soundtrack is out of reach by then.
 
 ## Other rules
+- A jump that misses by a little is part of the large error that caused it, and not rule 4's small
+  error. So a dark player whose start delay was misjudged jumps once more.
+- Seeing a player move takes a whole frame. The keeper waits for it, even below about 5 frames a
+  second, where that's over the 250 ms that a prompt player may lose.
 - A pause or a skip counts from when the keeper hears of it. It asks the soundtrack every 20 ms, so
   that takes about 20 ms, or two of the soundtrack's round trips if it's slow. Until then it acts on
   earlier replies, and may even show a player.
@@ -71,3 +74,13 @@
 - The log is added to once a second. If it can't be written, or 16 MB is waiting, the show goes on
   and the missing rows are counted. So are those that are still unwritten 5 s after a stop.
 - A write to the log that has taken 5 s is reported as stuck, and is still waited for.
+
+### With a running order
+- In a gap a player waits in the dark at the next clip's first frame, or the first clip's once all
+  are over. It isn't sent there again unless it moves. It may first be run, to learn its start delay.
+- A waiting player gets a timed restart. One that was connected for the last 5 s of a playing gap is
+  lit within 250 ms of the start, given the default limits, quick seeks and replies, and 24 to 60
+  frames a second. With too little time to get ready, it comes back as after a skip.
+- With prompt replies, the blackout at a clip's end is at most 150 ms early.
+- A jump that would land past a clip's end isn't made, and the player waits for the next clip.
+- A pause in a gap, or any skip, calls off a start that was due.
