@@ -1,4 +1,4 @@
-// dome-keeper --soundtrack HOST:PORT --player HOST:PORT... --fps RATE
+// dome-keeper --soundtrack HOST:PORT --player HOST:PORT... --fps RATE [--clips FILE]
 import cli
 import io
 import net
@@ -12,6 +12,7 @@ import ./keeper
 import ./link { Link }
 import ./notices { Board, Notices }
 import ./player { Player }
+import ./running_order { Refusal, RunningOrder }
 import ./timing { FrameRate }
 
 // The log gets 5 s for its last write, and there has to be time after that to report a failure.
@@ -19,13 +20,17 @@ const stop_time = 6s
 
 // Holds a planetarium's video players in step with the soundtrack, until it's stopped.
 data Options {
-  soundtrack: settings.Peer,   // the sound system
-  players: Players,            // a video player: give this once for each
-  fps: FrameRate,              // the film's frames a second, such as 30 or 29.97
+  soundtrack: settings.Peer,  // the sound system
+  players: Players,  // a video player: give this once for each
+  fps: FrameRate,  // the film's frames a second, such as 30 or 29.97
   allowed_frames: Frames = 2,  // show a player once it's within this many frames
-  jump_frames: Frames = 6,     // black out and jump a player that's off by more than this
-  log: cli.File?,              // the CSV file to add each player's drift to (default drift.csv)
-} where allowed_frames <= jump_frames, "--allowed-frames is above --jump-frames"
+  jump_frames: Frames = 6,  // black out and jump a player that's off by more than this
+  log: cli.File?,  // the CSV file to add each player's drift to (default drift.csv)
+  clips: cli.File?,  // the running order, with a line such as `trailer 1:30 0 899` for each clip
+  check: Bool,  // list the clips and exit
+}
+  where allowed_frames <= jump_frames, "--allowed-frames is above --jump-frames",
+    clips is not none or not check, "--check needs --clips"
 
 Options is cli.Cli { players as "--player HOST:PORT", fps as "--fps RATE" }
 
@@ -57,6 +62,11 @@ fn repeated_address(peers: [settings.Peer]) -> Text? {
   none
 }
 
+fn read_running_order(file: cli.File, rate: FrameRate) -> RunningOrder {
+  // Only a comment may hold more than ASCII, and its encoding doesn't matter.
+  running_order.parse(io.read(file.path()).utf8_lossy(), rate)
+}
+
 // Runs until it's canceled, and returns the number of rows that the log is missing.
 fn run(options: Options) -> Int {
   limits = Limits {
@@ -79,6 +89,25 @@ fn main() -> u8 {
   options = cli.read<Options>("dome-keeper") catch e { return cli.report(e) }
   if repeated_address([options.soundtrack] + options.players) is some(address) {
     return cli.report(cli.invalid("dome-keeper", "{address} is given twice"))
+  }
+
+  if options.clips is some(file) {
+    order = read_running_order(file, options.fps) catch failure {
+      return match failure {
+        io.Error(cause) => io.report(2, "dome-keeper: {cause}")
+        Refusal(:no_clips) => io.report(2, "dome-keeper: {file}: it has no clips")
+        Refusal(:wrong_line(number, mistake)) =>
+          io.report(2, "dome-keeper: {file}: line {number}: {mistake.message}")
+      }
+    }
+
+    if options.check {
+      io.write_stdout(order.listing(options.fps)) catch e {
+        return io.report(1, "dome-keeper: {e}")
+      }
+
+      return 0
+    }
   }
 
   (lost_rows, _) = sockets.until_signal([:int, :term, :hup], stop_time, () => run(options))

@@ -6,6 +6,7 @@ import time as calendar
 import unix
 import server/scenarios {
   HostProcess, heal_network, main_host, read_file, run_command, set_disk_fault, start_command, wait,
+  write_file,
 }
 import ./rehearsal/devices as pretend { Motion }
 import ./rehearsal/dome { Dome, Event, Tally }
@@ -959,5 +960,74 @@ test "whatever happens, the whole picture comes back" (story: Story) with scenar
     if story.all(((mishap, _)) => mishap is not :slip(_, _) | :hang(_, _)) {
       expect Stage.tally().shown_while_starting == 0
     }
+  })
+}
+
+test "--check lists the clips, with no connection and no log" with scenarios {
+  (rate, file, listing) = each(
+    (
+      "30",
+      "# Evening show\r\n\r\ntrailer 1:30 0 899\r\nmain\t2:05.5   1000\t45999\r\ncredits-2 27:05.50 900 999",
+      """
+        trailer: 1:30.000 to 2:00.000, frames 0 to 899
+        main: 2:05.500 to 27:05.500, frames 1000 to 45999
+        credits-2: 27:05.500 to 27:08.834, frames 900 to 999
+
+        """,
+    ),
+    (
+      "29.97",
+      "logo 0:00 0 899\nflash 0:30.031 0 0\nfilm 59:59.9 500 108391\n",
+      """
+        logo: 0:00.000 to 0:30.031, frames 0 to 899
+        flash: 0:30.031 to 0:30.065, frames 0 to 0
+        film: 59:59.900 to 119:59.900, frames 500 to 108391
+
+        """,
+    ),
+  )
+  with_dome(() => {
+    meddle(1, "show")  // A keeper that connected would black it out.
+    write_file("show.txt", file)
+    result = run_command("{devices} --fps {rate} --clips show.txt --check")
+    expect result.exit_code == 0 and result.stdout == listing and result.stderr == ""
+    expect lit()[0] and read_file("drift.csv") is none
+  })
+}
+
+test "a running order that's wrong is refused before connecting, naming the file" with scenarios {
+  (rate, file, complaint) = each(
+    (
+      "29.97",
+      "# The logo ends a little after 0:30.030\nlogo 0:00 0 899\nflash 0:30.030 0 0\n",
+      "line 3",
+    ),
+    ("30", "trailer 1:30 0 899\nmain 2:05 1000 999\ncredits 1:00 0 9\n", "line 2"),
+    ("30", "trailer 1:30 0 899\n\n\nmain 2:60 1000 45999\n", "line 4"),
+    ("60", "logo 0:00 0 59\nmain 0:10 100 699\nlogo 5:00 0 59\n", "line 3"),
+    ("30", "# Nothing tonight\n\n", "no clips"),
+  )
+  with_dome(() => {
+    meddle(1, "show")
+    write_file("show.txt", file)
+    result = run_command("{devices} --fps {rate} --clips show.txt {each("", "--check")}")
+    expect result.exit_code == 2 and result.stdout == ""
+    expect result.stderr.contains("show.txt") and result.stderr.contains(complaint)
+    expect lit()[0] and read_file("drift.csv") is none
+  })
+}
+
+test "a running order that's missing is refused, and so is --check without one" with scenarios {
+  with_dome(() => {
+    (added, complaint) = each(("--clips show.txt", "show.txt"), ("--check", "--clips"))
+    result = run_command("{arguments} {added}")
+    expect result.exit_code == 2 and result.stdout == "" and result.stderr.contains(complaint)
+  })
+}
+
+test "a comment in the running order may be in any encoding" with scenarios {
+  with_dome(() => {
+    write_file("show.txt", concat(["# Caf", [0xe9], "\nlogo 0:00 0 59\n"]))
+    expect run_command("{arguments} --clips show.txt --check").exit_code == 0
   })
 }

@@ -1,0 +1,27 @@
+// Which of the players' frames belong to a stretch of the soundtrack.
+import ./timing { FrameRate }
+
+pub data Clip {
+  start: Duration,  // Where it begins in the soundtrack.
+  first: u32,
+  last: u32?,  // Only the whole film has none.
+} where first <= (last else first)
+
+// The first position in the soundtrack that's past its last frame.
+pub fn Clip.end(self, rate: FrameRate) -> Duration? { @start_of(Int(try @last) + 1, rate) }
+
+// The position in the soundtrack at which this frame begins.
+pub fn Clip.start_of(self, frame: Int, rate: FrameRate) -> Duration {
+  @start + timing.start_of(frame - @first, rate)
+}
+
+// The frame that belongs at this position. Outside the clip, it's counted on as if there were more.
+pub fn Clip.frame_at(self, position: Duration, rate: FrameRate) -> Int {
+  @first + timing.frame_at(position - @start, rate)
+}
+
+pub fn Clip.ends_before(self, frame: Int) -> Bool { @last is some(last) and last < frame }
+
+pub fn Clip.is_over_at(self, position: Duration, rate: FrameRate) -> Bool {
+  @ends_before(@frame_at(position, rate))
+}
