@@ -10,6 +10,7 @@ pub type Event =
   | skip(to: Duration)
   | slip(player: Int, frames: Int)
   | crash(device: Int)  // It drops its connections. A player also loses its place.
+  | switch_off(device: Int, time: Duration)  // The same, and it's back after this long.
   | hang(device: Int, time: Duration)  // It ignores all that it's sent.
   | lag(device: Int, time: Duration)  // From now on, its replies are this late.
   | delay(device: Int, time: Duration)  // From now on, it takes this long to get to each question.
@@ -40,6 +41,9 @@ pub data Tally {
   orders_to_soundtrack: Int = 0,
 }
 
+// A line that a player was given, and how things really stood just before.
+pub data Heard { player: Int, line: Text, position: Duration, frame: Int, was_lit: Bool }
+
 pub type Dome {
   frames_per_second: F64,
   sound: Soundtrack,
@@ -48,6 +52,7 @@ pub type Dome {
   errors_when_asked: Map<Int, Int> = Map(),  // For each player that's replied since the last event.
   totals: Tally = Tally {},
   times_shown: List<Int>,
+  recording: List<Heard>? = none,
 }
 
 // The players' clocks are up to 0.2% off, and they take from 150 to 350 ms to seek.
@@ -74,8 +79,9 @@ pub fn Dome.apply(edit self, event: Event, now: MonotonicTime) -> Bool {
     :play => @sound.set_playing(true, now)
     :skip(position) => @sound.skip_to(position, now)
     :slip(player, frames) if 1 <= player < @health.size => @projectors[player - 1].slip(frames, now)
-    :crash(device) if 0 <= device < @health.size => {
-      @health[device].down_until = now + boot_time
+    :crash(device) => return @apply(:switch_off(device, boot_time), now)
+    :switch_off(device, time) if 0 <= device < @health.size => {
+      @health[device].down_until = now + time
       if device > 0 {
         @projectors[device - 1] = Projector.new(@projectors[device - 1].hardware, now)
       }
@@ -134,6 +140,17 @@ pub fn Dome.showings(self) -> List<Int> { @times_shown }
 
 pub fn Dome.tally(self) -> Tally { @totals }
 
+// The dome knows of no clips. A test that has some judges the keeper by these.
+pub fn Dome.position(self, now: MonotonicTime) -> Duration { @sound.position_at(now) }
+
+pub fn Dome.frames(self, now: MonotonicTime) -> List<Int> {
+  @projectors.map(projector => projector.frame_at(now))
+}
+
+pub fn Dome.start_recording(edit self) { @recording = List<Heard>() }
+
+pub fn Dome.recorded(self) -> List<Heard> { @recording else [] }
+
 fn Dome.tell_soundtrack(edit self, line: Str, now: MonotonicTime) -> Text? {
   reply = @sound.answer(line, now)
   if reply is none { @totals.orders_to_soundtrack += 1 }
@@ -152,7 +169,18 @@ fn Dome.tell_player(edit self, player: Int, line: Str, now: MonotonicTime) -> Te
     }
   }
 
+  position = @position(now)
   edit projector = @projectors[player - 1]
+  if edit @recording is some(heard) {
+    heard.push(Heard {
+      player,
+      line,
+      position,
+      frame: projector.frame_at(now),
+      was_lit: projector.is_lit,
+    })
+  }
+
   if line == "dark" and projector.is_lit { @totals.blackouts += 1 }
   projector.hear(line, now)
 }
@@ -187,4 +215,17 @@ test "a player that crashes hangs up until it has booted, and then starts from t
   expect dome.apply(:crash(1), start + 1s) and not dome.apply(:crash(2), start + 1s)
   expect dome.hear(1, "where 1", start + 2s, start + 4s) == :hang_up
   expect dome.hear(1, "where 1", start + 3s, start + 4s) == :reply("player 1 0 paused dark\n", 0s)
+}
+
+test "a player that's switched off is back after its time, and a recording has what it heard" {
+  start = Clock.monotonic()
+  var dome = Dome.new(1, 30.0, start)
+  dome.start_recording()
+  expect dome.apply(:switch_off(1, 10s), start)
+  expect dome.hear(1, "show", start + 9s, start + 9s) == :hang_up
+  for line in ["seek 7", "show"] { _ = dome.hear(1, line, start + 10s, start + 10s) }
+  _ = dome.hear(1, "dark", start + 10s, start + 11s)
+  expect dome.frames(start + 11s) == [7] and dome.recorded().size == 3
+  expect dome.recorded()[2]
+    == Heard { player: 1, line: "dark", position: 11s, frame: 7, was_lit: true }
 }
