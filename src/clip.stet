@@ -7,6 +7,8 @@ pub data Clip {
   last: u32?,  // Only the whole film has none.
 } where first <= (last else first)
 
+pub fn Clip.whole_film() -> Clip { Clip { start: 0s, first: 0, last: none } }
+
 // The first position in the soundtrack that's past its last frame.
 pub fn Clip.end(self, rate: FrameRate) -> Duration? { @start_of(Int(try @last) + 1, rate) }
 

@@ -9,9 +9,10 @@ import ./link { Fault, Link }
 import ./notices
 import ./player { Player, Step }
 import ./protocol
+import ./running_order { RunningOrder }
 import ./soundtrack { Reading }
 import ./status { Status }
-import ./timing { Exchange }
+import ./timing { Exchange, FrameRate }
 
 // This is how late the keeper may learn of a pause or a skip, so it's less than a typical frame.
 const soundtrack_interval = 20ms
@@ -33,28 +34,33 @@ fn Latest.set(edit self, reading: Reading?) {
 }
 
 // Keeps the players in step until it's canceled.
-pub fn run(sound_system: settings.Peer, players: [settings.Peer], limits: Limits) {
+pub fn run(
+  sound_system: settings.Peer,
+  players: [settings.Peer],
+  limits: Limits,
+  order: RunningOrder,
+) {
   with Sound = Latest {} {
     _ = tasks.all(
-      () => watch_soundtrack(sound_system),
+      () => watch_soundtrack(sound_system, order, limits.rate),
       () => tasks.each_index(players.size, index => keep_player(index + 1, players[index], limits)),
     )
   }
 }
 
-fn watch_soundtrack(peer: settings.Peer) {
+fn watch_soundtrack(peer: settings.Peer, order: RunningOrder, rate: FrameRate) {
   // The soundtrack is never moved: all that it's sent is questions.
   claim never uses Net.write except [Link.ask]
 
   link.keep_connected("soundtrack", peer, (edit connection) => {
-    poll_soundtrack(edit connection) catch failure {
+    poll_soundtrack(edit connection, order, rate) catch failure {
       Sound.set(none)
       fail failure
     }
   })
 }
 
-fn poll_soundtrack(edit connection: Link) {
+fn poll_soundtrack(edit connection: Link, order: RunningOrder, rate: FrameRate) {
   claim before Sound.set(latest) { last read_soundtrack returned reading and latest == reading }
 
   var question: u64 = 0
@@ -62,6 +68,7 @@ fn poll_soundtrack(edit connection: Link) {
     question += 1
     reading = read_soundtrack(edit connection, question)
     announce_soundtrack(Sound.get(), reading)
+    if order.describe(reading.position(), rate) is some(words) { notices.post("clip", words) }
     Sound.set(reading)
     if tasks.sleep(soundtrack_interval - reading.exchange.round_trip()) is not :woke { return }
   }

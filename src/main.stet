@@ -68,7 +68,7 @@ fn read_running_order(file: cli.File, rate: FrameRate) -> RunningOrder {
 }
 
 // Runs until it's canceled, and returns the number of rows that the log is missing.
-fn run(options: Options) -> Int {
+fn run(options: Options, order: RunningOrder) -> Int {
   limits = Limits {
     rate: options.fps,
     allowed_frames: options.allowed_frames,
@@ -78,7 +78,7 @@ fn run(options: Options) -> Int {
   with Notices = Board.new(), Rows = Backlog {} {
     (lost_rows, _, _) = tasks.all(
       () => drift_log.write_until_canceled(options.log?.path() else "drift.csv"),
-      () => keeper.run(options.soundtrack, options.players, limits),
+      () => keeper.run(options.soundtrack, options.players, limits, order),
       notices.print_until_canceled,
     )
     lost_rows
@@ -91,6 +91,7 @@ fn main() -> u8 {
     return cli.report(cli.invalid("dome-keeper", "{address} is given twice"))
   }
 
+  var order = RunningOrder.whole_film()
   if options.clips is some(file) {
     order = read_running_order(file, options.fps) catch failure {
       return match failure {
@@ -100,17 +101,14 @@ fn main() -> u8 {
           io.report(2, "dome-keeper: {file}: line {number}: {mistake.message}")
       }
     }
-
-    if options.check {
-      io.write_stdout(order.listing(options.fps)) catch e {
-        return io.report(1, "dome-keeper: {e}")
-      }
-
-      return 0
-    }
   }
 
-  (lost_rows, _) = sockets.until_signal([:int, :term, :hup], stop_time, () => run(options))
+  if options.check {
+    io.write_stdout(order.listing(options.fps)) catch e { return io.report(1, "dome-keeper: {e}") }
+    return 0
+  }
+
+  (lost_rows, _) = sockets.until_signal([:int, :term, :hup], stop_time, () => run(options, order))
   if lost_rows > 0 {
     return io.report(1, "dome-keeper: rows missing from the log: {lost_rows}")
   }

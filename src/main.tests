@@ -1031,3 +1031,32 @@ test "a comment in the running order may be in any encoding" with scenarios {
     expect run_command("{arguments} --clips show.txt --check").exit_code == 0
   })
 }
+
+const evening = "trailer 0:08 300 419\nmain 0:20 1000 1599\n"
+
+fn position() -> Duration { Stage.position(Clock.monotonic()) }
+
+// Waits until the soundtrack has played up to this position.
+fn play_to(goal: Duration) { wait(goal - position()) }
+
+test "the operator is told where the show is, once for each change" with scenarios {
+  with_dome(() => {
+    write_file("show.txt", evening)
+    happen(:skip(7s))
+    process = start_command("{arguments} --clips show.txt")
+    play_to(12.1s)
+    happen(:pause)
+    happen(:crash(0))
+    wait(3s)
+    happen(:skip(39.9s))
+    wait(100ms)
+    happen(:play)
+    wait(1s)
+    expect notices_of(process, "clip")
+      == ["waiting for trailer", "in trailer", "waiting for main", "in main", "all are over"]
+  })
+}
+
+test "nothing is said of clips without a running order" with scenarios {
+  with_show(process => { expect notices_of(process, "clip") == [] })
+}

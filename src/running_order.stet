@@ -5,8 +5,28 @@ import ./timing { FrameRate }
 const blanks = ascii_set(" \t")
 const name_chars = ascii_set_where(c => c is 'a'..='z' | 'A'..='Z' | '0'..='9' | '-')
 
-pub type RunningOrder { pub readonly clips: List<Clip>, names: List<Text> }
+// Every player's task has one, so the lists are shared.
+pub type RunningOrder { pub readonly clips: Frozen<List<Clip>>, names: Frozen<List<Text>> }
   claim @clips.size > 0
+
+// With no file, the show is one clip that has no name and no end.
+pub fn RunningOrder.whole_film() -> RunningOrder {
+  RunningOrder { clips: Frozen.of([Clip.whole_film()]), names: Frozen.of([]) }
+}
+
+// The index of the clip that's on at this position, or else of the next. It's past the last clip
+// once all are over.
+pub fn RunningOrder.index_at(self, position: Duration, rate: FrameRate) -> Size {
+  @clips.partition_point(clip => clip.is_over_at(position, rate))
+}
+
+// What the operator is told of this position, or none for the whole film.
+pub fn RunningOrder.describe(self, position: Duration, rate: FrameRate) -> Text? {
+  index = @index_at(position, rate)
+  clip = @clips.get(index) else return "all are over"
+  name = try @names.get(index)
+  if position < clip.start { "waiting for {name}" } else { "in {name}" }
+}
 
 // The limits are those of the protocol, in which a position and a frame each have 32 bits.
 pub table Mistake | message: LogLine {
@@ -36,7 +56,7 @@ pub fn parse(text: Str, rate: FrameRate) -> RunningOrder {
   }
 
   if clips.is_empty() { fail Refusal.no_clips }
-  RunningOrder { clips, names: names.keys() }
+  RunningOrder { clips: Frozen.of(clips), names: Frozen.of(names.keys()) }
 }
 
 fn parse_clip(fields: [Str]) -> Clip {

@@ -65,3 +65,19 @@ test "the longest clip, at the latest start and the lowest rate, is listed" {
   expect parse("a 71582:47.295 0 4294967295", 1).listing(1)
     == "a: 71582:47.295 to 71654371:03.295, frames 0 to 4294967295\n"
 }
+
+fn place(position: Duration) -> Text? {
+  parse("logo 0:01 0 899\nflash 0:31.031 0 0\nfilm 0:31.065 7 7", 29.97).describe(position, 29.97)
+}
+
+// The logo ends at 31.030030… s.
+test place {
+  0s           => "waiting for logo"
+  999ms        => "waiting for logo"
+  1s           => "in logo"
+  31_030_030us => "in logo"
+  31_030_031us => "waiting for flash"
+  31.031s      => "in flash"
+  31.065s      => "in film"
+  31.099s      => "all are over"
+}
