@@ -27,3 +27,9 @@ pub fn Clip.ends_before(self, frame: Int) -> Bool { @last is some(last) and last
 pub fn Clip.is_over_at(self, position: Duration, rate: FrameRate) -> Bool {
   @ends_before(@frame_at(position, rate))
 }
+
+pub fn Clip.is_on_at(self, position: Duration, rate: FrameRate) -> Bool {
+  @start <= position and not @is_over_at(position, rate)
+}
+
+pub fn Clip.has_frame(self, frame: Int) -> Bool { @first <= frame and not @ends_before(frame) }

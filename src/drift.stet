@@ -1,6 +1,7 @@
 // Measures how far a player is from the soundtrack.
+import ./clip { Clip }
 import ./soundtrack { Reading }
-import ./timing { Exchange, FrameRate, frame_at }
+import ./timing { Exchange, FrameRate }
 
 // How many frames a player is ahead of the soundtrack, or behind it if negative. Replies take time,
 // so all that's known is a range, which a slower reply makes wider.
@@ -23,17 +24,26 @@ pub spec fn Truth.position(self, sound: Reading) -> Duration {
 }
 
 // Compares the frame that a player gave in an exchange with a reading of the soundtrack.
-pub fn measure(frame: u32, exchange: Exchange, sound: Reading, rate: FrameRate) -> Drift {
+pub fn measure(
+  frame: u32,
+  exchange: Exchange,
+  sound: Reading,
+  rate: FrameRate,
+  clip: Clip = Clip.whole_film(),
+) -> Drift {
   // A slow reply is never mistaken for drift: the range holds the true drift, whatever it was.
   claim every truth: Truth {
     if truth.fits(exchange, sound) {
-      result.least <= frame - frame_at(truth.position(sound), rate) <= result.most
+      result.least <= frame - clip.frame_at(truth.position(sound), rate) <= result.most
     }
   }
 
   earliest = sound.earliest_at(exchange.asked)
   latest = sound.latest_at(exchange.answered)
-  Drift { least: Int(frame) - frame_at(latest, rate), most: Int(frame) - frame_at(earliest, rate) }
+  Drift {
+    least: Int(frame) - clip.frame_at(latest, rate),
+    most: Int(frame) - clip.frame_at(earliest, rate),
+  }
 }
 
 // Whether the player is within this many frames, however the delays were split.

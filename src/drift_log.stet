@@ -22,8 +22,8 @@ pub fn record(player: Int, measured: Measurement, is_lit: Bool, orders: [Order])
     "{player}",
     "{report.frame}",
     report.motion.name,
-    "{measured.drift.least}",
-    "{measured.drift.most}",
+    if measured.drift is some(off) { "{off.least}" } else { "" },
+    if measured.drift is some(off) { "{off.most}" } else { "" },
     (measured.answer.exchange.round_trip().float_seconds() * 1000.0).to_fixed(1),
     if is_lit { "lit" } else { "dark" },
     orders.map(order => copy protocol.order_line(order).trim()).join("; "),

@@ -43,7 +43,10 @@ pub fn run(
   with Sound = Latest {} {
     _ = tasks.all(
       () => watch_soundtrack(sound_system, order, limits.rate),
-      () => tasks.each_index(players.size, index => keep_player(index + 1, players[index], limits)),
+      () => tasks.each_index(
+        players.size,
+        index => keep_player(index + 1, players[index], limits, order),
+      ),
     )
   }
 }
@@ -98,16 +101,22 @@ fn announce_soundtrack(previous: Reading?, reading: Reading) {
 
 fn player_name(number: Int) -> Text { "player {number}" }
 
-fn keep_player(number: Int, peer: settings.Peer, limits: Limits) {
+fn keep_player(number: Int, peer: settings.Peer, limits: Limits, order: RunningOrder) {
   var hold: Hold? = none  // A player that's dropped as it starts has still to be seen to move.
   link.keep_connected(
     player_name(number),
     peer,
-    (edit connection) => run_session(number, edit connection, limits, edit hold),
+    (edit connection) => run_session(number, edit connection, limits, order, edit hold),
   )
 }
 
-fn run_session(number: Int, edit connection: Link, limits: Limits, edit hold: Hold?) {
+fn run_session(
+  number: Int,
+  edit connection: Link,
+  limits: Limits,
+  order: RunningOrder,
+  edit hold: Hold?,
+) {
   claim never uses Net.write except [Link.ask, Link.order]
 
   // A mistaken address could be the soundtrack's, so nothing gets an order before it has answered
@@ -153,7 +162,7 @@ fn run_session(number: Int, edit connection: Link, limits: Limits, edit hold: Ho
   claim before Link.say_farewell(_, orders, _) { orders.last() == :speed(1000) }
 
   recognize_player(edit connection)
-  drive_player(number, edit connection, limits, edit hold) catch failure {
+  drive_player(number, edit connection, limits, order, edit hold) catch failure {
     if not tasks.is_canceled() {
       // Its picture may be frozen, or drifting.
       connection.say_farewell([:dark, :speed(protocol.normal_speed)], drop_time)
@@ -177,7 +186,13 @@ fn recognize_player(edit connection: Link) {
 }
 
 // Returns when the task is canceled.
-fn drive_player(number: Int, edit connection: Link, limits: Limits, edit hold: Hold?) {
+fn drive_player(
+  number: Int,
+  edit connection: Link,
+  limits: Limits,
+  order: RunningOrder,
+  edit hold: Hold?,
+) {
   // Each decision is sent before the next is made, and is never sent again.
   claim before Link.order(_, _) {
     Link.order.calls.size
@@ -198,7 +213,7 @@ fn drive_player(number: Int, edit connection: Link, limits: Limits, edit hold: H
 
   connection.order(player.opening_orders)
   notices.post(player_name(number), "dark")
-  var state = Player.new(limits, hold), player_status = Status.new()
+  var state = Player.new(limits, hold, order), player_status = Status.new()
   while not tasks.is_canceled() {
     if Sound.get() != state.sound {
       match Sound.get() {

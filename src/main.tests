@@ -9,7 +9,7 @@ import server/scenarios {
   write_file,
 }
 import ./rehearsal/devices as pretend { Motion }
-import ./rehearsal/dome { Dome, Event, Tally }
+import ./rehearsal/dome { Dome, Event, Heard, Tally }
 import ./rehearsal/stage { Stage }
 
 const players = 3
@@ -1032,7 +1032,81 @@ test "a comment in the running order may be in any encoding" with scenarios {
   })
 }
 
-const evening = "trailer 0:08 300 419\nmain 0:20 1000 1599\n"
+// The tests' own idea of a clip, which shares no code with the keeper's.
+data Reel { name: Text, start_ms: Int, first: Int, last: Int }
+
+data Show { rate: F64, reels: List<Reel> }
+
+const evening = Show {
+  rate: 30.0,
+  reels: [
+    Reel { name: "trailer", start_ms: 8000, first: 300, last: 419 },
+    Reel { name: "main", start_ms: 20_000, first: 1000, last: 1599 },
+  ],
+}
+
+fn Show.file(self) -> Text {
+  @reels
+    .map(reel => {
+      seconds = (reel.start_ms / 1000 % 60).zero_pad(2)
+      start = "{reel.start_ms / 60_000}:{seconds}.{(reel.start_ms % 1000).zero_pad(3)}"
+      "{reel.name} {start} {reel.first} {reel.last}\n"
+    })
+    .join("")
+}
+
+// It's none in a gap.
+fn Show.right_frame(self, position: Duration) -> Int? {
+  for reel in @reels {
+    played = (position - 1ms * reel.start_ms).float_seconds() * @rate
+    frame = reel.first + (played.floor().to_int() else panic("a show is finite"))
+    if reel.first <= frame <= reel.last { return frame }
+  }
+
+  none
+}
+
+fn Show.has_frame(self, frame: Int) -> Bool { @reels.any(reel => reel.first <= frame <= reel.last) }
+
+fn Show.is_close(self, frame: Int, position: Duration) -> Bool {
+  @right_frame(position) is some(right) and (frame - right).abs() <= 2
+}
+
+fn Show.is_up(self) -> Bool {
+  is_all_lit() and frames().all(frame => @is_close(frame, position()))
+}
+
+fn frames() -> List<Int> { Stage.frames(Clock.monotonic()) }
+
+fn Dome.heard_where(self, prefix: Str) -> List<Heard> {
+  @recorded().filter(heard => heard.line.starts_with(prefix))
+}
+
+fn heard(prefix: Str) -> List<Heard> { Stage.heard_where(prefix) }
+
+fn seek_targets() -> List<Int> { heard("seek").filter_map(seek => seek.line[5..].to_int()) }
+
+fn is_waiting_at(frame: Int) -> Bool { not lit().has(true) and frames().all(at => at == frame) }
+
+// Starts the keeper with the soundtrack at this position. Whatever the scene does, no player may be
+// shown in a gap or outside the allowed frames, nor sent to a frame that's in no clip.
+fn with_clips(
+  show: Show,
+  from: Duration,
+  scene: fn(HostProcess),
+  holds: [Duration] = [0s, 130ms, 500ms],
+) {
+  with_dome(() => {
+    fit_out(show.rate, holds)
+    Stage.start_recording()
+    happen(:skip(from))
+    write_file("show.txt", show.file())
+    scene(start_command("{devices} --fps {show.rate} --clips show.txt"))
+    expect heard("show").filter(shown => not show.is_close(shown.frame, shown.position)) == []
+    expect seek_targets().filter(target => not show.has_frame(target)) == []
+    expect Stage.tally().orders_to_soundtrack == 0 and Stage.tally().shown_while_starting == 0
+  })
+}
 
 fn position() -> Duration { Stage.position(Clock.monotonic()) }
 
@@ -1041,7 +1115,7 @@ fn play_to(goal: Duration) { wait(goal - position()) }
 
 test "the operator is told where the show is, once for each change" with scenarios {
   with_dome(() => {
-    write_file("show.txt", evening)
+    write_file("show.txt", evening.file())
     happen(:skip(7s))
     process = start_command("{arguments} --clips show.txt")
     play_to(12.1s)
@@ -1059,4 +1133,84 @@ test "the operator is told where the show is, once for each change" with scenari
 
 test "nothing is said of clips without a running order" with scenarios {
   with_show(process => { expect notices_of(process, "clip") == [] })
+}
+
+const prompt = [0s, 0s, 0s]
+
+test "a player waits at a clip's first frame, and is started on time" with scenarios {
+  with_clips(evening, 6s, holds: prompt, process => {
+    play_to(7.9s)
+    expect is_waiting_at(300)
+    play_to(8.25s)
+    expect throughout(1s, () => evening.is_up()) and seek_targets() == [300, 300, 300]
+    expect notices_of(process, "player 1") == ["dark", "dark, and ready", "dark", "lit"]
+  })
+}
+
+test "a skip to a gap calls off a start, and a skip to a clip brings every player back"
+    with scenarios {
+  with_clips(evening, 19s, _ => {
+    play_to(25s)
+    expect evening.is_up()
+    happen(:skip(15s))
+    expect soon(50ms, () => not lit().has(true))
+    play_to(19s)
+    expect is_waiting_at(1000)
+
+    shown = Stage.showings()
+    play_to(19.8s)
+    expect heard("play").last() is some(Heard { player: 3, frame: 1000, .. })
+    happen(:skip(2s))
+    play_to(6s)
+    expect throughout(1s, () => is_waiting_at(300)) and Stage.showings() == shown
+
+    happen(:skip(35s))
+    wait(2s)
+    expect evening.is_up()
+  })
+}
+
+test "a pause in a gap calls off a start, and a pause in a clip holds the picture" with scenarios {
+  with_clips(evening, 8s, _ => {
+    play_to(19.8s)
+    shown = Stage.showings()
+    happen(:pause)
+    expect throughout(3s, () => is_waiting_at(1000)) and Stage.showings() == shown
+    happen(:play)
+    wait(3s)
+    expect evening.is_up() and Stage.showings() == shown.map(times => times + 1)
+
+    play_to(30s)
+    happen(:pause)
+    expect throughout(2s, is_all_lit) and frames() == [1300, 1300, 1300]
+    expect Stage.showings() == shown.map(times => times + 1)
+  })
+}
+
+test "a jump that would land past the end isn't made" with scenarios {
+  with_clips(evening, 19s, _ => {
+    play_to(25s)
+    shown = Stage.showings()
+    happen(:skip(11.8s))
+    expect soon(200ms, () => is_waiting_at(1000))
+    play_to(20s)
+    expect Stage.showings() == shown and soon(250ms, () => evening.is_up())
+  })
+}
+
+test "a waiting player isn't sent to its frame again unless it moves" with scenarios {
+  with_clips(evening, 41s, process => {
+    wait(1s)
+    for event in [Event.pause, :skip(50s), :play, :garble(1), :garble(0), :skip(7s), :skip(45s)] {
+      happen(event)
+      wait(400ms)
+    }
+
+    expect is_waiting_at(300) and seek_targets() == [300, 300, 300]
+    happen(:slip(1, 1))
+    meddle(2, "play")
+    wait(1s)
+    expect is_waiting_at(300) and heard("seek")[3..].map(seek => seek.player).sorted() == [1, 2]
+    expect notices_of(process, "player 3") == ["dark", "dark, and ready"]
+  })
 }

@@ -1,10 +1,14 @@
 // Keeps one player in step. It's told what was heard and when, and returns the orders to send.
+part waiting
+
+import ./clip { Clip }
 import ./correction { Correction, Limits, Situation }
 import ./drift
 import ./hold { Hold }
 import ./pace { Pace }
 import ./protocol { Motion, Order, Report, Speed, normal_speed }
 import ./questions { Answer, Questions }
+import ./running_order { RunningOrder }
 import ./soundtrack { Change, Reading }
 import ./timing
 
@@ -16,6 +20,8 @@ type Phase =
   | jumping(target: Int, since: MonotonicTime)  // It's seeking to a frame ahead of the soundtrack.
   | cued(target: Int, one_way: Duration)  // It's there, and waits for its restart.
   | restarted(target: Int, arrived: MonotonicTime)  // It has had `play`, and its start is timed.
+  | parking(Parking)  // It should be at the frame where it waits for a clip, or on its way there.
+  | ready(frame: Int, one_way: Duration)  // It has been seen there, and waits for the clip's start.
 
 // The reasons for which this jump has been redone by choice. Each is allowed once, or an erratic
 // player could go on jumping forever.
@@ -23,11 +29,14 @@ data Redone { for_wait: Bool = false, for_start: Bool = false }
 
 pub type Player {
   pub readonly limits: Limits,
+  pub readonly order: RunningOrder,
   pub readonly questions: Questions = Questions.new(),
   pub readonly sound: Reading? = none,  // The soundtrack's latest reading.
   pub readonly is_lit: Bool = false,
   pub readonly speed: Speed = normal_speed,
   pub readonly hold: Hold?,
+  // It's ahead of the soundtrack's once the player has given up on that clip.
+  clip_index: Size = 0,
   phase: Phase = :following,
   pace: Pace = Pace.new(),
   redone: Redone = Redone {},
@@ -37,12 +46,18 @@ pub type Player {
   // A question that has been closed, as all are by a skip, is never open again.
   claim every method { @questions.first_usable() >= (old @questions).first_usable() }
 
-pub data Measurement { answer: Answer, drift: drift.Drift }
+pub data Measurement { answer: Answer, drift: drift.Drift? }  // There's no drift in a gap.
 
 pub data Step { orders: List<Order> = [], measurement: Measurement? = none }
 
 // The hold is what was left of one as an earlier connection to this player ended.
-pub fn Player.new(limits: Limits, hold: Hold? = none) -> Player { Player { limits, hold } }
+pub fn Player.new(
+  limits: Limits,
+  hold: Hold? = none,
+  order: RunningOrder = RunningOrder.whole_film(),
+) -> Player {
+  Player { limits, order, hold }
+}
 
 // Returns the number of the question to send, if one is due.
 pub fn Player.ask(edit self, now: MonotonicTime) -> u64? {
@@ -81,7 +96,7 @@ pub fn Player.follow(edit self, sound: Reading, now: MonotonicTime) -> Step {
 
   // A player is shown only on a measurement that's within the allowed frames.
   claim if result.orders.has(:show) {
-    result.measurement is some(Measurement { answer, drift: off })
+    result.measurement is some(Measurement { answer, drift: some(off) })
       and -allowed <= off.least <= off.most <= allowed
       and answer.report.motion == right_motion
   }
@@ -101,7 +116,7 @@ pub fn Player.follow(edit self, sound: Reading, now: MonotonicTime) -> Step {
   }
 
   // Unless it's waiting to restart or to move, it's shown if it has a frame to spare.
-  claim if result.measurement is some(Measurement { answer, drift: off }) {
+  claim if result.measurement is some(Measurement { answer, drift: some(off) }) {
     if old @phase is :following | :restarted(_, _) and answer.report.motion == right_motion {
       if old @hold is none or not sound.is_playing or has_moved {
         if -allowed < off.least and off.most < allowed { @is_lit }
@@ -124,7 +139,7 @@ pub fn Player.follow(edit self, sound: Reading, now: MonotonicTime) -> Step {
   claim if result.measurement is none { @pace == old @pace }
 
   // A large error leaves it dark, and a small one doesn't black it out.
-  claim if result.measurement is some(Measurement { answer, drift: off }) {
+  claim if result.measurement is some(Measurement { answer, drift: some(off) }) {
     if off.least > large or off.most < -large {
       not @is_lit
     } else {
@@ -133,14 +148,14 @@ pub fn Player.follow(edit self, sound: Reading, now: MonotonicTime) -> Step {
   }
 
   // A large error gets a jump, unless the player is already seeking or partway through one.
-  claim if result.measurement is some(Measurement { answer, drift: off }) {
+  claim if result.measurement is some(Measurement { answer, drift: some(off) }) {
     if (off.least > large or off.most < -large) and old @phase is :following {
       answer.report.motion is :seeking or result.orders.last() is some(:seek(_))
     }
   }
 
   // Nor does a small one black out a player that still has time to start, whatever it answers.
-  claim if result.measurement is some(Measurement { answer, drift: off }) {
+  claim if result.measurement is some(Measurement { answer, drift: some(off) }) {
     if old @hold is some(held)
         and answer.exchange.asked <= held.since + 500ms
         and sound.is_playing {
@@ -150,7 +165,7 @@ pub fn Player.follow(edit self, sound: Reading, now: MonotonicTime) -> Step {
 
   // In a playing show, a small error gets a change of speed toward the soundtrack, and no jump.
   // The order is sent whatever was sent before, since the player may have missed that.
-  claim if result.measurement is some(Measurement { answer, drift: off }) {
+  claim if result.measurement is some(Measurement { answer, drift: some(off) }) {
     if old @phase is :following and sound.is_playing and answer.report.motion is :playing {
       if off.least <= large and off.most >= -large {
         result.orders.all(order => order is :show | :speed(_))
@@ -175,9 +190,8 @@ pub fn Player.follow(edit self, sound: Reading, now: MonotonicTime) -> Step {
 
   // A nudge never takes it further from the soundtrack.
   claim every order in result.orders {
-    if order is :speed(speed) and result.measurement is some(measured) {
-      (if measured.drift.least > 0 { speed <= 1000 })
-        and (if measured.drift.most < 0 { speed >= 1000 })
+    if order is :speed(speed) and result.measurement?.drift is some(off) {
+      (if off.least > 0 { speed <= 1000 }) and (if off.most < 0 { speed >= 1000 })
     }
   }
 
@@ -186,7 +200,8 @@ pub fn Player.follow(edit self, sound: Reading, now: MonotonicTime) -> Step {
     (old @questions).held() == answer
       and answer.report.question >= (old @questions).first_usable()
       and answer.exchange.answered <= sound.exchange.asked
-      and measured == drift.measure(answer.report.frame, answer.exchange, sound, rate)
+      and measured == @order.clip_at(sound.position(), rate)
+        .map(clip => drift.measure(answer.report.frame, answer.exchange, sound, rate, clip))
   }
 
   // A skip closes every question so far, and only the presenter or a measurement causes an order.
@@ -230,20 +245,65 @@ pub fn Player.follow(edit self, sound: Reading, now: MonotonicTime) -> Step {
   claim @sound == sound and @limits == old @limits
 
   change = if @sound is some(before) { soundtrack.change_between(before, sound) } else { none }
+  if @sound is none and not @is_lit { @find_place(sound) }
   @sound = sound
   if change is some(made) { return Step { orders: @follow_presenter(made, sound, now) } }
+  if @has_lost_its_clip(sound) { return Step { orders: @start_over(sound, now) } }
 
   answer = @questions.release(sound) else return Step {}
-  measured = drift.measure(answer.report.frame, answer.exchange, sound, @limits.rate)
+  measured =
+    @order.clip_at(sound.position(), @limits.rate).map(clip => @measure(answer, sound, clip))
   @hold = if sound.is_playing and @hold is some(held) { held.after_reply(answer) } else { none }
   orders = match @phase {
-    :following => @correct(answer, measured, sound, now)
+    :following =>
+      @correct(answer, @clip_under(sound) else panic("it still has its clip"), sound, now)
     :jumping(target, since) => @check_jump(answer, target, since, sound, now)
     :cued(_, _) => []
-    :restarted(target, arrived) => @check_start(answer, measured, target, arrived, sound, now)
+    :restarted(target, arrived) => @check_start(answer, target, arrived, sound, now)
+    :parking(parking) => @check_wait(answer, parking, sound, now)
+    :ready(frame, _) => @check_wait(answer, Parking { frame }, sound, now)
   }
 
   Step { orders, measurement: Measurement { answer, drift: measured } }
+}
+
+fn Player.measure(self, answer: Answer, sound: Reading, clip: Clip) -> drift.Drift {
+  drift.measure(answer.report.frame, answer.exchange, sound, @limits.rate, clip)
+}
+
+// The soundtrack may be anywhere when it's first heard, or heard again.
+fn Player.find_place(edit self, sound: Reading) {
+  proved require not @is_lit
+
+  @clip_index = @order.index_at(sound.position(), @limits.rate)
+
+  // It may be at its frame already, so it's asked before it's sent.
+  if @clip_under(sound) is none and @hold is none {
+    @phase = :parking(Parking { frame: @waiting_frame() })
+  }
+}
+
+// Whether its clip is over, or it's running on where there's none.
+fn Player.has_lost_its_clip(self, sound: Reading) -> Bool {
+  if @phase is :following { return @clip_under(sound) is none }
+  @clip() is some(clip) and clip.is_over_at(sound.position(), @limits.rate)
+}
+
+// Sends it to wherever the soundtrack now calls for, in the dark.
+fn Player.start_over(edit self, sound: Reading, now: MonotonicTime) -> List<Order> {
+  @call_off()
+  @clip_index = @order.index_at(sound.position(), @limits.rate)
+  @jump(sound, now)
+}
+
+// Gives up on every reply so far, and on any restart. A player that's waiting stays where it is.
+fn Player.call_off(edit self) {
+  @questions.forget()
+  @phase = match @phase {
+    :parking(parking) => :parking(Parking { ..parking, sent: none })
+    :ready(frame, _) => :parking(Parking { frame })
+    else => :following
+  }
 }
 
 // With nothing to compare it to, a player runs on at its normal speed, lit or dark as it was.
@@ -252,12 +312,11 @@ pub fn Player.lose_soundtrack(edit self) -> List<Order> {
   claim @speed == 1000 and (old @speed == 1000 or result == [:speed(1000)])
 
   // A skip may be missed meanwhile, so no reply is kept, and no restart.
-  claim @questions.first_usable() > old @questions.count and @phase is :following
+  claim @questions.first_usable() > old @questions.count and @phase is :following | :parking(_)
   claim @hold == old @hold and @pace == old @pace
 
   @sound = none
-  @phase = :following
-  @questions.forget()
+  @call_off()
   @run_at(normal_speed)
 }
 
@@ -268,27 +327,32 @@ pub fn Player.next_due(self) -> MonotonicTime {
   min(@questions.due() else not_planned, @restart_time() else not_planned)
 }
 
-// When a player that has jumped has to be told to play.
+// When a player that has jumped, or is waiting for a clip, has to be told to play.
 fn Player.restart_time(self) -> MonotonicTime? {
-  :cued(target, one_way) = @phase else return none
-  (try @sound).time_of(timing.start_of(target, @limits.rate)) - one_way - @pace.start_delay
+  :cued(target, one_way) | :ready(target, one_way) = @phase else return none
+  sound = try @sound
+  if not sound.is_playing { return none }
+  sound.time_of((try @clip()).start_of(target, @limits.rate)) - one_way - @pace.start_delay
 }
 
 pub fn Player.restart_if_due(edit self, now: MonotonicTime) -> List<Order> {
   claim result.all(order => order is :play) and @is_lit == old @is_lit
 
   // Only a player that's waiting at its target is restarted, and only once.
-  claim if not result.is_empty() { old @phase is :cued(_, _) and @phase is :restarted(_, _) }
+  claim if not result.is_empty() {
+    old @phase is :cued(_, _) | :ready(_, _) and @phase is :restarted(_, _)
+  }
 
   // From then on it has to be seen to leave its target.
   claim @pace == old @pace
   claim if result.is_empty() {
     @hold == old @hold
   } else {
-    old @phase is :cued(target, _) and @hold == Hold { since: now, frame: target }
+    old @phase is :cued(target, _) | :ready(target, _)
+      and @hold == Hold { since: now, frame: target }
   }
 
-  :cued(target, one_way) = @phase else return []
+  :cued(target, one_way) | :ready(target, one_way) = @phase else return []
   due = @restart_time() else return []
   if now < due { return [] }
   @phase = :restarted(target, now + one_way)
@@ -303,11 +367,11 @@ fn Player.follow_presenter(
   sound: Reading,
   now: MonotonicTime,
 ) -> List<Order> {
-  @questions.forget()
-  @phase = :following
+  @call_off()
+  (:following, some(clip)) = (@phase, @clip_under(sound)) else return @start_over(sound, now)
   match change {
-    :skip => @jump(sound, now)
-    :pause => @run_at(normal_speed) + [@hold_with(sound)]
+    :skip => @start_over(sound, now)
+    :pause => @run_at(normal_speed) + [@hold_with(sound, clip)]
     :resume => {
       @hold = Hold { since: now, frame: none }
       [:play]
@@ -318,12 +382,13 @@ fn Player.follow_presenter(
 fn Player.correct(
   edit self,
   answer: Answer,
-  measured: drift.Drift,
+  clip: Clip,
   sound: Reading,
   now: MonotonicTime,
 ) -> List<Order> {
   proved require @phase is :following
 
+  measured = @measure(answer, sound, clip)
   situation = Situation {
     drift: measured,
     motion: answer.report.motion,
@@ -334,13 +399,14 @@ fn Player.correct(
 
   is_fit = @hold is none
     and situation.moves_with_sound()
+    and clip.has_frame(answer.report.frame)
     and measured.is_within(@limits.frames_to_show(sound.is_playing))
   match correction.choose(situation, @limits) {
     :jump => @jump(sound, now)
     :hide => @black_out()
     :wait => @show_if(is_fit)
     :run_at(speed) => @show_if(is_fit) + @run_at(speed)
-    :align => @show_if(is_fit) + [@hold_with(sound)]
+    :align => @show_if(is_fit) + [@hold_with(sound, clip)]
   }
 }
 
@@ -350,13 +416,30 @@ fn Player.is_starting(self, answer: Answer) -> Bool {
 }
 
 fn Player.jump(edit self, sound: Reading, now: MonotonicTime) -> List<Order> {
-  if @phase is :following { @redone = Redone {} }
+  if @phase is :following | :parking(_) { @redone = Redone {} }
   orders = @black_out() + @run_at(normal_speed)
-  if not sound.is_playing { return orders + [@hold_with(sound)] }
-  target = timing.frame_at(sound.latest_at(now + @pace.lead()), @limits.rate) + 1
+  if @clip_under(sound) is some(clip) {
+    if not sound.is_playing { return orders + [@hold_with(sound, clip)] }
+    if clip.ends_before(@landing(clip, sound, now)) { @clip_index += 1 }
+  }
+
+  target = @jump_target(sound, now) else return orders + @park(now)
   @phase = :jumping(target, now)
   @hold = none
   orders + [:seek(target)]
+}
+
+// The frame of this clip that a jump would have to aim for, which the clip may not have.
+fn Player.landing(self, clip: Clip, sound: Reading, now: MonotonicTime) -> Int {
+  clip.frame_at(sound.latest_at(now + @pace.lead()), @limits.rate) + 1
+}
+
+// It's none if the player had better wait at its clip's first frame.
+fn Player.jump_target(self, sound: Reading, now: MonotonicTime) -> Int? {
+  clip = try @clip()
+  if @parked_at() == clip.first and @has_time_to_start(sound, now) { return none }
+  target = @landing(clip, sound, now)
+  if sound.is_playing and target > clip.first and clip.has_frame(target) { target } else { none }
 }
 
 // Cues a player that has reached its target in time, and jumps again if it was late or missed, or
@@ -388,7 +471,6 @@ fn Player.check_jump(
 fn Player.check_start(
   edit self,
   answer: Answer,
-  measured: drift.Drift,
   target: Int,
   arrived: MonotonicTime,
   sound: Reading,
@@ -396,7 +478,14 @@ fn Player.check_start(
 ) -> List<Order> {
   proved require not @is_lit
 
+  // It can be told to play before its clip begins, but it can't be judged until then.
+  clip = @clip_under(sound) else {
+    @questions.hurry()
+    return []
+  }
+
   // A slow reply may have held up `play` too, and then the start can't be timed.
+  measured = @measure(answer, sound, clip)
   if measured.could_fit_within(@limits.allowed_frames) {
     if @is_starting(answer) {
       @questions.hurry()
@@ -416,14 +505,14 @@ fn Player.check_start(
   }
 
   @phase = :following
-  @correct(answer, measured, sound, now)
+  @correct(answer, clip, sound, now)
 }
 
 // Holds the frame at which the soundtrack is paused.
-fn Player.hold_with(edit self, sound: Reading) -> Order {
+fn Player.hold_with(edit self, sound: Reading, clip: Clip) -> Order {
   @phase = :following
   @hold = none
-  :seek(timing.frame_at(sound.position(), @limits.rate))
+  :seek(clip.frame_at(sound.position(), @limits.rate))
 }
 
 fn Player.show_if(edit self, is_fit: Bool) -> List<Order> {

@@ -20,6 +20,12 @@ pub fn RunningOrder.index_at(self, position: Duration, rate: FrameRate) -> Size 
   @clips.partition_point(clip => clip.is_over_at(position, rate))
 }
 
+// It's none in a gap.
+pub fn RunningOrder.clip_at(self, position: Duration, rate: FrameRate) -> Clip? {
+  clip = try @clips.get(@index_at(position, rate))
+  if clip.is_on_at(position, rate) { clip } else { none }
+}
+
 // What the operator is told of this position, or none for the whole film.
 pub fn RunningOrder.describe(self, position: Duration, rate: FrameRate) -> Text? {
   index = @index_at(position, rate)

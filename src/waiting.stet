@@ -1,0 +1,88 @@
+// A player between two clips, which waits in the dark at the first frame of the next.
+part of player
+
+data Parking {
+  frame: Int,
+  sent: MonotonicTime? = none,  // When it was told to seek, if that seek is being timed.
+
+  // The wrong frame from which it was last sent again. One that comes back there is left alone,
+  // since it may not have the frame at all.
+  strayed_to: Int? = none,
+}
+
+// Whether it has been seen waiting at its frame.
+pub fn Player.is_ready(self) -> Bool { @phase is :ready(_, _) }
+
+// The clip that it's in or is headed for, or none if it has none left.
+fn Player.clip(self) -> Clip? { @order.clips.get(@clip_index) }
+
+// The same, if the soundtrack is in it.
+fn Player.clip_under(self, sound: Reading) -> Clip? {
+  clip = try @clip()
+  if clip.is_on_at(sound.position(), @limits.rate) { clip } else { none }
+}
+
+fn Player.waiting_frame(self) -> Int { (@clip() else @order.clips[0]).first }
+
+// The frame that it has been sent to wait at, if it has had no order to move since.
+fn Player.parked_at(self) -> Int? {
+  match @phase {
+    :parking(parking) => parking.frame
+    :ready(frame, _) => frame
+    :following | :jumping(_, _) | :cued(_, _) | :restarted(_, _) => none
+  }
+}
+
+// Sends it to wait, unless it has been sent to that frame already.
+fn Player.park(edit self, now: MonotonicTime) -> List<Order> {
+  proved require not @is_lit
+
+  if @parked_at() == @waiting_frame() { [] } else { @send_to_wait(now) }
+}
+
+fn Player.send_to_wait(edit self, now: MonotonicTime, strayed_to: Int? = none) -> List<Order> {
+  proved require not @is_lit
+
+  frame = @waiting_frame()
+  @phase = :parking(Parking { frame, sent: now, strayed_to })
+  @hold = none
+  [:seek(frame)]
+}
+
+// Whether a `play` that's sent now would have it moving by the start of its clip.
+fn Player.has_time_to_start(self, sound: Reading, now: MonotonicTime) -> Bool {
+  clip = @clip() else return true
+  sound.latest_at(now + @pace.start_delay) < clip.start
+}
+
+// Sees that a player has arrived, and stays. One that's too late for its clip jumps into it.
+fn Player.check_wait(
+  edit self,
+  answer: Answer,
+  parking: Parking,
+  sound: Reading,
+  now: MonotonicTime,
+) -> List<Order> {
+  proved require not @is_lit
+
+  report = answer.report
+  if report.motion is :seeking {
+    @phase = :parking(parking)
+    return []
+  }
+
+  one_way = answer.exchange.one_way()
+  if parking.sent is some(since) { @pace.time_seek(now + one_way - since) }
+
+  // One that was ready in time isn't late just because its restart has fallen due.
+  is_there = report.motion is :paused and report.frame == parking.frame
+  is_in_time = @has_time_to_start(sound, now) or (is_there and @is_ready() and sound.is_playing)
+  @phase = :parking(Parking { ..parking, sent: none })
+  if not is_in_time { return @jump(sound, now) }
+  if not is_there {
+    return if parking.strayed_to == report.frame { [] } else { @send_to_wait(now, report.frame) }
+  }
+
+  @phase = :ready(parking.frame, one_way)
+  []
+}
