@@ -138,6 +138,7 @@ fn run_session(
     } else {
       (last Player.follow returned step and orders == step.orders)
         or (last Player.restart_if_due returned restart and orders == restart)
+        or (last Player.end_clip_if_due returned ending and orders == ending)
         or (last Player.lose_soundtrack returned release and orders == release)
     }
   }
@@ -198,6 +199,7 @@ fn drive_player(
     Link.order.calls.size
       == Player.follow.calls.size
         + Player.restart_if_due.calls.size
+        + Player.end_clip_if_due.calls.size
         + Player.lose_soundtrack.calls.size
   }
 
@@ -222,6 +224,9 @@ fn drive_player(
       }
     }
 
+    ending = Step { orders: state.end_clip_if_due(Clock.monotonic()) }
+    connection.order(ending.orders)
+    report_step(number, state, edit player_status, ending)
     connection.order(state.restart_if_due(Clock.monotonic()))
     hold = state.hold
     if state.ask(Clock.monotonic()) is some(question) { connection.ask(question) }

@@ -1089,7 +1089,7 @@ fn seek_targets() -> List<Int> { heard("seek").filter_map(seek => seek.line[5..]
 fn is_waiting_at(frame: Int) -> Bool { not lit().has(true) and frames().all(at => at == frame) }
 
 // Starts the keeper with the soundtrack at this position. Whatever the scene does, no player may be
-// shown in a gap or outside the allowed frames, nor sent to a frame that's in no clip.
+// shown in a gap or outside the allowed frames, nor be lit at or sent to a frame that's in no clip.
 fn with_clips(
   show: Show,
   from: Duration,
@@ -1103,6 +1103,7 @@ fn with_clips(
     write_file("show.txt", show.file())
     scene(start_command("{devices} --fps {show.rate} --clips show.txt"))
     expect heard("show").filter(shown => not show.is_close(shown.frame, shown.position)) == []
+    expect heard("").filter(line => line.was_lit and not show.has_frame(line.frame)) == []
     expect seek_targets().filter(target => not show.has_frame(target)) == []
     expect Stage.tally().orders_to_soundtrack == 0 and Stage.tally().shown_while_starting == 0
   })
@@ -1212,5 +1213,99 @@ test "a waiting player isn't sent to its frame again unless it moves" with scena
     wait(1s)
     expect is_waiting_at(300) and heard("seek")[3..].map(seek => seek.player).sorted() == [1, 2]
     expect notices_of(process, "player 3") == ["dark", "dark, and ready"]
+  })
+}
+
+// Where the soundtrack was as each lit player went dark.
+fn blackouts() -> List<Duration> {
+  heard("dark").filter(order => order.was_lit).map(order => order.position)
+}
+
+test "a clip ends in the dark, at most 150 ms early, at any rate" with scenarios {
+  rate = each(1, 5, 10, 12, 13, 24, 60, 120)
+  show = Show {
+    rate: F64(rate),
+    reels: [Reel { name: "logo", start_ms: 2000, first: 7, last: 7 + 4 * rate - 1 }],
+  }
+
+  with_clips(show, 37ms * each(0..4), holds: prompt, _ => {
+    play_to(5.8s)
+    if each(false, true) { happen(:crash(0)) }
+    play_to(6.5s)
+    expect blackouts().size == 3 and blackouts().all(at => 5.85s <= at < 6s) and is_waiting_at(7)
+  })
+}
+
+test "a player that has slipped ahead goes dark before its last frame, and the others later"
+    with scenarios {
+  with_clips(evening, 4s, _ => {
+    play_to(11.3s)
+    happen(:slip(1, 5))
+    play_to(11.85s)
+    expect lit() == [false, true, true]
+    play_to(12s)
+    expect not lit().has(true)
+  })
+}
+
+test "a player whose replies are slow is still dark in time" with scenarios {
+  with_clips(evening, 6s, holds: prompt, _ => {
+    play_to(9s)
+    happen(each(Event.lag(1, 700ms), :delay(1, 700ms), :lag(0, 700ms), :delay(0, 700ms)))
+    play_to(12s)
+    expect Stage.showings() == [1, 1, 1] and not lit().has(true)
+  })
+}
+
+test "a clip ends on time while the soundtrack is out of reach" with scenarios {
+  with_clips(evening, 4s, process => {
+    play_to(10s)
+    happen(each(Event.switch_off(0, 12s), :hang(0, 12s)))
+    play_to(11.8s)
+    expect is_all_lit()
+    play_to(12s)
+    expect notices_of(process, "player 1").last() == "dark"
+    expect throughout(10s, () => not lit().has(true)) and soon(2.5s, () => evening.is_up())
+  })
+}
+
+test "a soundtrack that comes back somewhere else ends the clip at once" with scenarios {
+  with_clips(evening, 6s, holds: prompt, _ => {
+    play_to(9s)
+    happen(:switch_off(0, 200ms))
+    (goal, frame) = each((2s, 300), (15s, 1000), (50s, 300))
+    happen(:skip(goal))
+    expect soon(300ms, () => not lit().has(true))
+    wait(1.5s)
+    expect is_waiting_at(frame)
+  })
+}
+
+test "between clips that touch, a player comes back as after a skip" with scenarios {
+  show = Show {
+    rate: 30.0,
+    reels: [
+      Reel { name: "one", start_ms: 0, first: 0, last: 299 },
+      Reel { name: "two", start_ms: 10_000, first: 5000, last: 5299 },
+    ],
+  }
+
+  with_clips(show, 0s, _ => {
+    play_to(10s)
+    expect not lit().has(true)
+    play_to(12s)
+    expect throughout(3s, () => show.is_up()) and Stage.showings() == [2, 2, 2]
+    expect frames().all(frame => (frame - 5150).abs() <= 2)
+  })
+}
+
+test "a pause at a clip's last frame holds it, and a resume ends the clip" with scenarios {
+  with_clips(evening, 6s, holds: prompt, _ => {
+    play_to(11.97s)
+    happen(:pause)
+    expect soon(500ms, is_all_lit)
+      and throughout(1s, () => is_all_lit() and frames() == [419, 419, 419])
+    happen(:play)
+    expect soon(30ms, () => not lit().has(true)) and soon(200ms, () => is_waiting_at(1000))
   })
 }

@@ -3,12 +3,14 @@ part waiting
 
 import ./clip { Clip }
 import ./correction { Correction, Limits, Situation }
+import ./cutoff { Cutoff }
 import ./drift
 import ./hold { Hold }
 import ./pace { Pace }
 import ./protocol { Motion, Order, Report, Speed, normal_speed }
 import ./questions { Answer, Questions }
 import ./running_order { RunningOrder }
+import ./sighting { Sighting }
 import ./soundtrack { Change, Reading }
 import ./timing
 
@@ -40,6 +42,8 @@ pub type Player {
   phase: Phase = :following,
   pace: Pace = Pace.new(),
   redone: Redone = Redone {},
+  sighting: Sighting? = none,
+  cutoff: Cutoff = Cutoff.new(),
 }
   claim if @is_lit { @phase is :following }
 
@@ -247,12 +251,19 @@ pub fn Player.follow(edit self, sound: Reading, now: MonotonicTime) -> Step {
   change = if @sound is some(before) { soundtrack.change_between(before, sound) } else { none }
   if @sound is none and not @is_lit { @find_place(sound) }
   @sound = sound
+  showing = @order.clip_at(sound.position(), @limits.rate)
+  if showing is some(clip) { @cutoff.note_sound(sound, clip, @limits.rate) }
   if change is some(made) { return Step { orders: @follow_presenter(made, sound, now) } }
   if @has_lost_its_clip(sound) { return Step { orders: @start_over(sound, now) } }
 
   answer = @questions.release(sound) else return Step {}
-  measured =
-    @order.clip_at(sound.position(), @limits.rate).map(clip => @measure(answer, sound, clip))
+  measured = showing.map(clip => @measure(answer, sound, clip))
+  seen = Sighting.of(answer, @sighting, @limits.rate)
+  @sighting = seen
+  if showing is some(clip) {
+    @cutoff.note_player(seen, sound.is_playing, clip, @limits.rate)
+  }
+
   @hold = if sound.is_playing and @hold is some(held) { held.after_reply(answer) } else { none }
   orders = match @phase {
     :following =>
@@ -299,6 +310,7 @@ fn Player.start_over(edit self, sound: Reading, now: MonotonicTime) -> List<Orde
 // Gives up on every reply so far, and on any restart. A player that's waiting stays where it is.
 fn Player.call_off(edit self) {
   @questions.forget()
+  @sighting = none
   @phase = match @phase {
     :parking(parking) => :parking(Parking { ..parking, sent: none })
     :ready(frame, _) => :parking(Parking { frame })
@@ -320,11 +332,26 @@ pub fn Player.lose_soundtrack(edit self) -> List<Order> {
   @run_at(normal_speed)
 }
 
-// When `ask` or `restart_if_due` will next have something to send.
+// When `ask`, `restart_if_due` or `end_clip_if_due` will next have something to send.
 pub fn Player.next_due(self) -> MonotonicTime {
   not_planned = MonotonicTime.distant_future()
-  if @sound is none { return not_planned }
-  min(@questions.due() else not_planned, @restart_time() else not_planned)
+  blackout = @blackout_time() else not_planned
+  if @sound is none { return blackout }
+  min(blackout, min(@questions.due() else not_planned, @restart_time() else not_planned))
+}
+
+fn Player.blackout_time(self) -> MonotonicTime? {
+  if @is_lit { @cutoff.time(@limits.rate) } else { none }
+}
+
+// Blacks out a player whose clip is about to end, and sends it on to the next.
+pub fn Player.end_clip_if_due(edit self, now: MonotonicTime) -> List<Order> {
+  due = @blackout_time() else return []
+  if now < due { return [] }
+  @call_off()
+  @clip_index += 1
+  sound = @sound else return @black_out() + @park(now)
+  @jump(sound, now)
 }
 
 // When a player that has jumped, or is waiting for a clip, has to be told to play.
@@ -368,6 +395,7 @@ fn Player.follow_presenter(
   now: MonotonicTime,
 ) -> List<Order> {
   @call_off()
+  @cutoff.forget_player()
   (:following, some(clip)) = (@phase, @clip_under(sound)) else return @start_over(sound, now)
   match change {
     :skip => @start_over(sound, now)
@@ -388,6 +416,9 @@ fn Player.correct(
 ) -> List<Order> {
   proved require @phase is :following
 
+  // However small the error, the frames after a clip's last are never left on the dome.
+  if @is_lit and clip.ends_before(answer.report.frame) { return @jump(sound, now) }
+
   measured = @measure(answer, sound, clip)
   situation = Situation {
     drift: measured,
@@ -400,6 +431,7 @@ fn Player.correct(
   is_fit = @hold is none
     and situation.moves_with_sound()
     and clip.has_frame(answer.report.frame)
+    and not @cutoff.is_due(now, @limits.rate)
     and measured.is_within(@limits.frames_to_show(sound.is_playing))
   match correction.choose(situation, @limits) {
     :jump => @jump(sound, now)

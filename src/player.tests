@@ -1,6 +1,7 @@
 // At 25 frames a second, a frame lasts 40 ms. The soundtrack plays from 0 as the clock starts.
 import ./helpers { at, between, paused, playing }
 import ./protocol { Motion }
+import ./running_order
 import ./timing { FrameRate }
 
 fn dark_player() -> Player {
@@ -296,7 +297,8 @@ test "no replies make a player panic, or change its picture or speed without an 
   for (news, gap) in story {
     _ = player.ask(at(ms))
     ms += gap
-    orders = player.take_in(news, ms) + player.restart_if_due(at(ms))
+    orders =
+      player.take_in(news, ms) + player.end_clip_if_due(at(ms)) + player.restart_if_due(at(ms))
     for order in orders {
       if order is :show | :dark { is_lit = order is :show }
       if order is :speed(given) { speed = given }
@@ -323,4 +325,39 @@ fn Player.take_in(edit self, news: News, ms: Int) -> List<Order> {
     }
     :lost => @lose_soundtrack()
   }
+}
+
+// The first clip is on from 4 s to 8 s, and the second from 20 s to 24 s.
+fn player_with_clips(sound: Reading) -> Player {
+  order = running_order.parse("a 0:04 100 199\nb 0:20 500 599", 25) catch e { panic("{e}") }
+  var player = Player.new(Limits { rate: 25, allowed_frames: 2, jump_frames: 6 }, order: order)
+  expect player.follow(sound, sound.exchange.answered) == Step {}
+  player
+}
+
+test "a player that's close isn't shown at a frame outside its clip, or as the clip ends" {
+  (position, frame) = each((4000, u32(99)), (7960, u32(200)))
+  var held = player_with_clips(paused(0, position))
+  held.exchange(10, frame, :paused)
+  expect held.follow(paused(20, position), at(20)).orders is [:seek(100 | 199)]
+
+  var early = player_with_clips(playing(7800, 7800)), late = player_with_clips(playing(7800, 7800))
+  expect early.poll(7900, 197) == [:show] and late.poll(7950, 198) == []
+}
+
+test "a lit player that's found past its last frame goes dark, though the error is small" {
+  var player = player_with_clips(paused(0, 7960))
+  player.exchange(10, 199, :paused)
+  expect player.follow(paused(20, 7960), at(20)).orders == [:show]
+  player.exchange(200, 200, :paused)
+  expect player.follow(paused(210, 7960), at(210)).orders == [:dark, :seek(199)]
+}
+
+test "a player that can't reach its frame is sent once more, and then left alone" {
+  var player = player_with_clips(playing(10_000, 10_000))
+  motion = each(Motion.paused, :playing)
+  expect player.poll(10_010, 200, motion) == [:seek(500)]
+  expect player.poll(10_200, 450, motion) == [:seek(500)]
+  expect player.poll(10_400, 450, motion) == [] and player.poll(10_600, 450, motion) == []
+  expect not player.is_ready()
 }

@@ -32,6 +32,11 @@ pub fn Reading.time_of(self, position: Duration) -> MonotonicTime {
   @exchange.asked + @exchange.one_way() + (position - @position())
 }
 
+// A playing soundtrack can't reach this position any sooner, if the presenter leaves it alone.
+pub fn Reading.earliest_time_of(self, position: Duration) -> MonotonicTime {
+  @exchange.asked + (position - @position() - rounding)
+}
+
 pub type Change = skip | pause | resume
 
 // What the presenter did between two readings, if anything.

@@ -44,7 +44,8 @@ fn Player.send_to_wait(edit self, now: MonotonicTime, strayed_to: Int? = none) -
   proved require not @is_lit
 
   frame = @waiting_frame()
-  @phase = :parking(Parking { frame, sent: now, strayed_to })
+  sent = if @sound is none { none } else { now }  // With no soundtrack, it won't be asked.
+  @phase = :parking(Parking { frame, sent, strayed_to })
   @hold = none
   [:seek(frame)]
 }
