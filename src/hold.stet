@@ -28,5 +28,9 @@ pub fn Hold.after_reply(self, answer: Answer) -> Hold? {
 
 // Whether a player within the limit would have reached its next frame by this time.
 pub fn Hold.is_overdue(self, time: MonotonicTime, rate: FrameRate) -> Bool {
-  time > @since + max_start_delay + timing.start_of(1, rate) + slack
+  time > @since + time_to_move(rate)
+}
+
+pub fn time_to_move(rate: FrameRate) -> Duration {
+  max_start_delay + timing.start_of(1, rate) + slack
 }

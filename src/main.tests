@@ -1139,7 +1139,8 @@ test "nothing is said of clips without a running order" with scenarios {
 const prompt = [0s, 0s, 0s]
 
 test "a player waits at a clip's first frame, and is started on time" with scenarios {
-  with_clips(evening, 6s, holds: prompt, process => {
+  // That leaves no time for a trial run.
+  with_clips(evening, 6.5s, holds: prompt, process => {
     play_to(7.9s)
     expect is_waiting_at(300)
     play_to(8.25s)
@@ -1307,5 +1308,121 @@ test "a pause at a clip's last frame holds it, and a resume ends the clip" with 
       and throughout(1s, () => is_all_lit() and frames() == [419, 419, 419])
     happen(:play)
     expect soon(30ms, () => not lit().has(true)) and soon(200ms, () => is_waiting_at(1000))
+  })
+}
+
+test "an evening's show runs by itself" with scenarios {
+  set_time_limit(120s)
+  with_clips(evening, 0s, process => {
+    play_to(7s)
+    expect is_waiting_at(300)
+    for player in 1..=players {
+      expect notices_of(process, "player {player}") == ["dark", "dark, and ready"]
+    }
+
+    play_to(8.25s)
+    expect throughout(3.55s, () => evening.is_up())
+    play_to(12s)
+    expect not lit().has(true)
+    play_to(20.25s)
+    expect evening.is_up()
+    play_to(30s)
+    expect is_all_lit() and frames().all(frame => (frame - 1300).abs() <= 2)
+    play_to(41s)
+    seeks = seek_targets()
+    play_to(55s)
+    expect is_waiting_at(300) and seek_targets() == seeks and Stage.showings() == [2, 2, 2]
+    expect notices_of(process, "clip")
+      == ["waiting for trailer", "in trailer", "waiting for main", "in main", "all are over"]
+  })
+}
+
+test "the log's rows have no drift in a gap, and only then" with scenarios {
+  with_clips(evening, 11s, process => {
+    began = Clock.now() - position()
+    play_to(21s)
+    process.signal(:term)
+    expect process.wait_for_exit(1s) == 0
+
+    var in_gap = 0
+    for row in (read_file("drift.csv") else panic("there's a log")).lines()[1..] {
+      [time, _, _, _, least, most, _, _, _] = row.split(',').list() else panic("nine columns")
+      logged = (calendar.parse(time) else panic("that's a time")) - began
+      if 12.01s < logged < 20s {
+        expect least == "" and most == ""
+        in_gap += 1
+      } else if logged < 12s or logged > 20.01s {
+        expect least.to_int() is not none and most.to_int() is not none
+      }
+    }
+
+    expect in_gap >= 75 * players
+  })
+}
+
+test "a player that crashes in a gap is ready again, and one that's off delays no other"
+    with scenarios {
+  with_clips(evening, 4s, _ => {
+    play_to(13s)
+    happen(:switch_off(3, 1s))
+    happen(:switch_off(2, 1h))
+    play_to(20.25s)
+    expect lit() == [true, false, true]
+  })
+}
+
+test "a player that's stuck in a seek delays no other's start or blackout" with scenarios {
+  with_clips(evening, 3s, _ => {
+    happen(:seek_in(2, 1h))
+    play_to(8.25s)
+    expect throughout(3.6s, () => lit() == [true, false, true])
+    play_to(12s)
+    expect not lit().has(true)
+  })
+}
+
+test "a player whose seeks are slow isn't made late by a trial run" with scenarios {
+  with_clips(evening, 0s, holds: prompt, _ => {
+    happen(:seek_in(1, 4s))
+    play_to(8.25s)
+    expect evening.is_up()
+  })
+}
+
+test "a trial run that's cut short is made again" with scenarios {
+  with_clips(evening, 2s, _ => {
+    wait(400ms)
+    expect heard("play").size == players
+    happen(each(Event.pause, :skip(2s), :garble(0), :garble(3)))
+    wait(100ms)
+    happen(:play)
+    play_to(8.25s)
+    expect evening.is_up()
+  })
+}
+
+test "however late a player starts, 5 s of a gap has it lit within 250 ms" (
+  film: Film,
+  holds_ms: [HoldMs; players],
+  says: Motion,
+  start_ms: u8,
+  lag_ms: u8,
+) with scenarios {
+  set_time_limit(120s)
+  start = 5s + 1ms * start_ms
+  reel = Reel { name: "logo", start_ms: start.ms(), first: 40, last: 99 }
+  show = Show { rate: film.rate, reels: [reel] }
+  with_clips(show, start - 5s, _ => {
+    for player in 1..=players {
+      happen(:start_in(player, 1ms * holds_ms[player - 1], says))
+      happen(:lag(player, 1ms * (lag_ms % 4)))
+    }
+
+    play_to(start + 250ms)
+    expect show.is_up()
+
+    end = start + (Duration.from_float_seconds(60.0 / film.rate) else panic("that's a time"))
+    play_to(end)
+    expect blackouts().size == players and blackouts().all(at => at >= end - 150ms)
   })
 }

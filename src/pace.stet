@@ -1,4 +1,5 @@
 // What has been learned of how long one player takes to seek and to start.
+import ./sighting { Sighting }
 import ./timing { Exchange, FrameRate }
 
 // A player may hold its frame for this long after `play`.
@@ -15,6 +16,7 @@ const max_ordinary_allowance = 2.5s
 
 pub type Pace {
   pub readonly start_delay: Duration = 0s,  // From when `play` arrives until it moves.
+  pub readonly has_had_trial: Bool = false,
   seek_allowance: Duration = 0s,
   last_called_for: Duration = forever,  // The allowance that the last seek alone would have given.
 }
@@ -56,4 +58,18 @@ pub fn Pace.time_start(
   most = exchange.answered - arrived - timing.start_of(frames, rate)
   if least <= @start_delay <= most { return }
   @start_delay = min(max((least + most) / 2, 0s), max_start_delay)
+}
+
+// The same for a trial run. A clip's start has no time for a second try, so this always takes the
+// middle of the range, which is within half a frame.
+pub fn Pace.time_trial(
+  edit self,
+  arrived: MonotonicTime,
+  frames: Int,
+  seen: Sighting,
+  rate: FrameRate,
+) {
+  entered = seen.entered + (seen.exchange.answered - seen.entered) / 2
+  @start_delay = (entered - arrived - timing.start_of(frames, rate)).clamp(0s, max_start_delay)
+  @has_had_trial = true
 }

@@ -5,8 +5,8 @@ import ./clip { Clip }
 import ./correction { Correction, Limits, Situation }
 import ./cutoff { Cutoff }
 import ./drift
-import ./hold { Hold }
-import ./pace { Pace }
+import ./hold { Hold, time_to_move }
+import ./pace { Pace, max_start_delay }
 import ./protocol { Motion, Order, Report, Speed, normal_speed }
 import ./questions { Answer, Questions }
 import ./running_order { RunningOrder }
@@ -24,10 +24,11 @@ type Phase =
   | restarted(target: Int, arrived: MonotonicTime)  // It has had `play`, and its start is timed.
   | parking(Parking)  // It should be at the frame where it waits for a clip, or on its way there.
   | ready(frame: Int, one_way: Duration)  // It has been seen there, and waits for the clip's start.
+  | trial(frame: Int, arrived: MonotonicTime)  // It has had `play` there, only to time its start.
 
 // The reasons for which this jump has been redone by choice. Each is allowed once, or an erratic
 // player could go on jumping forever.
-data Redone { for_wait: Bool = false, for_start: Bool = false }
+data Redone { for_wait: Bool = false, for_start: Bool = false, for_trial: Bool = false }
 
 pub type Player {
   pub readonly limits: Limits,
@@ -273,6 +274,7 @@ pub fn Player.follow(edit self, sound: Reading, now: MonotonicTime) -> Step {
     :restarted(target, arrived) => @check_start(answer, target, arrived, sound, now)
     :parking(parking) => @check_wait(answer, parking, sound, now)
     :ready(frame, _) => @check_wait(answer, Parking { frame }, sound, now)
+    :trial(frame, arrived) => @check_trial(answer, seen, frame, arrived, now)
   }
 
   Step { orders, measurement: Measurement { answer, drift: measured } }

@@ -361,3 +361,27 @@ test "a player that can't reach its frame is sent once more, and then left alone
   expect player.poll(10_400, 450, motion) == [] and player.poll(10_600, 450, motion) == []
   expect not player.is_ready()
 }
+
+// It has been told to play at 10,010 ms, while it waits for the second clip.
+fn player_on_trial() -> Player {
+  var player = player_with_clips(playing(10_000, 10_000))
+  expect player.poll(10_010, 500, :paused) == [:play] and not player.is_ready()
+  player
+}
+
+test "a trial run sets how early a waiting player is told to play" {
+  var player = player_on_trial()
+  expect player.poll(10_340, 500) == []
+
+  // It reached its second frame at about 10,350 ms, so it held the first for 300.
+  expect player.poll(10_360, 501) == [:seek(500)]
+  expect player.poll(10_500, 500, :paused) == [] and player.is_ready()
+  expect player.restart_if_due(at(19_699)) == [] and player.restart_if_due(at(19_700)) == [:play]
+}
+
+test "a trial run isn't timed by a slow reply, and one that fails isn't repeated" {
+  var player = player_on_trial()
+  expect player.poll(10_400, 504, delay: 200) == []
+  expect player.poll(10_700, 512, delay: 200) == [:seek(500)]
+  expect player.poll(11_000, 500, :paused) == [] and player.restart_time() == at(20_000)
+}

@@ -29,7 +29,7 @@ fn Player.parked_at(self) -> Int? {
   match @phase {
     :parking(parking) => parking.frame
     :ready(frame, _) => frame
-    :following | :jumping(_, _) | :cued(_, _) | :restarted(_, _) => none
+    :following | :jumping(_, _) | :cued(_, _) | :restarted(_, _) | :trial(_, _) => none
   }
 }
 
@@ -84,6 +84,48 @@ fn Player.check_wait(
     return if parking.strayed_to == report.frame { [] } else { @send_to_wait(now, report.frame) }
   }
 
+  if @is_trial_due(sound, now) and @can_time(answer) {
+    @redone.for_trial = true
+    @phase = :trial(parking.frame, now + one_way)
+    @hold = Hold { since: now, frame: parking.frame }
+    @questions.hurry()
+    return [:play]
+  }
+
   @phase = :ready(parking.frame, one_way)
   []
+}
+
+// Whether its start has yet to be timed, and even the latest starter would be back in time.
+fn Player.is_trial_due(self, sound: Reading, now: MonotonicTime) -> Bool {
+  if @pace.has_had_trial or @redone.for_trial { return false }
+  clip = @clip() else return false
+  sound.latest_at(now) + time_to_move(@limits.rate) + @pace.lead() + max_start_delay < clip.start
+}
+
+// Whether a reply was quick enough to time a start by.
+fn Player.can_time(self, answer: Answer) -> Bool {
+  answer.exchange.round_trip() <= timing.start_of(@limits.allowed_frames, @limits.rate)
+}
+
+// Sends a player back to its frame once its start has been timed, or it has had its time.
+fn Player.check_trial(
+  edit self,
+  answer: Answer,
+  seen: Sighting,
+  frame: Int,
+  arrived: MonotonicTime,
+  now: MonotonicTime,
+) -> List<Order> {
+  proved require not @is_lit
+
+  start = Hold { since: arrived, frame }
+  if start.is_ended_by(answer.report) and @can_time(answer) {
+    @pace.time_trial(arrived, seen.frame - frame, seen, @limits.rate)
+  } else if not start.is_overdue(answer.exchange.asked, @limits.rate) {
+    @questions.hurry()
+    return []
+  }
+
+  @send_to_wait(now)
 }
