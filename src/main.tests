@@ -1088,8 +1088,17 @@ fn seek_targets() -> List<Int> { heard("seek").filter_map(seek => seek.line[5..]
 
 fn is_waiting_at(frame: Int) -> Bool { not lit().has(true) and frames().all(at => at == frame) }
 
-// Starts the keeper with the soundtrack at this position. Whatever the scene does, no player may be
-// shown in a gap or outside the allowed frames, nor be lit at or sent to a frame that's in no clip.
+// Starts the keeper with the soundtrack at this position.
+fn open_show(show: Show, from: Duration, holds: [Duration]) -> HostProcess {
+  fit_out(show.rate, holds)
+  Stage.start_recording()
+  happen(:skip(from))
+  write_file("show.txt", show.file())
+  start_command("{devices} --fps {show.rate} --clips show.txt")
+}
+
+// Whatever the scene does, no player may be shown in a gap or outside the allowed frames, nor be
+// lit at or sent to a frame that's in no clip.
 fn with_clips(
   show: Show,
   from: Duration,
@@ -1097,11 +1106,7 @@ fn with_clips(
   holds: [Duration] = [0s, 130ms, 500ms],
 ) {
   with_dome(() => {
-    fit_out(show.rate, holds)
-    Stage.start_recording()
-    happen(:skip(from))
-    write_file("show.txt", show.file())
-    scene(start_command("{devices} --fps {show.rate} --clips show.txt"))
+    scene(open_show(show, from, holds))
     expect heard("show").filter(shown => not show.is_close(shown.frame, shown.position)) == []
     expect heard("").filter(line => line.was_lit and not show.has_frame(line.frame)) == []
     expect seek_targets().filter(target => not show.has_frame(target)) == []
@@ -1424,5 +1429,106 @@ test "however late a player starts, 5 s of a gap has it lit within 250 ms" (
     end = start + (Duration.from_float_seconds(60.0 / film.rate) else panic("that's a time"))
     play_to(end)
     expect blackouts().size == players and blackouts().all(at => at >= end - 150ms)
+  })
+}
+
+data Slot { gap: u8, frames: u8 }
+type Slots = List<Slot> where 1 <= it.size <= 4
+
+// Clips of a frame to a few seconds, which may touch, and then a long film.
+fn show_of(film: Film, slots: [Slot]) -> Show {
+  var reels = List<Reel>(), start_ms = 0
+  for index, slot in slots {
+    start_ms += 10 * Int(slot.gap)
+    (first, frames) = (1000 * (index + 1), Int(slot.frames) / 2 + 1)
+    reels.push(Reel { name: "clip-{index}", start_ms, first, last: first + frames - 1 })
+    start_ms += (F64(frames) * 1000.0 / film.rate).ceil().to_int() else panic("a show is finite")
+  }
+
+  reels.push(Reel { name: "film", start_ms, first: 10_000, last: 99_999 })
+  Show { rate: film.rate, reels }
+}
+
+type Cue = pause | play | skip(to: u8)
+type Cues = List<(Cue, u8)> where it.size <= 8
+
+test "wherever the presenter pauses or skips, no gap is lit, and the film comes on" (
+  film: Film,
+  slots: Slots,
+  holds_ms: [HoldMs; players],
+  cues: Cues,
+) with scenarios {
+  set_time_limit(120s)
+  show = show_of(film, slots)
+  film_start = 1ms * show.reels[slots.size].start_ms
+  with_dome(() => {
+    _ = open_show(show, 0s, holds_ms.map(ms => 1ms * ms))
+    for (cue, gap) in cues {
+      happen(match cue {
+        :pause => :pause
+        :play => :play
+        :skip(to) => :skip(film_start * to / 250)
+      })
+
+      wait(25ms)  // The keeper has to hear of it.
+      expect throughout(8ms * gap, () => show.is_fit_to_see())
+    }
+
+    happen(:play)
+    wait(25ms)
+    expect throughout(film_start + 3s - position(), () => show.is_fit_to_see())
+    expect soon(3s, is_all_lit) and seek_targets().all(target => show.has_frame(target))
+  })
+}
+
+// No player is lit in a gap, or at a frame that's in no clip.
+fn Show.is_fit_to_see(self) -> Bool {
+  (are_lit, at) = (lit(), frames())
+  every index in 0..players {
+    if are_lit[index] {
+      @right_frame(position()) is not none and @has_frame(at[index])
+    }
+  }
+}
+
+test "whatever happens among the clips, every seek is to one, and the film comes on" (
+  slots: Slots,
+  story: Story,
+) with scenarios {
+  set_time_limit(120s)
+  show = show_of(:ntsc, slots)
+  with_dome(() => {
+    _ = open_show(show, 0s, prompt)
+    for (mishap, gap) in story {
+      happen(if mishap is :skip(to) { :skip(50ms * to) } else { event_for(mishap) })
+      wait(4ms * gap)
+    }
+
+    for device in 0..=players {
+      happen(:lag(device, 0s))
+      happen(:delay(device, 0s))
+    }
+
+    happen(:play)
+    wait(max(1ms * show.reels[slots.size].start_ms - position(), 0s) + 12s)
+    expect show.is_up() and seek_targets().all(target => show.has_frame(target))
+    expect Stage.tally().orders_to_soundtrack == 0
+  })
+}
+
+test "a show with clips comes back after faults in the network, the disk and the keeper"
+    with scenarios {
+  set_time_limit(120s)
+  with_dome(() => {
+    // The film has to outlast the minute that the simulation waits after a fault.
+    show = Show {
+      rate: 30.0,
+      reels: [Reel { name: "film", start_ms: 3000, first: 9, last: 99_999 }],
+    }
+
+    process = open_show(show, 0s, [0s, 130ms, 500ms])
+    simulate(() => wait(3.5s))
+    if process.wait_for_exit(1s) is not none { _ = open_show(show, position(), [0s, 130ms, 500ms]) }
+    expect soon(10s, () => show.is_up())
   })
 }

@@ -385,3 +385,22 @@ test "a trial run isn't timed by a slow reply, and one that fails isn't repeated
   expect player.poll(10_700, 512, delay: 200) == [:seek(500)]
   expect player.poll(11_000, 500, :paused) == [] and player.restart_time() == at(20_000)
 }
+
+test "with clips too, no replies make a player panic, or send it to a frame that's in none" (
+  rate: FrameRate,
+  story: List<(News, u8)>,
+) {
+  order = running_order.parse("a 0:00.1 0 0\nb 0:01.1 2 3\nc 0:04 9 4294967295", rate) catch e {
+    panic("{e}")
+  }
+
+  var player = Player.new(Limits { rate, allowed_frames: 2, jump_frames: 6 }, order: order), ms = 0
+  for (news, gap) in story {
+    _ = player.ask(at(ms))
+    ms += 4 * Int(gap)
+    orders =
+      player.take_in(news, ms) + player.end_clip_if_due(at(ms)) + player.restart_if_due(at(ms))
+    expect orders.all(sent => sent is not :seek(_) or sent is :seek(0 | 2 | 3 | 9..=4294967295))
+    _ = player.next_due()
+  }
+}
