@@ -19,6 +19,11 @@ pub fn Clip.start_of(self, frame: Int, rate: FrameRate) -> Duration {
 
 // The frame that belongs at this position. Outside the clip, it's counted on as if there were more.
 pub fn Clip.frame_at(self, position: Duration, rate: FrameRate) -> Int {
+  // It's the first frame, plus the whole frames since the start.
+  claim (result - @first) * 1_000_000_000
+    <= (position - @start).micros() * rate.units
+    < (result - @first + 1) * 1_000_000_000
+
   @first + timing.frame_at(position - @start, rate)
 }
 
@@ -29,7 +34,18 @@ pub fn Clip.is_over_at(self, position: Duration, rate: FrameRate) -> Bool {
 }
 
 pub fn Clip.is_on_at(self, position: Duration, rate: FrameRate) -> Bool {
+  // It's on from its start, until just before its frames divided by the rate have gone by.
+  claim result
+    == (@start <= position
+      and (if @last is some(last) {
+        (position - @start).micros() * rate.units < (last - @first + 1) * 1_000_000_000
+      }))
+
   @start <= position and not @is_over_at(position, rate)
 }
 
-pub fn Clip.has_frame(self, frame: Int) -> Bool { @first <= frame and not @ends_before(frame) }
+pub fn Clip.has_frame(self, frame: Int) -> Bool {
+  claim result == (@first <= frame and (if @last is some(last) { frame <= last }))
+
+  @first <= frame and not @ends_before(frame)
+}

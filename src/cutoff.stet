@@ -18,8 +18,11 @@ pub type Cutoff {
   player_passes: MonotonicTime? = none,
   round_trip: Duration = 0s,  // An order may have to wait behind a question.
 }
+  claim @round_trip >= 0s
 
 pub fn Cutoff.new() -> Cutoff { Cutoff {} }
+
+pub spec fn Cutoff.is_never(self) -> Bool { @sound_passes is none and @player_passes is none }
 
 pub fn Cutoff.note_sound(edit self, sound: Reading, clip: Clip, rate: FrameRate) {
   @sound_passes = if sound.is_playing and clip.end(rate) is some(end) {

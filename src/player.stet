@@ -47,9 +47,18 @@ pub type Player {
   cutoff: Cutoff = Cutoff.new(),
 }
   claim if @is_lit { @phase is :following }
+  claim if @sound is none { @questions.due() is not none }
 
   // A question that has been closed, as all are by a skip, is never open again.
   claim every method { @questions.first_usable() >= (old @questions).first_usable() }
+
+// With no running order it's always in the one clip, and no blackout ever falls due.
+spec fn Player.is_in_whole_film(self) -> Bool {
+  @order.clips == [Clip.whole_film()]
+    and @clip_index == 0
+    and @phase is not :parking(_) | :ready(_, _) | :trial(_, _)
+    and @cutoff.is_never()
+}
 
 pub data Measurement { answer: Answer, drift: drift.Drift? }  // There's no drift in a gap.
 
@@ -61,6 +70,8 @@ pub fn Player.new(
   hold: Hold? = none,
   order: RunningOrder = RunningOrder.whole_film(),
 ) -> Player {
+  claim if order.clips == [Clip.whole_film()] { result.is_in_whole_film() }
+
   Player { limits, order, hold }
 }
 
@@ -99,6 +110,50 @@ pub fn Player.follow(edit self, sound: Reading, now: MonotonicTime) -> Step {
     and answer.report.motion is :playing
     and answer.report.frame > held
 
+  // The clip that the soundtrack is in, and whether the player was in it or jumping into it too.
+  spec showing = (old @order).clip_at(sound.position(), rate)
+  spec is_own = showing is not none and showing == (old self).clip()
+  spec was_waiting = old @phase is :parking(_) | :ready(_, _) | :trial(_, _)
+  spec is_past_last = showing is some(clip)
+    and result.measurement is some(Measurement { answer, .. })
+    and clip.ends_before(answer.report.frame)
+
+  // So none of the exceptions that these make below is made without a running order.
+  claim if (old self).is_in_whole_film() and now >= sound.exchange.answered {
+    showing == Clip.whole_film()
+      and is_own
+      and not was_waiting
+      and not is_past_last
+      and @is_in_whole_film()
+  }
+
+  // No player is lit during a gap, or told to seek to a frame that's in no clip.
+  claim if @is_lit { showing is not none }
+  claim every order in result.orders {
+    if order is :seek(target) { @order.has_frame(target) }
+  }
+
+  // Nor is one shown at a frame outside the clip, or once its blackout is due.
+  claim if result.orders.has(:show) {
+    showing is some(clip)
+      and result.measurement is some(measured)
+      and clip.has_frame(measured.answer.report.frame)
+      and not @cutoff.is_due(now, rate)
+  }
+
+  // One that's found past the last frame goes dark. Until then, its blackout is due by the time
+  // that either it or the soundtrack could get there, by this reading and by this measurement.
+  claim if is_past_last { not @is_lit }
+  claim if @is_lit and sound.is_playing and showing is some(clip) and clip.last is some(last) {
+    @blackout_time() is some(due)
+      and due <= sound.earliest_time_of(clip.start_of(last + 1, rate))
+      and (if result.measurement is some(measured) {
+        @sighting is some(seen)
+          and seen.frame == measured.answer.report.frame
+          and due <= seen.reaches(last + 1, rate)
+      })
+  }
+
   // A player is shown only on a measurement that's within the allowed frames.
   claim if result.orders.has(:show) {
     result.measurement is some(Measurement { answer, drift: some(off) })
@@ -110,28 +165,38 @@ pub fn Player.follow(edit self, sound: Reading, now: MonotonicTime) -> Step {
   // dark or change speed, whenever the two devices really looked at their positions.
   claim every truth: drift.Truth {
     if result.measurement is some(Measurement { answer, .. })
+        and showing is some(clip)
         and truth.fits(answer.exchange, sound) {
-      error = answer.report.frame - timing.frame_at(truth.position(sound), rate)
+      error = answer.report.frame - clip.frame_at(truth.position(sound), rate)
       spare = if sound.is_playing { 1 } else { 0 }
       (if result.orders.has(:show) { -allowed + spare <= error <= allowed - spare })
-        and (if error == 0 and old @is_lit and answer.report.motion == right_motion {
-          result.orders.all(order => order is :speed(1000))
-        })
+        and (if error == 0
+            and old @is_lit
+            and not is_past_last
+            and answer.report.motion == right_motion {
+              result.orders.all(order => order is :speed(1000))
+            })
     }
   }
 
-  // Unless it's waiting to restart or to move, it's shown if it has a frame to spare.
+  // Unless it's waiting to restart or to move, it's shown if it has a frame to spare, is at a frame
+  // of its clip, and isn't due to be blacked out.
   claim if result.measurement is some(Measurement { answer, drift: some(off) }) {
     if old @phase is :following | :restarted(_, _) and answer.report.motion == right_motion {
       if old @hold is none or not sound.is_playing or has_moved {
-        if -allowed < off.least and off.most < allowed { @is_lit }
+        if is_own and showing is some(clip) and clip.has_frame(answer.report.frame) {
+          if -allowed < off.least and off.most < allowed { @is_lit or @cutoff.is_due(now, rate) }
+        }
       }
     }
   }
 
   // In a playing show, one that has been told to play isn't shown until it's past the frame that it
   // held. That frame is the jump's target, or one that it has given since.
-  claim if result.orders.has(:play) { @hold == Hold { since: now, frame: none } }
+  claim if result.orders.has(:play) {
+    @hold == Hold { since: now, frame: if @phase is :trial(frame, _) { frame } else { none } }
+  }
+
   claim if old @hold is some(held) and sound.is_playing and presenter is none and not has_moved {
     not result.orders.has(:show) and match @hold {
       some(still) => still.frame == held.frame
@@ -148,7 +213,7 @@ pub fn Player.follow(edit self, sound: Reading, now: MonotonicTime) -> Step {
     if off.least > large or off.most < -large {
       not @is_lit
     } else {
-      if old @is_lit and answer.report.motion == right_motion { @is_lit }
+      if old @is_lit and answer.report.motion == right_motion and not is_past_last { @is_lit }
     }
   }
 
@@ -164,7 +229,7 @@ pub fn Player.follow(edit self, sound: Reading, now: MonotonicTime) -> Step {
     if old @hold is some(held)
         and answer.exchange.asked <= held.since + 500ms
         and sound.is_playing {
-      if old @is_lit and off.least <= large and off.most >= -large { @is_lit }
+      if old @is_lit and off.least <= large and off.most >= -large and not is_past_last { @is_lit }
     }
   }
 
@@ -172,7 +237,7 @@ pub fn Player.follow(edit self, sound: Reading, now: MonotonicTime) -> Step {
   // The order is sent whatever was sent before, since the player may have missed that.
   claim if result.measurement is some(Measurement { answer, drift: some(off) }) {
     if old @phase is :following and sound.is_playing and answer.report.motion is :playing {
-      if off.least <= large and off.most >= -large {
+      if off.least <= large and off.most >= -large and not is_past_last {
         result.orders.all(order => order is :show | :speed(_))
           and (if off.least > 0 { @speed < 1000 and result.orders.has(:speed(@speed)) })
           and (if off.most < 0 { @speed > 1000 and result.orders.has(:speed(@speed)) })
@@ -180,18 +245,7 @@ pub fn Player.follow(edit self, sound: Reading, now: MonotonicTime) -> Step {
     }
   }
 
-  // A jump lands at least half a second ahead, or during a pause on the soundtrack's own frame.
-  claim every order in result.orders {
-    if order is :seek(target) {
-      if sound.is_playing {
-        target > timing.frame_at(sound.latest_at(now + 500ms), rate)
-          and @phase is :jumping(aim, _)
-          and aim == target
-      } else {
-        target == timing.frame_at(Duration.from_ms(sound.position_ms), rate)
-      }
-    }
-  }
+  claim @seeks_are_aimed(result.orders, sound, now)
 
   // A nudge never takes it further from the soundtrack.
   claim every order in result.orders {
@@ -205,11 +259,12 @@ pub fn Player.follow(edit self, sound: Reading, now: MonotonicTime) -> Step {
     (old @questions).held() == answer
       and answer.report.question >= (old @questions).first_usable()
       and answer.exchange.answered <= sound.exchange.asked
-      and measured == @order.clip_at(sound.position(), rate)
-        .map(clip => drift.measure(answer.report.frame, answer.exchange, sound, rate, clip))
+      and measured == showing.map(
+        clip => drift.measure(answer.report.frame, answer.exchange, sound, rate, clip)
+      )
   }
 
-  // A skip closes every question so far, and only the presenter or a measurement causes an order.
+  // A skip closes every question so far.
   claim if is_skip {
     result.measurement is none and not @is_lit and @questions.first_usable() > old @questions.count
   }
@@ -219,18 +274,23 @@ pub fn Player.follow(edit self, sound: Reading, now: MonotonicTime) -> Step {
   claim if presenter is not none {
     result.measurement is none
       and @questions.first_usable() > old @questions.count
-      and @phase is not :cued(_, _) | :restarted(_, _)
+      and @phase is not :cued(_, _) | :restarted(_, _) | :ready(_, _) | :trial(_, _)
   }
 
-  // A skip is hidden and jumped after. A pause or a resume is followed with no blackout.
+  // A skip is hidden and jumped after, unless the player is already where it has to wait. Within a
+  // clip, a pause or a resume is followed with no blackout.
   claim match presenter {
-    some(:skip) => not @is_lit and result.orders.last() is some(:seek(_))
-    some(:pause) => @is_lit == old @is_lit and result.orders.last() is some(:seek(_))
-    some(:resume) => result.orders == [:play]
+    some(:skip) => not @is_lit
+      and (result.orders.last() is some(:seek(_)) or (old self).parked_at() == @waiting_frame())
+    some(:pause) => if is_own {
+      @is_lit == old @is_lit and result.orders.last() is some(:seek(_))
+    }
+    some(:resume) => if is_own and not was_waiting { result.orders == [:play] }
     none => true
   }
 
-  claim if result.measurement is none and not result.orders.is_empty() {
+  // Within a clip, only the presenter or a measurement causes an order.
+  claim if result.measurement is none and not result.orders.is_empty() and is_own {
     old @sound is some(before) and soundtrack.change_between(before, sound) is not none
   }
 
@@ -247,7 +307,7 @@ pub fn Player.follow(edit self, sound: Reading, now: MonotonicTime) -> Step {
   claim result.orders.all(order => order is not :speed(_) or order == :speed(@speed))
   claim @speed == old @speed or result.orders.has(:speed(@speed))
 
-  claim @sound == sound and @limits == old @limits
+  claim @sound == sound and @limits == old @limits and @order == old @order
 
   change = if @sound is some(before) { soundtrack.change_between(before, sound) } else { none }
   if @sound is none and not @is_lit { @find_place(sound) }
@@ -278,6 +338,27 @@ pub fn Player.follow(edit self, sound: Reading, now: MonotonicTime) -> Step {
   }
 
   Step { orders, measurement: Measurement { answer, drift: measured } }
+}
+
+// A jump lands at least half a second ahead, or during a pause on the soundtrack's own frame. Any
+// other seek is to where the player waits.
+spec fn Player.seeks_are_aimed(self, orders: [Order], sound: Reading, now: MonotonicTime) -> Bool {
+  rate = @limits.rate
+  every order in orders {
+    if order is :seek(target) {
+      if @phase is :parking(_) {
+        target == @waiting_frame()
+      } else if sound.is_playing {
+        @clip() is some(clip)
+          and target > clip.frame_at(sound.latest_at(now + 500ms), rate)
+          and @phase is :jumping(aim, _)
+          and aim == target
+      } else {
+        @order.clip_at(sound.position(), rate) is some(clip)
+          and target == clip.frame_at(Duration.from_ms(sound.position_ms), rate)
+      }
+    }
+  }
 }
 
 fn Player.measure(self, answer: Answer, sound: Reading, clip: Clip) -> drift.Drift {
@@ -329,13 +410,19 @@ pub fn Player.lose_soundtrack(edit self) -> List<Order> {
   claim @questions.first_usable() > old @questions.count and @phase is :following | :parking(_)
   claim @hold == old @hold and @pace == old @pace
 
-  @sound = none
+  // Its clip still ends on time.
+  claim @blackout_time() == (old self).blackout_time()
+  claim if (old self).is_in_whole_film() { @is_in_whole_film() }
+
   @call_off()
+  @sound = none
   @run_at(normal_speed)
 }
 
 // When `ask`, `restart_if_due` or `end_clip_if_due` will next have something to send.
 pub fn Player.next_due(self) -> MonotonicTime {
+  claim if @blackout_time() is some(due) { result <= due }
+
   not_planned = MonotonicTime.distant_future()
   blackout = @blackout_time() else not_planned
   if @sound is none { return blackout }
@@ -348,6 +435,24 @@ fn Player.blackout_time(self) -> MonotonicTime? {
 
 // Blacks out a player whose clip is about to end, and sends it on to the next.
 pub fn Player.end_clip_if_due(edit self, now: MonotonicTime) -> List<Order> {
+  claim if (old self).blackout_time() is some(due) and now >= due {
+    not @is_lit and result.first() == :dark and not result.has(:show) and not result.has(:play)
+  } else {
+    result.is_empty() and self == old self
+  }
+
+  claim every order in result {
+    match order {
+      :seek(target) => @order.has_frame(target)
+      :speed(speed) => speed == 1000
+      else => true
+    }
+  }
+
+  claim @speed == old @speed or result.has(:speed(@speed))
+  claim @pace == old @pace
+  claim if (old self).is_in_whole_film() { self == old self }
+
   due = @blackout_time() else return []
   if now < due { return [] }
   @call_off()
@@ -366,6 +471,7 @@ fn Player.restart_time(self) -> MonotonicTime? {
 
 pub fn Player.restart_if_due(edit self, now: MonotonicTime) -> List<Order> {
   claim result.all(order => order is :play) and @is_lit == old @is_lit
+  claim if (old self).is_in_whole_film() { @is_in_whole_film() }
 
   // Only a player that's waiting at its target is restarted, and only once.
   claim if not result.is_empty() {
@@ -465,6 +571,8 @@ fn Player.jump(edit self, sound: Reading, now: MonotonicTime) -> List<Order> {
 
 // The frame of this clip that a jump would have to aim for, which the clip may not have.
 fn Player.landing(self, clip: Clip, sound: Reading, now: MonotonicTime) -> Int {
+  claim result > clip.frame_at(sound.latest_at(now + 500ms), @limits.rate)
+
   clip.frame_at(sound.latest_at(now + @pace.lead()), @limits.rate) + 1
 }
 

@@ -22,8 +22,14 @@ pub fn RunningOrder.index_at(self, position: Duration, rate: FrameRate) -> Size 
 
 // It's none in a gap.
 pub fn RunningOrder.clip_at(self, position: Duration, rate: FrameRate) -> Clip? {
+  claim if result is some(clip) { @clips.has(clip) and clip.is_on_at(position, rate) }
+
   clip = try @clips.get(@index_at(position, rate))
   if clip.is_on_at(position, rate) { clip } else { none }
+}
+
+pub spec fn RunningOrder.has_frame(self, frame: Int) -> Bool {
+  any clip in @clips { clip.has_frame(frame) }
 }
 
 // What the operator is told of this position, or none for the whole film.

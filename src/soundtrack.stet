@@ -34,6 +34,10 @@ pub fn Reading.time_of(self, position: Duration) -> MonotonicTime {
 
 // A playing soundtrack can't reach this position any sooner, if the presenter leaves it alone.
 pub fn Reading.earliest_time_of(self, position: Duration) -> MonotonicTime {
+  claim every time: MonotonicTime {
+    if @is_playing and @exchange.asked <= time < result { @latest_at(time) < position }
+  }
+
   @exchange.asked + (position - @position() - rounding)
 }
 

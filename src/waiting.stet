@@ -19,7 +19,7 @@ fn Player.clip(self) -> Clip? { @order.clips.get(@clip_index) }
 // The same, if the soundtrack is in it.
 fn Player.clip_under(self, sound: Reading) -> Clip? {
   clip = try @clip()
-  if clip.is_on_at(sound.position(), @limits.rate) { clip } else { none }
+  if @order.clip_at(sound.position(), @limits.rate) == clip { clip } else { none }
 }
 
 fn Player.waiting_frame(self) -> Int { (@clip() else @order.clips[0]).first }

@@ -79,13 +79,8 @@ pub fn Dome.apply(edit self, event: Event, now: MonotonicTime) -> Bool {
     :play => @sound.set_playing(true, now)
     :skip(position) => @sound.skip_to(position, now)
     :slip(player, frames) if 1 <= player < @health.size => @projectors[player - 1].slip(frames, now)
-    :crash(device) => return @apply(:switch_off(device, boot_time), now)
-    :switch_off(device, time) if 0 <= device < @health.size => {
-      @health[device].down_until = now + time
-      if device > 0 {
-        @projectors[device - 1] = Projector.new(@projectors[device - 1].hardware, now)
-      }
-    }
+    :crash(device) if 0 <= device < @health.size => @switch_off(device, boot_time, now)
+    :switch_off(device, time) if 0 <= device < @health.size => @switch_off(device, time, now)
     :hang(device, time) if 0 <= device < @health.size => @health[device].hung_until = now + time
     :lag(device, time) if 0 <= device < @health.size => @health[device].lag = time
     :delay(device, time) if 0 <= device < @health.size => @health[device].delay = time
@@ -101,6 +96,13 @@ pub fn Dome.apply(edit self, event: Event, now: MonotonicTime) -> Bool {
   }
 
   true
+}
+
+fn Dome.switch_off(edit self, device: Int, time: Duration, now: MonotonicTime) {
+  @health[device].down_until = now + time
+  if device > 0 {
+    @projectors[device - 1] = Projector.new(@projectors[device - 1].hardware, now)
+  }
 }
 
 // Gives a device one line, from a connection that was opened at `connected`.
