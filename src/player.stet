@@ -639,8 +639,9 @@ fn Player.check_start(
     @pace.time_start(arrived, answer.report.frame - target, answer.exchange, @limits.rate)
 
     // It missed for a reason that's now known, and a nudge would keep it dark for seconds.
-    has_missed = not measured.is_within(@limits.frames_to_show(sound.is_playing))
-    if has_missed and @pace.start_delay != expected and not @redone.for_start {
+    if @has_missed_start(measured, sound)
+        and @pace.start_delay != expected
+        and not @redone.for_start {
       @redone.for_start = true
       return @jump(sound, now)
     }
@@ -648,6 +649,17 @@ fn Player.check_start(
 
   @phase = :following
   @correct(answer, clip, sound, now)
+}
+
+// After a trial run, a miss that a delay could explain most likely isn't one. The next measurement
+// will then show the player, well before another jump could.
+fn Player.has_missed_start(self, measured: drift.Drift, sound: Reading) -> Bool {
+  frames = @limits.frames_to_show(sound.is_playing)
+  if @pace.has_had_trial {
+    measured.certain().abs() > frames
+  } else {
+    not measured.is_within(frames)
+  }
 }
 
 // Holds the frame at which the soundtrack is paused.

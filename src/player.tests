@@ -404,3 +404,16 @@ test "with clips too, no replies make a player panic, or send it to a frame that
     _ = player.next_due()
   }
 }
+
+test "after a trial run, a start is redone only for a miss that's certain" {
+  var player = player_on_trial()
+  expect player.poll(10_340, 500) == [] and player.poll(10_360, 501) == [:seek(500)]
+  expect player.poll(10_500, 500, :paused) == [] and player.restart_if_due(at(19_700)) == [:play]
+
+  var late = copy player
+  expect late.poll(20_130, 501) is [:seek(_)]
+
+  // This is one frame behind, or two.
+  expect player.poll(20_110, 501, delay: 15) == [:speed(1010)]
+  expect player.poll(20_250, 505) is [:show, ..]
+}
