@@ -53,21 +53,23 @@ None.
   at its first skip. With seeks of 80 ms, that's just within 2 s.
 - A dark player has to be seen to move after a resume too. One that the keeper hasn't told to play
   is taken at its word when it answers `playing`.
-- A pause has no blackout: each player steps to the soundtrack's frame, and holds it. If the show
+- A pause in a clip has no blackout: each player steps to the soundtrack's frame, and holds it. If the show
   resumes before that seek has finished, the player starts late, which may be a large error.
 - A skip blacks out every player at once. So does a move of over 250 ms that wasn't counted as one.
 - A player that plays during a pause, or stops during the show, is treated as a large error. After
   a resume it has 600 ms and a frame to start, and until then only its drift counts.
 - A device that takes over a second, or sends a line that makes no sense, is dropped and tried again
   every 250 ms. So is a player that's lit or dark against its orders. A player's second starts again
-  at each pause, resume, skip or timed restart, and stops while the soundtrack is out of reach.
+  at each pause, resume, skip, timed restart or clip's end, and stops while the soundtrack is out of
+  reach.
 - A player is told to go dark and end any nudge as it's dropped, and again when it connects, so
   starting the keeper during a show blinks the dome. The dropped connection stays open until the
   player answers on a new one, so that it gets the orders however late it reads them.
 - A player that takes over a second to give its first answer is still told to go dark, if that
   answer says that it's lit. A device that never answers as a player gets no orders.
-- While the soundtrack is out of reach, players run on at normal speed, lit or dark as they were.
-  A skip or a pause in that time isn't announced, and is corrected like any other error afterward.
+- While the soundtrack is out of reach, players run on at normal speed, lit or dark as they were,
+  until a lit one's clip ends. A skip or a pause in that time isn't announced, and is corrected like
+  any other error afterward.
 - Stopping the keeper ends any nudge, and leaves the players as they are. It waits up to a second
   for a slow player to take that order.
 - The same address can't be given twice. Two names for one device aren't noticed.
@@ -76,11 +78,20 @@ None.
 - A write to the log that has taken 5 s is reported as stuck, and is still waited for.
 
 ### With a running order
-- In a gap a player waits in the dark at the next clip's first frame, or the first clip's once all
-  are over. It isn't sent there again unless it moves. It may first be run, to learn its start delay.
-- A waiting player gets a timed restart. One that was connected for the last 5 s of a playing gap is
-  lit within 250 ms of the start, given the default limits, quick seeks and replies, and 24 to 60
-  frames a second. With too little time to get ready, it comes back as after a skip.
-- With prompt replies, the blackout at a clip's end is at most 150 ms early.
-- A jump that would land past a clip's end isn't made, and the player waits for the next clip.
-- A pause in a gap, or any skip, calls off a start that was due.
+- A comment may be indented and in any encoding, but can't follow a clip on its line. Names that
+  differ only in case are different. A point after the seconds needs a digit.
+- A waiting player isn't sent to its frame again unless it moves. One that lands on a wrong frame is
+  sent once more, and is left alone if it lands there again. It then jumps when the clip starts.
+- A trial run is made until one has been timed on that connection, once for each wait. It needs a
+  quick reply, and time to come back: about 1.6 s, or more for slow seeks. None is made once all are
+  over. After one, a start is redone only for a miss that no delay could explain.
+- A player that's waiting is `dark, and ready` until it's told to play, and then `dark` until it's lit.
+- A pause in a gap, any skip, or losing the soundtrack calls off a start that was due.
+- The blackout at a clip's end is about 50 ms and a round trip before the earliest that the player or
+  the soundtrack could pass the last frame. A pause before the end brings the picture back.
+- No player is shown at a frame outside its clip, however close it is. A lit one that's measured
+  past the last frame goes dark, even in a pause and for a small error.
+- A jump that would land past a clip's end isn't made, and the player waits for the next clip. So a
+  stalled seek, which lengthens the next jump, can cost the rest of a clip.
+- A row's drift is against the clip that the soundtrack is in, even for a player that's already
+  waiting for the next.

@@ -4,7 +4,7 @@ Holds a planetarium's video players in step with the soundtrack. It asks each pl
 about ten times a second, allows for the delay in the reply, and compares it with the soundtrack. A
 small error gets a speed change of up to 3%. A large one gets a blackout, a jump ahead and a timed
 restart, which is also how a crashed projector comes back. It follows the presenter's pauses and
-chapter skips, and logs each player's drift.
+chapter skips, plays a running order of clips, and logs each player's drift.
 
 ## Try it
 
@@ -26,10 +26,12 @@ rehearsal, and `look` to see where the players really are. Ctrl-C stops the keep
 | `--allowed-frames N` | 2 | A dark player is shown only when it's measured within N frames |
 | `--jump-frames N` | 6 | An error of more than N frames is large |
 | `--log PATH` | drift.csv | The file that gets a row for each measurement |
+| `--clips FILE` | | The running order. Without it, the show is one film with no end |
+| `--check` | | List the clips and exit, with no connection and no log |
 
 The keeper prints a line whenever a player or the soundtrack changes. Players are numbered in the
 order given. It exits with 0 when stopped, with 1 if rows are missing from the log, and with 2 for a
-wrong command line. Two notices call for a look:
+wrong command line or running order. Two notices call for a look:
 
 - `lit, and replies are too slow to measure it`: that player may be well out of step.
 - `log: stuck, and rows are waiting`: a write has taken 5 s, perhaps because the file is locked.
@@ -42,10 +44,47 @@ The log looks like this:
 Drift is in frames, and is positive when the player is ahead. It's a range, because a device may
 have read its position at any moment between the question and the reply.
 
+## A running order
+
+Each line of the file is a clip: its name, its start in the soundtrack, and its first and last
+frames on the players. The fields go between spaces or tabs. The file is read once, at the start.
+
+    # Evening show
+    trailer 1:30 0 899
+    main 2:05.5 1000 45999
+
+Add `--clips show.txt` to the command above, and `--check` too to see when each clip ends:
+
+    trailer: 1:30.000 to 2:00.000, frames 0 to 899
+    main: 2:05.500 to 27:05.500, frames 1000 to 45999
+
+A name has ASCII letters, digits and hyphens, and can't be repeated. A start is minutes, a colon, two
+digits of seconds and up to three decimals. A clip can't start before the one above has ended, but
+clips may share frames. A file with a mistake is refused, with its first wrong line.
+
+In a gap, every player waits in the dark at the next clip's first frame, or at the first clip's once
+all are over, and the log's drift columns are empty. A player may first be run there for a moment,
+to learn its start delay. It's lit within 250 ms of a clip's start, and goes dark up to 150 ms before
+the end. The keeper prints `clip: waiting for main`, `clip: in main`, `clip: all are over` and
+`player 1: dark, and ready`.
+
+The limits:
+
+- The 250 ms is for a player that was connected for the last 5 s of a playing gap, with the default
+  limits, quick seeks and replies, and 24 to 60 frames a second. With too little time to get ready,
+  as between clips that touch, it comes back as after a skip.
+- So the first and last few frames of a clip aren't seen, and a clip of under about 200 ms may not
+  be seen at all. Slow replies bring the blackout earlier.
+- While the soundtrack is out of reach, a clip ends by the last measurements, and none starts. In a
+  long outage, a player whose clock is fast can pass its last frame before it goes dark.
+- Once the keeper is stopped, nothing ends a clip.
+- A start can be up to 71582:47.295 and a frame up to 4294967295, as in the protocol.
+- The rehearsal knows of no clips, so `look` counts frames ahead as if for one whole film.
+
 ## The protocol
 
 The keeper connects to each device over TCP, and each message is a line. Real equipment needs a
-bridge to this. Frame 0 belongs at the start of the soundtrack.
+bridge to this. Without `--clips`, frame 0 belongs at the start of the soundtrack.
 
 | To | Line | What the device does |
 |-|-|-|
@@ -60,9 +99,10 @@ A player takes its lines in order, and replies only to `where`. It has to start 
 close its connection if it restarts.
 
 It may hold its frame for a steady time of **up to 500 ms** after `play`, and answer `playing`,
-`paused` or `seeking` meanwhile. The keeper learns each player's delay at its first jump, and sends
-`play` that much earlier. A player that takes longer, or whose delay keeps changing, may stay dark.
-A resume can't be foreseen, so there a late start is nudged or blacked out like any other error.
+`paused` or `seeking` meanwhile. The keeper learns each player's delay at its first jump or in a gap, and
+sends `play` that much earlier. A player that takes longer, or whose delay keeps changing, may stay
+dark. A resume can't be foreseen, so there a late start is nudged or blacked out like any other
+error.
 
 ## What's proved
 
@@ -74,26 +114,38 @@ A resume can't be foreseen, so there a late start is nudged or blacked out like 
 - **A player starts dark.** It's told to go dark and to run at normal speed before it's measured.
   After that, its last orders end any nudge, and black it out if it's dropped.
 - **It's shown only when it's close.** That takes a measurement whose whole range is within the
-  allowed frames, with one to spare while the soundtrack plays. One that has a frame to spare, moves
-  as the soundtrack does and isn't waiting to restart or to move is shown.
+  allowed frames of its clip's right frame, with one to spare while the soundtrack plays. One that
+  has a frame to spare, moves as the soundtrack does and isn't waiting to restart or to move is
+  shown, unless it's at a frame outside the clip or the clip's blackout is due.
+- **A gap is dark.** No player is shown, or left lit, on a reading of the soundtrack that's in no
+  clip. None is shown at a frame outside the clip, or told to seek to a frame that's in no clip.
+- **A clip ends in the dark.** A player that's measured past the last frame goes dark. While the
+  soundtrack plays, a lit one has a time for its blackout that's no later than the soundtrack could
+  reach the clip's end. Losing the soundtrack doesn't change that time, and once it has come, the
+  next check blacks the player out. The time is also no later than the keeper's estimate of when the
+  player gets there, from each measurement as it's made. That estimate is only tested.
 - **It isn't shown before it moves.** Once it's told to play, a player isn't shown in a playing show
   until it answers `playing` from past the frame that it held, is sent to seek again, or is
   measured during a pause. That this is remembered when it's dropped and reconnects is only tested.
 - **A slow reply isn't drift.** Each question is timed before it leaves, and each reply after it
   arrives. The range then holds the true drift however the delays were split, and a lit player that
-  was exactly in step gets no blackout, jump or nudge from that measurement.
+  was exactly in step gets no blackout, jump or nudge from that measurement, within its clip.
 - **A reply from before a skip does nothing.** A reply is used only after the soundtrack has answered
   a later question. If that shows a skip, a pause or a resume, no reply to a question asked so far is
   ever used, and any timed restart is called off. Between its first orders and its last, a player is
   sent only what these rules decide, and each decision once. Its seeks and its starts are timed only
   by replies that are used.
 - **A large error is hidden.** One that's certain, or a skip, leaves the player dark, and gets a jump
-  unless a seek or a jump is already under way. A skip always gets one. The order to go dark comes
-  first. A jump is aimed over half a second ahead, or during a pause at the soundtrack's frame.
-- **A small error is nudged.** It never blacks out a player that's playing or paused along with the
-  soundtrack, or that's within its time to start. While both play, outside a jump and its restart,
-  one that's certainly ahead is slowed down and one that's certainly behind is sped up, by 3% at
-  most. Each such measurement sends the order.
+  unless a seek or a jump is already under way, or the player is waiting for a clip. A skip always
+  gets one, unless the player has already been sent to where it has to wait. The order to go dark
+  comes first. A jump is aimed over half a second ahead, or during a pause at the soundtrack's
+  frame, or else at the frame where the player waits for a clip.
+- **A small error is nudged.** Short of a clip's end, it never blacks out a player that's playing or
+  paused along with the soundtrack, or that's within its time to start. While both play, outside a
+  jump or a wait and its restart, one that's certainly ahead is slowed down and one that's certainly
+  behind is sped up, by 3% at most. Each such measurement sends the order.
+- **Without a running order, none of the exceptions for clips is made,** given that the keeper's clock
+  doesn't run backward. No player waits for a clip, or is blacked out for the end of one.
 
 ### Where the proofs stop
 
@@ -105,8 +157,10 @@ A resume can't be foreseen, so there a late start is nudged or blacked out like 
   proved only that no earlier reply is used. Noticing a move that wasn't counted is only tested.
 - An error that a slow reply could explain isn't certain, so a lit player on a slow link can stay
   well out of step.
+- They're about the clips that each player's task was given. Reading the file, passing it on, finding
+  a clip whenever one is on, and choosing the clip to wait for are only tested.
 - They don't say that anything happens in time, or at all: that questions keep being asked, that
-  replies are kept, or that a restart comes.
+  replies are kept, or that a restart or the check for a clip's end comes.
 - They don't rule out a panic, which would stop the keeper. Overflow, and that a reply's time isn't
   before its question's, are checked at run time.
 
@@ -115,6 +169,7 @@ A resume can't be foreseen, so there a late start is nudged or blacked out like 
 The words of each order and the fields of each reply, passing readings from the soundtrack's task to
 the players', the timing of a restart, learning a start delay, how long a player has to start, coming
 back after a stalled seek, connecting and reconnecting, blacking out a player that's too slow to
-answer in time, the notices, the log, and that one player's trouble doesn't hold up the others. The
-tests run whole shows against the pretend dome, at several rates and limits, with generated mishaps
-and injected faults. It hasn't been run with real projectors.
+answer in time, the 250 ms at a clip's start and the 150 ms at its end, not sending a waiting player
+to its frame again, the notices, the log, and that one player's trouble doesn't hold up the others.
+The tests run whole shows against the pretend dome, at several rates and limits, with generated
+running orders and mishaps, and injected faults. It hasn't been run with real projectors.
