@@ -158,7 +158,8 @@ error.
 - An error that a slow reply could explain isn't certain, so a lit player on a slow link can stay
   well out of step.
 - They're about the clips that each player's task was given. Reading the file, passing it on, finding
-  a clip whenever one is on, and choosing the clip to wait for are only tested.
+  a clip whenever one is on, choosing the clip to wait for, and turning a last frame into the
+  position that a blackout is timed by are only tested.
 - They don't say that anything happens in time, or at all: that questions keep being asked, that
   replies are kept, or that a restart or the check for a clip's end comes.
 - They don't rule out a panic, which would stop the keeper. Overflow, and that a reply's time isn't
