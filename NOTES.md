@@ -88,7 +88,8 @@ None.
 - A player that's waiting is `dark, and ready` until it's told to play, and then `dark` until it's lit.
 - A pause in a gap, any skip, or losing the soundtrack calls off a start that was due.
 - The blackout at a clip's end is about 50 ms and a round trip before the earliest that the player or
-  the soundtrack could pass the last frame. A pause before the end brings the picture back.
+  the soundtrack could pass the last frame. A pause before the end brings the picture back, unless
+  the soundtrack's rounding to a millisecond leaves it in doubt whether the clip is over.
 - No player is shown at a frame outside its clip, however close it is. A lit one that's measured
   past the last frame goes dark, even in a pause and for a small error.
 - A jump that would land past a clip's end isn't made, and the player waits for the next clip. So a

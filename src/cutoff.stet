@@ -12,7 +12,7 @@ const margin = 50ms
 const long_frame = 80ms
 const margin_for_long_frames = 25ms
 
-// The earliest that each may pass the last frame. It's none for one that's paused.
+// The earliest that each may pass the last frame. It's none for one that's paused short of it.
 pub type Cutoff {
   sound_passes: MonotonicTime? = none,
   player_passes: MonotonicTime? = none,
@@ -25,10 +25,12 @@ pub fn Cutoff.new() -> Cutoff { Cutoff {} }
 pub spec fn Cutoff.is_never(self) -> Bool { @sound_passes is none and @player_passes is none }
 
 pub fn Cutoff.note_sound(edit self, sound: Reading, clip: Clip, rate: FrameRate) {
-  @sound_passes = if sound.is_playing and clip.end(rate) is some(end) {
-    sound.earliest_time_of(end)
-  } else {
-    none
+  @sound_passes = none
+  end = clip.end(rate) else return
+
+  // Its position is rounded down, so one that's paused may be past the end already.
+  if sound.is_playing or sound.latest_at(sound.exchange.asked) >= end {
+    @sound_passes = sound.earliest_time_of(end)
   }
 }
 

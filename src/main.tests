@@ -1532,3 +1532,15 @@ test "a show with clips comes back after faults in the network, the disk and the
     expect soon(10s, () => show.is_up())
   })
 }
+
+test "a pause that's only rounded down into a clip shows nobody" with scenarios {
+  // The clip ends at 100.1 ms.
+  show = Show { rate: 29.97, reels: [Reel { name: "flash", start_ms: 0, first: 7, last: 9 }] }
+  with_clips(show, 1s, holds: prompt, _ => {
+    happen(:pause)
+    happen(:skip(100_600us))
+    expect throughout(1s, () => not lit().has(true))
+    happen(:skip(99_600us))
+    expect soon(1s, () => show.is_up())
+  })
+}
