@@ -1,11 +1,15 @@
 # Notes
 
 ## Open questions
-None.
+- Should a player with a `--delay` be shown that long before its clip starts? Its right frame is in
+  the clip by then, but the soundtrack is still in the gap. Rule 10 is kept, so it runs in the dark
+  until the clip starts, and the audience misses up to that much more of the opening in its sector.
 
 ## Rules that must always hold
 1. The soundtrack is never moved to suit a projector.
-2. A player stays dark until it's measured within the allowed frames of its clip's right frame.
+2. A player stays dark until it's measured within the allowed frames of its own right frame. While
+   the soundtrack plays, that's its clip's frame for its `--delay` later, with no rounding of the
+   delay. In a pause it's the soundtrack's own frame.
 3. Replies to questions asked before a chapter skip never cause a correction.
 4. A small error gets only a slight speed change, toward the soundtrack. A large one is blacked out
    before the player jumps.
@@ -18,6 +22,7 @@ None.
 11. A player that isn't ready never delays another's start or blackout.
 12. A lit player is blacked out before either it or the soundtrack passes its clip's last frame, as
     far as the measurements tell, even if the soundtrack is out of reach by then.
+13. One player's `--delay` changes nothing for another.
 
 ## Other rules
 - A jump that misses by a little is part of the large error that caused it, and not rule 4's small
@@ -96,3 +101,13 @@ None.
   stalled seek, which lengthens the next jump, can cost the rest of a clip.
 - A row's drift is against the clip that the soundtrack is in, even for a player that's already
   waiting for the next.
+
+### With a projector's delay
+- The numbers in `--delay` may have leading zeros. A player is given twice even if the delays agree.
+- Gaps, the `clip` notices and the log's empty drift columns go by the soundtrack itself, for every
+  player. Near a clip's end, a row's right frame is counted on past the last, as if there were more.
+- A waiting player is started earlier by its delay, and needs that much more time to get ready.
+- Its blackout at a clip's end is earlier by its delay, even if it's lagging, since its right frame
+  has then left the clip. A pause in that time brings the picture back.
+- A player that's found in step with the soundtrack itself is behind by its delay. If that's a small
+  error, it's nudged in the dark, which can take several seconds.
