@@ -1,7 +1,7 @@
 // Chooses what to do about one measurement of a player.
 import ./drift { Drift }
 import ./protocol { Motion, Speed, normal_speed }
-import ./timing { FrameRate }
+import ./timing { FrameRate, ProjectorDelay }
 
 // Each frame of drift changes the speed by 1%, up to the 3% that Speed allows.
 const nudge_per_frame = 10
@@ -13,7 +13,14 @@ pub data Limits {
   rate: FrameRate,
   allowed_frames: AllowedFrames,  // A dark player is shown once it's within this many frames.
   jump_frames: Size,              // An error of more frames than this is large.
+  delay: ProjectorDelay = 0s,     // This alone differs from one player to the next.
 } where allowed_frames <= jump_frames
+
+// How far ahead of the soundtrack a player's right frame is. A still picture has to match at the
+// seams, so a pause leaves the delay out.
+pub fn Limits.head_start(self, sound_is_playing: Bool) -> Duration {
+  if sound_is_playing { @delay } else { 0s }
+}
 
 // How close a measurement has to be to show a player. Frame numbers are rounded down, so a playing
 // player that's 2.9 frames behind reads as 2 now and then, but is 3 behind most of the time.

@@ -3,8 +3,8 @@ import ./clip { Clip }
 import ./soundtrack { Reading }
 import ./timing { Exchange, FrameRate }
 
-// How many frames a player is ahead of the soundtrack, or behind it if negative. Replies take time,
-// so all that's known is a range, which a slower reply makes wider.
+// How many frames a player is ahead of its right frame, or behind it if negative. Replies take
+// time, so all that's known is a range, which a slower reply makes wider.
 pub data Drift { least: Int, most: Int } where least <= most
 
 // One way that things could really have gone: when each device looked at its position, and what the
@@ -23,23 +23,25 @@ pub spec fn Truth.position(self, sound: Reading) -> Duration {
   Duration.from_ms(sound.position_ms) + @rounded_off + played
 }
 
-// Compares the frame that a player gave in an exchange with a reading of the soundtrack.
+// Compares the frame that a player gave in an exchange with a reading of the soundtrack. Its right
+// frame is the one that belongs `head_start` later.
 pub fn measure(
   frame: u32,
   exchange: Exchange,
   sound: Reading,
   rate: FrameRate,
   clip: Clip = Clip.whole_film(),
+  head_start: Duration = 0s,
 ) -> Drift {
   // A slow reply is never mistaken for drift: the range holds the true drift, whatever it was.
   claim every truth: Truth {
     if truth.fits(exchange, sound) {
-      result.least <= frame - clip.frame_at(truth.position(sound), rate) <= result.most
+      result.least <= frame - clip.frame_at(truth.position(sound) + head_start, rate) <= result.most
     }
   }
 
-  earliest = sound.earliest_at(exchange.asked)
-  latest = sound.latest_at(exchange.answered)
+  earliest = sound.earliest_at(exchange.asked) + head_start
+  latest = sound.latest_at(exchange.answered) + head_start
   Drift {
     least: Int(frame) - clip.frame_at(latest, rate),
     most: Int(frame) - clip.frame_at(earliest, rate),

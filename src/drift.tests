@@ -43,6 +43,12 @@ test "the range holds the true drift, however the delays are split" (
   expect drift.least <= truth <= drift.most
 }
 
+test "a head start isn't rounded to whole frames" {
+  (position, behind) = each((4000, 1), (4029, 1), (4030, 2), (4039, 2))
+  drift = measure(100, between(10, 10), playing(10, position), 25, head_start: 50ms)
+  expect drift == Drift { least: -behind, most: -behind }
+}
+
 test "a range could fit if it's no wider than both sides together" {
   expect Drift { least: 10, most: 14 }.could_fit_within(2)
   expect not Drift { least: -2, most: 3 }.could_fit_within(2)

@@ -362,7 +362,14 @@ spec fn Player.seeks_are_aimed(self, orders: [Order], sound: Reading, now: Monot
 }
 
 fn Player.measure(self, answer: Answer, sound: Reading, clip: Clip) -> drift.Drift {
-  drift.measure(answer.report.frame, answer.exchange, sound, @limits.rate, clip)
+  drift.measure(answer.report.frame, answer.exchange, sound, @limits.rate, clip, @head_start(sound))
+}
+
+fn Player.head_start(self, sound: Reading) -> Duration { @limits.head_start(sound.is_playing) }
+
+// The furthest position that its right frame could belong to at this time.
+fn Player.latest_at(self, sound: Reading, time: MonotonicTime) -> Duration {
+  sound.latest_at(time) + @head_start(sound)
 }
 
 // The soundtrack may be anywhere when it's first heard, or heard again.
@@ -466,7 +473,8 @@ fn Player.restart_time(self) -> MonotonicTime? {
   :cued(target, one_way) | :ready(target, one_way) = @phase else return none
   sound = try @sound
   if not sound.is_playing { return none }
-  sound.time_of((try @clip()).start_of(target, @limits.rate)) - one_way - @pace.start_delay
+  position = (try @clip()).start_of(target, @limits.rate) - @head_start(sound)
+  sound.time_of(position) - one_way - @pace.start_delay
 }
 
 pub fn Player.restart_if_due(edit self, now: MonotonicTime) -> List<Order> {
@@ -571,9 +579,9 @@ fn Player.jump(edit self, sound: Reading, now: MonotonicTime) -> List<Order> {
 
 // The frame of this clip that a jump would have to aim for, which the clip may not have.
 fn Player.landing(self, clip: Clip, sound: Reading, now: MonotonicTime) -> Int {
-  claim result > clip.frame_at(sound.latest_at(now + 500ms), @limits.rate)
+  claim result > clip.frame_at(@latest_at(sound, now + 500ms), @limits.rate)
 
-  clip.frame_at(sound.latest_at(now + @pace.lead()), @limits.rate) + 1
+  clip.frame_at(@latest_at(sound, now + @pace.lead()), @limits.rate) + 1
 }
 
 // It's none if the player had better wait at its clip's first frame.

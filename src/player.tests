@@ -280,6 +280,45 @@ test "without the soundtrack a player runs on, and old replies aren't used when 
   expect player.follow(playing(5000, 60_000), at(5000)) == Step {}
 }
 
+// Its projector takes 130 ms, which is 3.25 frames.
+fn delayed_player() -> Player {
+  var player = Player.new(Limits { rate: 25, allowed_frames: 2, jump_frames: 6, delay: 130ms })
+  _ = player.follow(playing(0, 0), at(0))
+  player
+}
+
+test "a player with a delay is shown and nudged by its own right frame" {
+  var player = delayed_player()
+  expect player.poll(1000, 25) == [:speed(1030)]  // This is the soundtrack's own frame.
+  expect player.poll(2000, 53) == [:show, :speed(1000)]
+  expect player.poll(3000, 84) == [:speed(970)]
+  expect player.poll(4000, 96) == [:dark, :speed(1000), :seek(116)]
+}
+
+test "a player with a delay jumps that much further, and is restarted that much earlier" {
+  var player = delayed_player()
+  expect player.poll(1010, 0, :paused) == [:seek(42)]
+
+  // Frame 42 starts at 1680 ms.
+  expect player.poll(1130, 42, :paused) == []
+  expect player.restart_if_due(at(1549)) == [] and player.restart_if_due(at(1550)) == [:play]
+  expect player.poll(1600, 43) == [:show] and player.pace.start_delay == 0s
+}
+
+test "a delay doesn't count in a pause, and is made up after the resume" {
+  var player = delayed_player()
+  expect player.poll(1000, 28) == [:show]
+  expect player.follow(paused(1020, 1010), at(1020)).orders == [:seek(25)]
+
+  player.exchange(1200, 25, :paused)
+  step = player.follow(paused(1210, 1010), at(1210))
+  expect step.orders == [] and step.measurement?.drift == drift.Drift { least: 0, most: 0 }
+
+  expect player.follow(playing(2000, 1010), at(2000)).orders == [:play]
+  player.exchange(2080, 27, :playing)
+  expect player.follow(playing(2080, 1090), at(2080)).orders == [:speed(1030)]
+}
+
 // Anything that a device could say, however little sense it makes.
 type News =
   | reply(frame: u32, Motion)

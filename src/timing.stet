@@ -2,6 +2,9 @@
 
 pub type FrameRate = Decimal(3) where 1 <= it <= 1000, "must be from 1 to 1000"
 
+// How long a projector takes to put its player's picture on the dome.
+pub type ProjectorDelay = Duration where 0s <= it <= 200ms
+
 // A rate has three decimal places, so its units are the frames in this many microseconds.
 const rate_period_micros = 1_000_000_000
 
