@@ -3,6 +3,7 @@
 import settings
 import tasks
 import ./correction { Limits }
+import ./delays
 import ./drift_log
 import ./hold { Hold }
 import ./link { Fault, Link }
@@ -37,16 +38,17 @@ fn Latest.set(edit self, reading: Reading?) {
 pub fn run(
   sound_system: settings.Peer,
   players: [settings.Peer],
+  given: [delays.Given],
   limits: Limits,
   order: RunningOrder,
 ) {
   with Sound = Latest {} {
     _ = tasks.all(
       () => watch_soundtrack(sound_system, order, limits.rate),
-      () => tasks.each_index(
-        players.size,
-        index => keep_player(index + 1, players[index], limits, order),
-      ),
+      () => tasks.each_index(players.size, index => {
+        own_limits = Limits { ..limits, delay: delays.of_player(given, index + 1) }
+        keep_player(index + 1, players[index], own_limits, order)
+      }),
     )
   }
 }

@@ -1,4 +1,5 @@
-// dome-keeper --soundtrack HOST:PORT --player HOST:PORT... --fps RATE [--clips FILE]
+// dome-keeper --soundtrack HOST:PORT --player HOST:PORT... --fps RATE [--clips FILE] [--delay
+// N=MS]...
 import cli
 import io
 import net
@@ -7,6 +8,7 @@ import sockets
 import tasks
 import ./backlog { Backlog }
 import ./correction { Limits }
+import ./delays { has_repeat }
 import ./drift_log { Rows }
 import ./keeper
 import ./link { Link }
@@ -25,14 +27,19 @@ data Options {
   fps: FrameRate,  // the film's frames a second, such as 30 or 29.97
   allowed_frames: Frames = 2,  // show a player once it's within this many frames
   jump_frames: Frames = 6,  // black out and jump a player that's off by more than this
+  delays: List<delays.Given>,  // a player's number, and how long its projector takes, as in 2=100
   log: cli.File?,  // the CSV file to add each player's drift to (default drift.csv)
   clips: cli.File?,  // the running order, with a line such as `trailer 1:30 0 899` for each clip
   check: Bool,  // list the clips and exit
 }
   where allowed_frames <= jump_frames, "--allowed-frames is above --jump-frames",
-    clips is not none or not check, "--check needs --clips"
+    clips is not none or not check, "--check needs --clips",
+    delays.all(given => 1 <= given.player <= players.size), "--delay names no such player",
+    not has_repeat(delays), "--delay is given twice for one player"
 
-Options is cli.Cli { players as "--player HOST:PORT", fps as "--fps RATE" }
+Options is cli.Cli {
+  players as "--player HOST:PORT", fps as "--fps RATE", delays as "--delay PLAYER=MS"
+}
 
 type Frames = u16 where it >= 1
 type Players = List<settings.Peer> where it.size > 0
@@ -78,7 +85,7 @@ fn run(options: Options, order: RunningOrder) -> Int {
   with Notices = Board.new(), Rows = Backlog {} {
     (lost_rows, _, _) = tasks.all(
       () => drift_log.write_until_canceled(options.log?.path() else "drift.csv"),
-      () => keeper.run(options.soundtrack, options.players, limits, order),
+      () => keeper.run(options.soundtrack, options.players, options.delays, limits, order),
       notices.print_until_canceled,
     )
     lost_rows

@@ -1544,3 +1544,98 @@ test "a pause that's only rounded down into a clip shows nobody" with scenarios 
     expect soon(1s, () => show.is_up())
   })
 }
+
+test "--check takes delays anywhere, and prints what it would without them" with scenarios {
+  with_dome(() => {
+    write_file("show.txt", "main 2:05.5 1000 45999\n")
+    line = each("{arguments} --delay 2=100", "--delay 3=200 --delay 1=0 {arguments}")
+    result = run_command("{line} --clips show.txt --check")
+    expect result.exit_code == 0 and result.stderr == ""
+    expect result.stdout == "main: 2:05.500 to 27:05.500, frames 1000 to 45999\n"
+  })
+}
+
+test "a wrong --delay is refused before connecting, and by --check" with scenarios {
+  with_dome(() => {
+    meddle(1, "show")
+    write_file("show.txt", "main 2:05.5 1000 45999\n")
+    value = each("2=201", "4=100", "0=100", "2=100 --delay 1=40 --delay 2=100", "100", "2=-40", "")
+    result = run_command("{arguments} --delay {value} {each("", "--clips show.txt --check")}")
+    expect result.exit_code == 2 and result.stdout == "" and result.stderr.contains("--delay")
+    expect lit()[0] and read_file("drift.csv") is none
+  })
+}
+
+// At 30 frames a second, these put players 2 and 3 three and six frames ahead.
+const two_delays = "--delay 2=100 --delay 3=200"
+
+fn is_up_at(goals: [Int; players]) -> Bool {
+  is_all_lit() and (every index in 0..players { (frames()[index] - goals[index]).abs() <= 1 })
+}
+
+fn with_delays(scene: fn(HostProcess), holds: [Duration] = prompt) {
+  with_dome(() => {
+    fit_out(30.0, holds)
+    Stage.start_recording()
+    scene(start_command("{arguments} {two_delays}"))
+    for shown in heard("show") {
+      ahead = if shown.sound_was_playing { 3 * (shown.player - 1) } else { 0 }
+      expect (shown.frame - shown.position.ms() * 30 / 1000 - ahead).abs() <= 2
+    }
+  })
+}
+
+test "players with delays are held that far ahead, and log no drift" with scenarios {
+  with_delays(process => {
+    play_to(2s)
+    expect throughout(8s, is_all_lit) and is_up_at([300, 303, 306])
+    from = Clock.now()
+    expect throughout(5s, is_all_lit) and Stage.tally().blackouts == 0
+    for player in 1..=players {
+      rows = stop_and_read_log(process, player).filter(row => row.moment() >= from)
+      expect rows.size >= 45 and rows.all(row => row.drift_min >= -2 and row.drift_max <= 2)
+      expect (rows[0].frame - 300 - 3 * (player - 1)) is -1..=4  // It's what the player answered.
+    }
+  })
+}
+
+fn Row.moment(self) -> Moment { calendar.parse(@time) else panic("that's a time") }
+
+test "players with delays are back within 2 s of a skip" with scenarios {
+  with_delays(_ => {
+    play_to(5s)
+    happen(:skip(10m))
+    wait(2s)
+    expect throughout(8s, is_all_lit) and is_up_at([18_300, 18_303, 18_306])
+  })
+}
+
+test "in a pause, players with delays hold the soundtrack's own frame" with scenarios {
+  with_delays(process => {
+    play_to(20.001s)
+    happen(:pause)
+    wait(1s)
+    from = Clock.now()
+    expect throughout(2s, () => is_all_lit() and frames() == [600, 600, 600])
+    until = Clock.now()
+    happen(:play)
+    play_to(35s)
+    expect is_up_at([1050, 1053, 1056])
+    expect heard("dark").all(order => order.player == 3 or not order.was_lit)
+    for player in 1..=players {
+      rows = stop_and_read_log(process, player).filter(row => from <= row.moment() < until)
+      expect rows.size >= 15 and rows.all(row => row.drift_min == 0 and row.drift_max == 0)
+    }
+  })
+}
+
+test "a late starter with a delay comes back from a crash, while the others play on"
+    with scenarios {
+  with_delays(holds: [0s, 0s, 500ms], _ => {
+    play_to(10s)
+    happen(:switch_off(3, 1s))
+    expect throughout(4s, () => lit()[..2] == [true, true])
+    expect throughout(6s, is_all_lit) and is_up_at([600, 603, 606])
+    expect Stage.tally().blackouts == 0
+  })
+}

@@ -42,7 +42,14 @@ pub data Tally {
 }
 
 // A line that a player was given, and how things really stood just before.
-pub data Heard { player: Int, line: Text, position: Duration, frame: Int, was_lit: Bool }
+pub data Heard {
+  player: Int,
+  line: Text,
+  position: Duration,
+  frame: Int,
+  was_lit: Bool,
+  sound_was_playing: Bool,
+}
 
 pub type Dome {
   frames_per_second: F64,
@@ -171,7 +178,7 @@ fn Dome.tell_player(edit self, player: Int, line: Str, now: MonotonicTime) -> Te
     }
   }
 
-  position = @position(now)
+  (position, sound_was_playing) = (@position(now), @sound.is_playing)
   edit projector = @projectors[player - 1]
   if edit @recording is some(heard) {
     heard.push(Heard {
@@ -180,6 +187,7 @@ fn Dome.tell_player(edit self, player: Int, line: Str, now: MonotonicTime) -> Te
       position,
       frame: projector.frame_at(now),
       was_lit: projector.is_lit,
+      sound_was_playing,
     })
   }
 
@@ -228,6 +236,12 @@ test "a player that's switched off is back after its time, and a recording has w
   for line in ["seek 7", "show"] { _ = dome.hear(1, line, start + 10s, start + 10s) }
   _ = dome.hear(1, "dark", start + 10s, start + 11s)
   expect dome.frames(start + 11s) == [7] and dome.recorded().size == 3
-  expect dome.recorded()[2]
-    == Heard { player: 1, line: "dark", position: 11s, frame: 7, was_lit: true }
+  expect dome.recorded()[2] == Heard {
+    player: 1,
+    line: "dark",
+    position: 11s,
+    frame: 7,
+    was_lit: true,
+    sound_was_playing: true,
+  }
 }
