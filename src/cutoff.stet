@@ -24,13 +24,20 @@ pub fn Cutoff.new() -> Cutoff { Cutoff {} }
 
 pub spec fn Cutoff.is_never(self) -> Bool { @sound_passes is none and @player_passes is none }
 
-pub fn Cutoff.note_sound(edit self, sound: Reading, clip: Clip, rate: FrameRate) {
+// The player's right frame leaves the clip `head_start` before the soundtrack does.
+pub fn Cutoff.note_sound(
+  edit self,
+  sound: Reading,
+  clip: Clip,
+  rate: FrameRate,
+  head_start: Duration,
+) {
   @sound_passes = none
   end = clip.end(rate) else return
 
   // Its position is rounded down, so one that's paused may be past the end already.
   if sound.is_playing or sound.latest_at(sound.exchange.asked) >= end {
-    @sound_passes = sound.earliest_time_of(end)
+    @sound_passes = sound.earliest_time_of(end - head_start)
   }
 }
 

@@ -1035,7 +1035,7 @@ test "a comment in the running order may be in any encoding" with scenarios {
 // The tests' own idea of a clip, which shares no code with the keeper's.
 data Reel { name: Text, start_ms: Int, first: Int, last: Int }
 
-data Show { rate: F64, reels: List<Reel> }
+data Show { rate: F64, reels: List<Reel>, delays_ms: [Int; players] = [0, 0, 0] }
 
 const evening = Show {
   rate: 30.0,
@@ -1068,12 +1068,23 @@ fn Show.right_frame(self, position: Duration) -> Int? {
 
 fn Show.has_frame(self, frame: Int) -> Bool { @reels.any(reel => reel.first <= frame <= reel.last) }
 
-fn Show.is_close(self, frame: Int, position: Duration) -> Bool {
-  @right_frame(position) is some(right) and (frame - right).abs() <= 2
+// Whether a clip is on, and this player is close to its own right frame.
+fn Show.is_close(self, player: Int, frame: Int, position: Duration, is_playing: Bool) -> Bool {
+  later = if is_playing { position + 1ms * @delays_ms[player - 1] } else { position }
+  @right_frame(position) is not none
+    and @right_frame(later) is some(right)
+    and (frame - right).abs() <= 2
+}
+
+fn Show.was_close(self, order: Heard) -> Bool {
+  @is_close(order.player, order.frame, order.position, order.sound_was_playing)
 }
 
 fn Show.is_up(self) -> Bool {
-  is_all_lit() and frames().all(frame => @is_close(frame, position()))
+  is_all_lit()
+    and (every index in 0..players {
+      @is_close(index + 1, frames()[index], position(), Stage.is_playing())
+    })
 }
 
 fn frames() -> List<Int> { Stage.frames(Clock.monotonic()) }
@@ -1094,7 +1105,12 @@ fn open_show(show: Show, from: Duration, holds: [Duration]) -> HostProcess {
   Stage.start_recording()
   happen(:skip(from))
   write_file("show.txt", show.file())
-  start_command("{devices} --fps {show.rate} --clips show.txt")
+  var line = "{devices} --fps {show.rate} --clips show.txt"
+  for index, ms in show.delays_ms {
+    if ms > 0 { line.add(" --delay {index + 1}={ms}") }
+  }
+
+  start_command(line)
 }
 
 // Whatever the scene does, no player may be shown in a gap or outside the allowed frames, nor be
@@ -1107,7 +1123,7 @@ fn with_clips(
 ) {
   with_dome(() => {
     scene(open_show(show, from, holds))
-    expect heard("show").filter(shown => not show.is_close(shown.frame, shown.position)) == []
+    expect heard("show").filter(shown => not show.was_close(shown)) == []
     expect heard("").filter(line => line.was_lit and not show.has_frame(line.frame)) == []
     expect seek_targets().filter(target => not show.has_frame(target)) == []
     expect Stage.tally().orders_to_soundtrack == 0 and Stage.tally().shown_while_starting == 0
@@ -1637,5 +1653,59 @@ test "a late starter with a delay comes back from a crash, while the others play
     expect throughout(4s, () => lit()[..2] == [true, true])
     expect throughout(6s, is_all_lit) and is_up_at([600, 603, 606])
     expect Stage.tally().blackouts == 0
+  })
+}
+
+const delayed_evening = Show { ..evening, delays_ms: [0, 100, 200] }
+
+test "players with delays are that far ahead in a clip" with scenarios {
+  reel = Reel { name: "main", start_ms: 8000, first: 1000, last: 45_999 }
+  with_clips(Show { ..delayed_evening, reels: [reel] }, 0s, holds: prompt, _ => {
+    play_to(18s)
+    expect is_up_at([1300, 1303, 1306])
+  })
+}
+
+test "a player with a delay starts early, and stays dark until its clip is on" with scenarios {
+  with_clips(delayed_evening, 3s, _ => {
+    play_to(7.99s)
+    expect not lit().has(true) and frames()[0] == 300 and frames()[1] > 301 and frames()[2] > 304
+    play_to(8.25s)
+    expect throughout(1s, () => delayed_evening.is_up()) and Stage.showings() == [1, 1, 1]
+  })
+}
+
+test "a player that's too late to start early by its delay jumps into the clip" with scenarios {
+  with_clips(delayed_evening, 6.5s, holds: prompt, _ => {
+    happen(:pause)
+    happen(:skip(7.85s))
+    wait(1s)
+    happen(:play)
+    play_to(8.25s)
+    expect lit() == [true, true, false]
+    play_to(8.6s)
+    expect delayed_evening.is_up()
+  })
+}
+
+test "a clip ends earlier for a player with a delay, even one that's lagging" with scenarios {
+  with_clips(delayed_evening, 6s, holds: prompt, _ => {
+    play_to(11.3s)
+    if each(false, true) { happen(:slip(3, -5)) }
+    if each(false, true) { happen(:crash(0)) }
+    play_to(12s)
+    [third, second, first] = blackouts() else panic("each goes dark once")
+    expect 11.65s <= third < 11.8s and 11.75s <= second < 11.9s and 11.85s <= first < 12s
+  })
+}
+
+test "a pause brings back a player whose delay had ended its clip" with scenarios {
+  with_clips(delayed_evening, 6s, holds: prompt, _ => {
+    play_to(11.82s)
+    expect not lit()[2]
+    happen(:pause)
+    expect soon(500ms, () => is_all_lit() and frames() == [414, 414, 414])
+    happen(:play)
+    expect soon(30ms, () => not lit()[2]) and soon(500ms, () => is_waiting_at(1000))
   })
 }

@@ -313,7 +313,10 @@ pub fn Player.follow(edit self, sound: Reading, now: MonotonicTime) -> Step {
   if @sound is none and not @is_lit { @find_place(sound) }
   @sound = sound
   showing = @order.clip_at(sound.position(), @limits.rate)
-  if showing is some(clip) { @cutoff.note_sound(sound, clip, @limits.rate) }
+  if showing is some(clip) {
+    @cutoff.note_sound(sound, clip, @limits.rate, @head_start(sound))
+  }
+
   if change is some(made) { return Step { orders: @follow_presenter(made, sound, now) } }
   if @has_lost_its_clip(sound) { return Step { orders: @start_over(sound, now) } }
 

@@ -50,10 +50,10 @@ fn Player.send_to_wait(edit self, now: MonotonicTime, strayed_to: Int? = none) -
   [:seek(frame)]
 }
 
-// Whether a `play` that's sent now would have it moving by the start of its clip.
+// Whether a `play` that's sent now would have it moving by the time that its first frame is right.
 fn Player.has_time_to_start(self, sound: Reading, now: MonotonicTime) -> Bool {
   clip = @clip() else return true
-  sound.latest_at(now + @pace.start_delay) < clip.start
+  @latest_at(sound, now + @pace.start_delay) < clip.start
 }
 
 // Sees that a player has arrived, and stays. One that's too late for its clip jumps into it.
@@ -100,7 +100,8 @@ fn Player.check_wait(
 fn Player.is_trial_due(self, sound: Reading, now: MonotonicTime) -> Bool {
   if @pace.has_had_trial or @redone.for_trial { return false }
   clip = @clip() else return false
-  sound.latest_at(now) + time_to_move(@limits.rate) + @pace.lead() + max_start_delay < clip.start
+  needed = time_to_move(@limits.rate) + @pace.lead() + max_start_delay
+  @latest_at(sound, now) + needed < clip.start
 }
 
 // Whether a reply was quick enough to time a start by.

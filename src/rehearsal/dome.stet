@@ -152,6 +152,8 @@ pub fn Dome.tally(self) -> Tally { @totals }
 // The dome knows of no clips. A test that has some judges the keeper by these.
 pub fn Dome.position(self, now: MonotonicTime) -> Duration { @sound.position_at(now) }
 
+pub fn Dome.is_playing(self) -> Bool { @sound.is_playing }
+
 pub fn Dome.frames(self, now: MonotonicTime) -> List<Int> {
   @projectors.map(projector => projector.frame_at(now))
 }
