@@ -1475,8 +1475,11 @@ test "wherever the presenter pauses or skips, no gap is lit, and the film comes 
   cues: Cues,
 ) with scenarios {
   set_time_limit(120s)
-  show = show_of(film, slots)
-  film_start = 1ms * show.reels[slots.size].start_ms
+  follow_cues(show_of(film, slots), holds_ms, cues)
+}
+
+fn follow_cues(show: Show, holds_ms: [HoldMs], cues: Cues) {
+  film_start = 1ms * show.reels[show.reels.size - 1].start_ms
   with_dome(() => {
     _ = open_show(show, 0s, holds_ms.map(ms => 1ms * ms))
     for (cue, gap) in cues {
@@ -1512,7 +1515,10 @@ test "whatever happens among the clips, every seek is to one, and the film comes
   story: Story,
 ) with scenarios {
   set_time_limit(120s)
-  show = show_of(:ntsc, slots)
+  live_through(show_of(:ntsc, slots), story)
+}
+
+fn live_through(show: Show, story: Story) {
   with_dome(() => {
     _ = open_show(show, 0s, prompt)
     for (mishap, gap) in story {
@@ -1526,7 +1532,7 @@ test "whatever happens among the clips, every seek is to one, and the film comes
     }
 
     happen(:play)
-    wait(max(1ms * show.reels[slots.size].start_ms - position(), 0s) + 12s)
+    wait(max(1ms * show.reels[show.reels.size - 1].start_ms - position(), 0s) + 12s)
     expect show.is_up() and seek_targets().all(target => show.has_frame(target))
     expect Stage.tally().orders_to_soundtrack == 0
   })
@@ -1707,5 +1713,78 @@ test "a pause brings back a player whose delay had ended its clip" with scenario
     expect soon(500ms, () => is_all_lit() and frames() == [414, 414, 414])
     happen(:play)
     expect soon(30ms, () => not lit()[2]) and soon(500ms, () => is_waiting_at(1000))
+  })
+}
+
+type DelayMs = Int where 0 <= it <= 200
+
+fn Show.with_delays(self, delays_ms: [DelayMs; players]) -> Show {
+  Show { ..self, delays_ms: [delays_ms[0], delays_ms[1], delays_ms[2]] }
+}
+
+test "whatever the delays, each player is lit within 250 ms, and goes dark by its own delay" (
+  film: Film,
+  delays_ms: [DelayMs; players],
+  holds_ms: [HoldMs; players],
+  start_ms: u8,
+) with scenarios {
+  set_time_limit(120s)
+  start = 5s + 1ms * start_ms
+  reel = Reel { name: "logo", start_ms: start.ms(), first: 40, last: 99 }
+  show = Show { rate: film.rate, reels: [reel] }.with_delays(delays_ms)
+  with_clips(show, start - 5s, holds: holds_ms.map(ms => 1ms * ms), _ => {
+    play_to(start + 250ms)
+    expect show.is_up()
+
+    end = start + (Duration.from_float_seconds(60.0 / film.rate) else panic("that's a time"))
+    play_to(end)
+    expect blackouts().size == players
+    for order in heard("dark").filter(order => order.was_lit) {
+      expect end - 150ms <= order.position + 1ms * delays_ms[order.player - 1] < end
+    }
+  })
+}
+
+test "with delays too, no pause or skip lights a gap" (
+  film: Film,
+  slots: Slots,
+  delays_ms: [DelayMs; players],
+  holds_ms: [HoldMs; players],
+  cues: Cues,
+) with scenarios {
+  set_time_limit(120s)
+  follow_cues(show_of(film, slots).with_delays(delays_ms), holds_ms, cues)
+}
+
+test "with delays too, whatever happens, each player comes back at its own frame" (
+  slots: Slots,
+  delays_ms: [DelayMs; players],
+  story: Story,
+) with scenarios {
+  set_time_limit(120s)
+  live_through(show_of(:ntsc, slots).with_delays(delays_ms), story)
+}
+
+// The keeper hears of a pause or a resume up to 20 ms late, and rounding may add a frame.
+test "a pause and a resume black out no player whose delay is well within --jump-frames" (
+  film: Film,
+  delays_ms: [DelayMs; players],
+  pause_after_ms: u8,
+  resume_after_ms: u8,
+) with scenarios {
+  set_time_limit(120s)
+  reel = Reel { name: "film", start_ms: 0, first: 0, last: 99_999 }
+  show = Show { rate: film.rate, reels: [reel] }.with_delays(delays_ms)
+  with_clips(show, 10s, holds: prompt, _ => {
+    wait(1.5s + 1ms * pause_after_ms)
+    happen(:pause)
+    wait(1s + 1ms * resume_after_ms)
+    expect show.is_up() and frames().all(frame => frame == frames()[0])
+    happen(:play)
+    wait(1.5s)
+    expect is_all_lit()
+    for index, shown in Stage.showings() {
+      if F64(delays_ms[index] + 20) * film.rate / 1000.0 <= 5.0 { expect shown == 1 }
+    }
   })
 }

@@ -427,13 +427,16 @@ test "a trial run isn't timed by a slow reply, and one that fails isn't repeated
 
 test "with clips too, no replies make a player panic, or send it to a frame that's in none" (
   rate: FrameRate,
+  delay_ms: u8,
   story: List<(News, u8)>,
 ) {
   order = running_order.parse("a 0:00.1 0 0\nb 0:01.1 2 3\nc 0:04 9 4294967295", rate) catch e {
     panic("{e}")
   }
 
-  var player = Player.new(Limits { rate, allowed_frames: 2, jump_frames: 6 }, order: order), ms = 0
+  delay = each(0s, 1ms * (delay_ms % 201))
+  limits = Limits { rate, allowed_frames: 2, jump_frames: 6, delay }
+  var player = Player.new(limits, order: order), ms = 0
   for (news, gap) in story {
     _ = player.ask(at(ms))
     ms += 4 * Int(gap)
