@@ -25,5 +25,12 @@ pub fn has_repeat(delays: [Given]) -> Bool {
 }
 
 pub fn of_player(delays: [Given], number: Int) -> ProjectorDelay {
+  // It's one that was given for this player, and never another's.
+  claim if delays.any(given => given.player == number) {
+    delays.has(Given { player: number, delay: result })
+  } else {
+    result == 0s
+  }
+
   delays.first_where(given => given.player == number)?.delay else 0s
 }

@@ -104,6 +104,8 @@ fn announce_soundtrack(previous: Reading?, reading: Reading) {
 fn player_name(number: Int) -> Text { "player {number}" }
 
 fn keep_player(number: Int, peer: settings.Peer, limits: Limits, order: RunningOrder) {
+  claim before Player.follow(judged, _, _) { judged.limits == limits }
+
   var hold: Hold? = none  // A player that's dropped as it starts has still to be seen to move.
   link.keep_connected(
     player_name(number),

@@ -53,6 +53,16 @@ claim before Player.follow(judged, _, _) {
   }
 }
 
+// Each player's task gets the address and the delay that were given for its number.
+claim before keeper.keep_player(number, peer, limits, _) {
+  any cli.read<Options>(_, _, _, _, _) returned options {
+    options.players.get(number - 1) == peer
+      and limits.delay == delays.of_player(options.delays, number)
+  }
+}
+
+claim never uses Player.follow except [keeper.keep_player]
+
 // All that's sent to any device is covered by the claims of `run_session` and of Link.
 claim never uses Net.write except [Link.ask, Link.order]
 claim never uses Net.write except [net.Conn.add]

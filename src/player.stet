@@ -103,6 +103,7 @@ pub fn Player.follow(edit self, sound: Reading, now: MonotonicTime) -> Step {
   spec presenter = (old @sound).map(before => soundtrack.change_between(before, sound)) else none
   spec rate = (old @limits).rate
   spec right_motion = if sound.is_playing { Motion.playing } else { Motion.paused }
+  spec later = if sound.is_playing { (old @limits).delay } else { 0s }
   spec allowed = (old @limits).allowed_frames
   spec large = (old @limits).jump_frames
   spec has_moved = old @hold is some(Hold { frame: some(held), .. })
@@ -142,11 +143,12 @@ pub fn Player.follow(edit self, sound: Reading, now: MonotonicTime) -> Step {
   }
 
   // One that's found past the last frame goes dark. Until then, its blackout is due by the time
-  // that either it or the soundtrack could get there, by this reading and by this measurement.
+  // that it, its right frame or the soundtrack could get there, by this reading and measurement.
   claim if is_past_last { not @is_lit }
   claim if @is_lit and sound.is_playing and showing is some(clip) and clip.last is some(last) {
     @blackout_time() is some(due)
       and due <= sound.earliest_time_of(clip.start_of(last + 1, rate))
+      and due <= sound.earliest_time_of(clip.start_of(last + 1, rate) - later)
       and (if result.measurement is some(measured) {
         @sighting is some(seen)
           and seen.frame == measured.answer.report.frame
@@ -167,7 +169,7 @@ pub fn Player.follow(edit self, sound: Reading, now: MonotonicTime) -> Step {
     if result.measurement is some(Measurement { answer, .. })
         and showing is some(clip)
         and truth.fits(answer.exchange, sound) {
-      error = answer.report.frame - clip.frame_at(truth.position(sound), rate)
+      error = answer.report.frame - clip.frame_at(truth.position(sound) + later, rate)
       spare = if sound.is_playing { 1 } else { 0 }
       (if result.orders.has(:show) { -allowed + spare <= error <= allowed - spare })
         and (if error == 0
@@ -260,7 +262,7 @@ pub fn Player.follow(edit self, sound: Reading, now: MonotonicTime) -> Step {
       and answer.report.question >= (old @questions).first_usable()
       and answer.exchange.answered <= sound.exchange.asked
       and measured == showing.map(
-        clip => drift.measure(answer.report.frame, answer.exchange, sound, rate, clip)
+        clip => drift.measure(answer.report.frame, answer.exchange, sound, rate, clip, later)
       )
   }
 
@@ -343,8 +345,8 @@ pub fn Player.follow(edit self, sound: Reading, now: MonotonicTime) -> Step {
   Step { orders, measurement: Measurement { answer, drift: measured } }
 }
 
-// A jump lands at least half a second ahead, or during a pause on the soundtrack's own frame. Any
-// other seek is to where the player waits.
+// A jump lands at least half a second and its delay ahead, or during a pause on the soundtrack's
+// own frame. Any other seek is to where the player waits.
 spec fn Player.seeks_are_aimed(self, orders: [Order], sound: Reading, now: MonotonicTime) -> Bool {
   rate = @limits.rate
   every order in orders {
@@ -353,7 +355,7 @@ spec fn Player.seeks_are_aimed(self, orders: [Order], sound: Reading, now: Monot
         target == @waiting_frame()
       } else if sound.is_playing {
         @clip() is some(clip)
-          and target > clip.frame_at(sound.latest_at(now + 500ms), rate)
+          and target > clip.frame_at(sound.latest_at(now + 500ms) + @limits.delay, rate)
           and @phase is :jumping(aim, _)
           and aim == target
       } else {
