@@ -11,7 +11,7 @@
    the soundtrack plays, that's its clip's frame for its `--delay` later, with no rounding of the
    delay. In a pause it's the soundtrack's own frame.
 3. Replies to questions asked before a chapter skip never cause a correction.
-4. A small error gets only a slight speed change, toward the soundtrack. A large one is blacked out
+4. A small error gets only a slight speed change, toward the right frame. A large one is blacked out
    before the player jumps.
 5. A slow reply is never mistaken for drift.
 6. A projector that crashes, or is slow to start or seek, comes back by itself, at the right frame.
@@ -58,8 +58,9 @@
   at its first skip. With seeks of 80 ms, that's just within 2 s.
 - A dark player has to be seen to move after a resume too. One that the keeper hasn't told to play
   is taken at its word when it answers `playing`.
-- A pause in a clip has no blackout: each player steps to the soundtrack's frame, and holds it. If the show
-  resumes before that seek has finished, the player starts late, which may be a large error.
+- A pause in a clip has no blackout, unless a `--delay` makes it a large error: each player steps to
+  the soundtrack's frame, and holds it. If the show resumes before that seek has finished, the player
+  starts late, which may be a large error.
 - A skip blacks out every player at once. So does a move of over 250 ms that wasn't counted as one.
 - A player that plays during a pause, or stops during the show, is treated as a large error. After
   a resume it has 600 ms and a frame to start, and until then only its drift counts.

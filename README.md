@@ -25,6 +25,7 @@ rehearsal, and `look` to see where the players really are. Ctrl-C stops the keep
 |-|-|-|
 | `--allowed-frames N` | 2 | A dark player is shown only when it's measured within N frames |
 | `--jump-frames N` | 6 | An error of more than N frames is large |
+| `--delay PLAYER=MS` | 0 | How long that player's projector takes, from 0 to 200 ms. Give it once for each |
 | `--log PATH` | drift.csv | The file that gets a row for each measurement |
 | `--clips FILE` | | The running order. Without it, the show is one film with no end |
 | `--check` | | List the clips and exit, with no connection and no log |
@@ -43,6 +44,28 @@ The log looks like this:
 
 Drift is in frames, and is positive when the player is ahead. It's a range, because a device may
 have read its position at any moment between the question and the reply.
+
+## A projector's delay
+
+A projector takes time to put its player's picture on the dome. If player 2's takes 100 ms and player
+3's takes 40, add `--delay 2=100 --delay 3=40` to the command. While the soundtrack plays, each one's
+right frame is then the one that belongs that much later, which for player 2 is three frames ahead at
+30 frames a second. Showing, nudges, jumps and the log's drift all go by that frame. The log's `frame`
+is still what the player answered.
+
+In a pause the delay doesn't count, and every player holds the soundtrack's own frame.
+
+The limits:
+
+- So a player steps back by its delay at a pause, and lags by it after the resume. If either is above
+  `--jump-frames`, it may be blacked out as a large error. Otherwise the lag is nudged away, which
+  takes several seconds. Hearing of the change and rounding add about 20 ms and a frame, so with the
+  default of 6, a prompt player stays lit with a delay of up to about 145 ms at 30 frames a second,
+  or 60 ms at 60. For a longer one, raise `--jump-frames`.
+- With a running order, a player is started early by its delay, but is still dark until the
+  soundtrack is in the clip. So that much more of the clip's opening may not be seen. Its blackout at
+  the end is early by its delay too.
+- The rehearsal knows of no delays, so `look` counts them as frames ahead.
 
 ## A running order
 
@@ -64,9 +87,9 @@ clips may share frames. A file with a mistake is refused, with its first wrong l
 
 In a gap, every player waits in the dark at the next clip's first frame, or at the first clip's once
 all are over, and the log's drift columns are empty. A player may first be run there for a moment,
-to learn its start delay. It's lit within 250 ms of a clip's start, and goes dark up to 150 ms before
-the end. The keeper prints `clip: waiting for main`, `clip: in main`, `clip: all are over` and
-`player 1: dark, and ready`.
+to learn its start delay. It's lit within 250 ms of a clip's start, and goes dark up to 150 ms and
+its `--delay` before the end. The keeper prints `clip: waiting for main`, `clip: in main`,
+`clip: all are over` and `player 1: dark, and ready`.
 
 The limits:
 
@@ -111,6 +134,9 @@ error.
   address, on that connection or late on an earlier one, is only tested.
 - **The rate and the limits are obeyed.** Every measurement is judged by the `--fps`,
   `--allowed-frames` and `--jump-frames` that were given.
+- **Each player has its own delay.** It's judged by the `--delay` that was given for its number, or by
+  none, and never by another's. Below, its right frame is that much later while the soundtrack plays,
+  and is the soundtrack's own in a pause. Ahead, behind and in step all go by that frame.
 - **A player starts dark.** It's told to go dark and to run at normal speed before it's measured.
   After that, its last orders end any nudge, and black it out if it's dropped.
 - **It's shown only when it's close.** That takes a measurement whose whole range is within the
@@ -120,10 +146,11 @@ error.
 - **A gap is dark.** No player is shown, or left lit, on a reading of the soundtrack that's in no
   clip. None is shown at a frame outside the clip, or told to seek to a frame that's in no clip.
 - **A clip ends in the dark.** A player that's measured past the last frame goes dark. While the
-  soundtrack plays, a lit one has a time for its blackout that's no later than the soundtrack could
-  reach the clip's end. Losing the soundtrack doesn't change that time, and once it has come, the
-  next check blacks the player out. The time is also no later than the keeper's estimate of when the
-  player gets there, from each measurement as it's made. That estimate is only tested.
+  soundtrack plays, a lit one has a time for its blackout that's no later than the soundtrack, or
+  its own right frame, could reach the clip's end. Losing the soundtrack doesn't change that time,
+  and once it has come, the next check blacks the player out. The time is also no later than the
+  keeper's estimate of when the player gets there, from each measurement as it's made. That estimate
+  is only tested.
 - **It isn't shown before it moves.** Once it's told to play, a player isn't shown in a playing show
   until it answers `playing` from past the frame that it held, is sent to seek again, or is
   measured during a pause. That this is remembered when it's dropped and reconnects is only tested.
@@ -138,8 +165,8 @@ error.
 - **A large error is hidden.** One that's certain, or a skip, leaves the player dark, and gets a jump
   unless a seek or a jump is already under way, or the player is waiting for a clip. A skip always
   gets one, unless the player has already been sent to where it has to wait. The order to go dark
-  comes first. A jump is aimed over half a second ahead, or during a pause at the soundtrack's
-  frame, or else at the frame where the player waits for a clip.
+  comes first. A jump is aimed over half a second ahead of the right frame, or during a pause at the
+  soundtrack's frame, or else at the frame where the player waits for a clip.
 - **A small error is nudged.** Short of a clip's end, it never blacks out a player that's playing or
   paused along with the soundtrack, or that's within its time to start. While both play, outside a
   jump or a wait and its restart, one that's certainly ahead is slowed down and one that's certainly
@@ -171,6 +198,7 @@ The words of each order and the fields of each reply, passing readings from the 
 the players', the timing of a restart, learning a start delay, how long a player has to start, coming
 back after a stalled seek, connecting and reconnecting, blacking out a player that's too slow to
 answer in time, the 250 ms at a clip's start and the 150 ms at its end, not sending a waiting player
-to its frame again, the notices, the log, and that one player's trouble doesn't hold up the others.
-The tests run whole shows against the pretend dome, at several rates and limits, with generated
-running orders and mishaps, and injected faults. It hasn't been run with real projectors.
+to its frame again, reading and refusing `--delay`, starting a player early by it, the notices, the
+log, and that one player's trouble doesn't hold up the others. The tests run whole shows against the
+pretend dome, at several rates and limits, with generated running orders, delays and mishaps, and
+injected faults. It hasn't been run with real projectors.
