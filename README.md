@@ -129,76 +129,85 @@ error.
 
 ## What's proved
 
-- **The soundtrack is left alone.** Its connection carries only questions, and no connection gets an
-  order until a reply that starts with `player` has been read. That the reply came from the same
-  address, on that connection or late on an earlier one, is only tested.
-- **The rate and the limits are obeyed.** Every measurement is judged by the `--fps`,
-  `--allowed-frames` and `--jump-frames` that were given.
-- **Each player has its own delay.** It's judged by the `--delay` that was given for its number, or by
-  none, and never by another's. Below, its right frame is that much later while the soundtrack plays,
-  and is the soundtrack's own in a pause. Ahead, behind and in step all go by that frame.
+A *measurement* compares one reply of a player with the soundtrack, and gives a range for its drift.
+An error is *certain* if the whole range shows it. Drift is counted from the player's *right frame*,
+which is the one that belongs its `--delay` later while the soundtrack plays, and the soundtrack's
+own in a pause.
+
+- **The soundtrack is left alone.** It's sent only questions. No connection gets an order until a
+  reply that starts with `player` has been read. That the reply came from the same address is only
+  tested.
+- **The options are obeyed.** Every measurement is judged by the `--fps`, `--allowed-frames` and
+  `--jump-frames` that were given, and by that player's own `--delay`, never another's.
 - **A player starts dark.** It's told to go dark and to run at normal speed before it's measured.
-  After that, its last orders end any nudge, and black it out if it's dropped.
-- **It's shown only when it's close.** That takes a measurement whose whole range is within the
-  allowed frames of its clip's right frame, with one to spare while the soundtrack plays. One that
-  has a frame to spare, moves as the soundtrack does and isn't waiting to restart or to move is
-  shown, unless it's at a frame outside the clip or the clip's blackout is due.
-- **A gap is dark.** No player is shown, or left lit, on a reading of the soundtrack that's in no
-  clip. None is shown at a frame outside the clip, or told to seek to a frame that's in no clip.
+  Its last orders end any nudge, and black it out if it's dropped. In between, it's sent only what
+  the rules below decide, and each decision once.
+- **It's shown only when it's close.** A measurement has to put it within the allowed frames of its
+  right frame, with one to spare while the soundtrack plays.
+- **One that's close is shown,** if it has a frame to spare, is at a frame of the clip, and plays or
+  pauses along with the soundtrack. The exceptions are a player that's partway through a jump or a
+  start, one that's waiting for a clip, and one whose blackout for the clip's end is due.
+- **It isn't shown before it moves.** Once it's told to play, it has to answer `playing` from past the
+  frame that it held. A new seek, or a measurement in a pause, ends that wait. That the wait lasts
+  through a reconnection is only tested.
+- **A gap is dark.** No player is shown, or left lit, once the soundtrack is heard to be in no clip.
+  None is shown at a frame outside the clip, or told to seek to a frame that's in no clip.
 - **A clip ends in the dark.** A player that's measured past the last frame goes dark. While the
-  soundtrack plays, a lit one has a time for its blackout that's no later than the soundtrack, or
-  its own right frame, could reach the clip's end. Losing the soundtrack doesn't change that time,
-  and once it has come, the next check blacks the player out. The time is also no later than the
-  keeper's estimate of when the player gets there, from each measurement as it's made. That estimate
-  is only tested.
-- **It isn't shown before it moves.** Once it's told to play, a player isn't shown in a playing show
-  until it answers `playing` from past the frame that it held, is sent to seek again, or is
-  measured during a pause. That this is remembered when it's dropped and reconnects is only tested.
-- **A slow reply isn't drift.** Each question is timed before it leaves, and each reply after it
-  arrives. The range then holds the true drift however the delays were split, and a lit player that
-  was exactly in step gets no blackout, jump or nudge from that measurement, within its clip.
-- **A reply from before a skip does nothing.** A reply is used only after the soundtrack has answered
-  a later question. If that shows a skip, a pause or a resume, no reply to a question asked so far is
-  ever used, and any timed restart is called off. Between its first orders and its last, a player is
-  sent only what these rules decide, and each decision once. Its seeks and its starts are timed only
-  by replies that are used.
-- **A large error is hidden.** One that's certain, or a skip, leaves the player dark, and gets a jump
-  unless a seek or a jump is already under way, or the player is waiting for a clip. A skip always
-  gets one, unless the player has already been sent to where it has to wait. The order to go dark
-  comes first. A jump is aimed over half a second ahead of the right frame, or during a pause at the
-  soundtrack's frame, or else at the frame where the player waits for a clip.
-- **A small error is nudged.** Short of a clip's end, it never blacks out a player that's playing or
-  paused along with the soundtrack, or that's within its time to start. While both play, outside a
-  jump or a wait and its restart, one that's certainly ahead is slowed down and one that's certainly
-  behind is sped up, by 3% at most. Each such measurement sends the order.
-- **Without a running order, none of the exceptions for clips is made,** given that the keeper's clock
-  doesn't run backward. No player waits for a clip, or is blacked out for the end of one.
+  soundtrack plays, a lit player's blackout is set for no later than the soundtrack or its right
+  frame could reach the end, or than the keeper expects the player to. Losing the soundtrack doesn't
+  change that time. Once it has come, the next check blacks the player out.
+- **A slow reply isn't drift.** The range holds the true drift, whether the question or the reply was
+  slow. So a lit player that's exactly in step, in its clip, isn't taken to have an error. A slow
+  reply can still bring forward the blackout at a clip's end, and one that takes over a second gets
+  the player dropped.
+- **A reply from before a skip is never measured.** A reply waits until the soundtrack has answered a
+  later question. If that shows a skip, a pause or a resume, no reply to an earlier question is
+  measured from then on, and any timed restart is called off. A player's seeks and starts are timed
+  only by replies that are measured.
+- **A large error is hidden.** After a skip, or a large error that's certain, the player is dark
+  before it gets any other order. A skip then gets a jump, unless the player has already been sent
+  to where it has to wait. So does the error, unless the player is seeking, partway through a jump
+  or waiting for a clip. The jump is to over half a second past the right frame, or in a pause to
+  the soundtrack's frame, or else to the frame where the player waits for a clip.
+- **A small error is nudged.** Short of a clip's end, it never blacks out a player that plays or
+  pauses along with the soundtrack, or that's within its time to start. While both play, each
+  measurement that's certainly ahead slows the player down, and each that's certainly behind speeds
+  it up, by 3% at most. That leaves out a player that's jumping, waiting or being restarted.
+- **Without a running order, the exceptions for clips don't apply.** No player waits for a clip, or is
+  blacked out for the end of one. This assumes that the keeper's clock doesn't run backward.
 
 ### Where the proofs stop
 
 - They're about what the keeper sends. That a player gets an order and obeys it is only tested.
+- They don't say that anything happens in time, or at all: that questions keep being asked, that
+  replies are kept, or that a restart or the check for a clip's end comes.
+- **They don't rule out a player staying dark through a clip.** Nothing proved limits how early its
+  blackout comes, or when it gives up on a clip and waits for the next. REVIEWS.md has two cases
+  where the rest of a clip is lost.
+- A slow reply widens the range, so a lit player on a slow link can stay well out of step. That a
+  quick reply gives a narrow range, which showing and every correction depend on, is only tested.
 - The true drift is the drift as the player looked at its position, if the soundtrack ran steadily
   by the keeper's clock until its next reading. A player can slip after that.
 - A skip counts from when the keeper hears of it (see NOTES.md). A change in the soundtrack's count
-  is proved to be taken as a skip, unless the soundtrack was out of reach in between. Then it's
-  proved only that no earlier reply is used. Noticing a move that wasn't counted is only tested.
-- An error that a slow reply could explain isn't certain, so a lit player on a slow link can stay
-  well out of step.
-- They're about the clips that each player's task was given. Reading the file, passing it on, finding
-  a clip whenever one is on, choosing the clip to wait for, and turning a last frame into the
-  position that a blackout is timed by are only tested.
-- They don't say that anything happens in time, or at all: that questions keep being asked, that
-  replies are kept, or that a restart or the check for a clip's end comes.
+  is proved to be taken as a skip. Noticing a move that wasn't counted is only tested.
+- A skip while the soundtrack is out of reach isn't taken as one. No reply from before the outage is
+  measured afterward, but the time that earlier replies set for a clip's blackout still stands.
+- They're about the clips as the keeper holds them. Reading the file, passing it to each player's
+  task, finding a clip whenever one is on and choosing the clip to wait for are only tested. So is
+  working out when a clip ends, and when a player will get to its last frame.
 - They don't rule out a panic, which would stop the keeper. Overflow, and that a reply's time isn't
   before its question's, are checked at run time.
 
 ### What's only tested
 
-The words of each order and the fields of each reply, passing readings from the soundtrack's task to
-the players', the timing of a restart, learning a start delay, how long a player has to start, coming
-back after a stalled seek, connecting and reconnecting, blacking out a player that's too slow to
-answer in time, the 250 ms at a clip's start and the 150 ms at its end, not sending a waiting player
-to its frame again, reading and refusing `--delay`, starting a player early by it, the notices, the
-log, and that one player's trouble doesn't hold up the others. The tests run whole shows against the
-pretend dome, at several rates and limits, with generated running orders, delays and mishaps, and
-injected faults. It hasn't been run with real projectors.
+- **Talking to devices:** the words of each order and the fields of each reply, connecting and
+  reconnecting, blacking out a player that doesn't answer in time, passing the soundtrack's readings
+  to the players' tasks, and that one player's trouble doesn't hold up the others.
+- **Starting:** the timing of a restart, learning a start delay, how long a player has to start, and
+  coming back after a stalled seek.
+- **Clips:** the 250 ms at a clip's start, the 150 ms at its end, and not sending a waiting player to
+  its frame again.
+- **The rest:** reading and refusing `--delay`, starting a player early by it, the notices and the log.
+
+The tests run whole shows against the pretend dome, at several rates and limits, with generated
+running orders, delays and mishaps, and injected faults. It hasn't been run with real projectors.
