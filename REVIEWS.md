@@ -71,3 +71,90 @@ README.md or NOTES.md allows each of these but the last two, and each could hurt
 - Odd and huge values of `--delay` and `--fps`. Running orders with a byte-order mark or the largest
   numbers, read through a link or a pipe, or replaced in a show.
 - A log that's cut short, emptied, renamed, a link, a pipe, /dev/null, or in a folder that's made late.
+
+## 2027-01-07, of f18d46a
+
+I looked where the review above didn't: at devices that keep to the protocol but behave unlike the
+rehearsal's, and at what surrounds the keeper's process. I ran the built keeper on real sockets, against
+a pretend dome of my own. I found two bugs, and neither depends on lucky timing. Unless a case says
+otherwise, it has `--fps 30`, the default limits, no `--delay` and prompt players with seeks of 80 ms.
+
+### Bug 1: a player that finishes a slow seek before it reads its next line is never shown again
+
+**Input.** One player, with no running order. It carries out each line before it reads the next, as a
+simple bridge would. A `seek` takes it 600 ms, so a `where` that comes meanwhile is answered as the seek
+ends, with `paused` and the new frame. It answers every other `where` at once, and has no start delay.
+
+1. The soundtrack is paused at 0:00, and the player is lit. The presenter plays.
+2. At 0:03 the presenter skips to 10:00.
+
+**The right answer.** It's lit at the right frame within a few seconds. NOTES.md's rule 6 says that a
+projector that "is slow to start or seek, comes back by itself". README.md says that "a player takes its
+lines in order", and doesn't ask for a reply during a seek. No reply takes the second that gets a player
+dropped. A player beside it with the same 600 ms, which answered `seeking` meanwhile, was lit in 1.6 s.
+
+**What it did.** The player stayed dark for the remaining 60 s of the run, and got 54 seeks. It was told
+to play too early each time, was measured 8 or 9 frames ahead, and was jumped again. Its notice went back
+and forth between `dark` and `dark, and replies are too slow to measure it`, though nine in ten of its
+logged replies took under 5 ms.
+
+The same happened after a crash, after a skip within a clip, and when the keeper was started during a
+show. Shorter seeks cost seconds. This is how long such a player was dark after a skip:
+
+| Its seek | 80 ms | 150 ms | 300 ms | 500 ms | 600 ms | 900 ms |
+|-|-|-|-|-|-|-|
+| At 30 fps | 0.6 s | 1.4 s | 4 s | 7.7 s | never lit | never lit |
+| At 60 fps | 1.3 s | 2.4 s | 6.7 s | never lit | not tried | not tried |
+
+### Bug 2: after a rewind, the whole dome stays dark for as long as was rewound
+
+**Input.** Three players, with no running order.
+
+1. The soundtrack plays from 5:00, and all three are lit.
+2. At 5:04 the presenter holds rewind for 5 s, at four times normal speed. The soundtrack's position runs
+   smoothly back to 4:44. It still answers `playing`, and doesn't add to SKIPS, as this is no chapter skip.
+3. The presenter lets go, and it plays on normally from 4:44.
+
+**The right answer.** The players are lit at the right frame about a second after step 3. SPEC.md gives a
+large error a blackout, a jump and a timed restart, and NOTES.md treats "a move of over 250 ms that wasn't
+counted" as a skip. SPEC.md doesn't name rewinding, but the keeper does follow one at 20 times normal
+speed, and a fast-forward at 8 times. After each of those, the dome was lit in 0.6 s.
+
+**What it did.** The players went dark, were sent to about frame 9120, and held it until the soundtrack
+got back there, 20 s after step 3. The only notice was `dark`. Rewinding 20 s at twice normal speed also
+cost 20 s, and rewinding 40 s at 8 times cost 40 s.
+
+**With a running order, the rest of a clip is lost.** Take c0 and c1 from the first review, and rewind in
+the same way from 1:04, in the gap, to 0:44. The keeper printed `clip: in c0`, but the players stayed
+`dark, and ready` at c1's frame 5000 for all of c0's last 16 s. Stepping back into c0 during a pause,
+100 ms at a time, also left the dome dark until the resume.
+
+### For the owner to decide
+
+README.md or NOTES.md allows each of these, and each could hurt a show.
+
+- **A player that's slow to report its picture flashes for the whole show.** One whose `lit` or `dark`
+  followed the order by 150 ms, as with a shutter, was shown and dropped 117 times in 45 s.
+- **Starting the keeper with the soundtrack out of reach blacks out a running show.** A lit player that
+  was in step stayed dark until the soundtrack answered, 10 s later. NOTES.md calls this a blink.
+- **A seek that never ends isn't tried again.** A player stayed dark for the remaining 38 s, though a new
+  seek would have taken 80 ms. Its only notice was `dark`.
+- **Two more kinds of player are never shown.** One doesn't answer during its start delay of 400 ms. The
+  other is as in bug 1, but with seeks of 1.2 s, and is dropped at each one.
+- **A player that hangs during an outage isn't noticed.** It was still `lit` 17 s later.
+- **A lit player on a slow link stays out of step.** With replies of 400 ms, one slipped 10 frames ahead,
+  and was still there 26 s later, lit and with no nudge. The operator was told that it can't be measured.
+- **One slow reply from the soundtrack ends a clip early for the whole dome.** A reply of 900 ms blacked
+  out all three players 0.9 s before the end.
+
+### What else I tried, and found right
+
+- Standard output as a full pipe, a full socket, a closed pipe and a terminal stopped by Ctrl-S, through
+  skips and a crash. A hangup under `nohup`.
+- 32 and 200 players through a skip. The 200 took an eighth of a core and 5 MB.
+- Replies that end in CRLF, come in two pieces or wait for the next frame. A player on IPv6, one that takes
+  one connection at a time and hangs, and one whose start delay varies, which was dark for up to 6.5 s.
+- A soundtrack that stalls, that outlasts the film, or that drops its connection as a clip starts.
+- One player under two names, and the soundtrack given as a player too. It was sent only questions.
+- Shows at the largest frames and positions, and a player that answers with frame 4294967295.
+- Running orders that are doubled, in UTF-16 or a folder, and `--check` piped into itself or a full disk.
