@@ -338,6 +338,19 @@ test "a pause holds every player on the same frame, with no blackout" with scena
   })
 }
 
+test "a pause as a frame begins is held at the position that the soundtrack gives" with scenarios {
+  // It rounds down to a millisecond. Frame 22 begins at 733.33 ms, and frame 123 at exactly 4.1 s.
+  (position, frame) = each((733_300us, 21), (733_400us, 21), (734ms, 22), (4_100_500us, 123))
+  with_dome(() => {
+    happen(:pause)
+    happen(:skip(position))
+    _ = start_command("{arguments} --delay 2=200")
+    expect soon(1s, is_all_lit)
+    expect throughout(1s, () => frames() == [frame, frame, frame])
+    expect frames_ahead() == [0, 0, 0]
+  })
+}
+
 test "a chapter skip is hidden until the players have caught up" with scenarios {
   with_show(_ => {
     if each(false, true) { happen(:pause) }

@@ -134,10 +134,13 @@ pub fn Dome.delay_for(self, device: Int, line: Str) -> Duration {
   if line.starts_with("where") { @health[device].delay } else { 0s }
 }
 
+// A pause is judged by the whole milliseconds that the soundtrack gives. The next frame may have
+// begun in the part that it rounds off, and no keeper could tell.
 pub fn Dome.look(self, now: MonotonicTime) -> List<Sighting> {
+  position = if @is_playing() { @position(now) } else { 1ms * @position(now).ms() }
   @projectors.map(projector => Sighting {
     is_lit: projector.is_lit,
-    frames_ahead: projector.frame_at(now) - @right_frame(now),
+    frames_ahead: projector.frame_at(now) - @right_frame(position),
   })
 }
 
@@ -169,7 +172,7 @@ fn Dome.tell_soundtrack(edit self, line: Str, now: MonotonicTime) -> Text? {
 }
 
 fn Dome.tell_player(edit self, player: Int, line: Str, now: MonotonicTime) -> Text? {
-  error = (@projectors[player - 1].frame_at(now) - @right_frame(now)).abs()
+  error = (@projectors[player - 1].frame_at(now) - @right_frame(@position(now))).abs()
   if line.starts_with("where") { @errors_when_asked[player] = error }
   if line == "show" {
     @times_shown[player - 1] += 1
@@ -197,8 +200,9 @@ fn Dome.tell_player(edit self, player: Int, line: Str, now: MonotonicTime) -> Te
   projector.hear(line, now)
 }
 
-fn Dome.right_frame(self, now: MonotonicTime) -> Int {
-  frames = @sound.position_at(now).float_seconds() * @frames_per_second
+fn Dome.right_frame(self, position: Duration) -> Int {
+  // It divides last, since 4.1 * 30 falls just short of 123 in floating point.
+  frames = F64(position.micros()) * @frames_per_second / 1_000_000.0
   frames.floor().to_int() else panic("a show is finite")
 }
 
