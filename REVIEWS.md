@@ -146,6 +146,9 @@ README.md or NOTES.md allows each of these, and each could hurt a show.
   and was still there 26 s later, lit and with no nudge. The operator was told that it can't be measured.
 - **One slow reply from the soundtrack ends a clip early for the whole dome.** A reply of 900 ms blacked
   out all three players 0.9 s before the end.
+- **A pause in the millisecond in which a frame begins can leave a seam one frame out.** At 733 ms, both
+  frame 21 and frame 22 could be right. Every player is sent to 21, but one that then slipped to 22 was
+  left there. At 720 ms it was put back.
 
 ### What else I tried, and found right
 
@@ -158,3 +161,9 @@ README.md or NOTES.md allows each of these, and each could hurt a show.
 - One player under two names, and the soundtrack given as a player too. It was sent only questions.
 - Shows at the largest frames and positions, and a player that answers with frame 4294967295.
 - Running orders that are doubled, in UTF-16 or a folder, and `--check` piped into itself or a full disk.
+
+### A fault in the tests, since mended
+
+test/delays.sh failed in CI after that same pause at 733 ms. The rehearsal judged it by the part of a
+millisecond that its soundtrack rounds off, which no keeper could know. It now judges a pause by the
+position that it gives. The keeper wasn't changed.
