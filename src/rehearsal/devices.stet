@@ -4,6 +4,7 @@
 pub type Soundtrack {
   pub readonly is_playing: Bool = true,
   pub readonly skips: Int = 0,
+  percent: Int = 100,       // How fast it plays, which is negative in a rewind.
   position: Duration = 0s,  // Where it was at `since`.
   since: MonotonicTime,
 }
@@ -11,7 +12,7 @@ pub type Soundtrack {
 pub fn Soundtrack.new(now: MonotonicTime) -> Soundtrack { Soundtrack { since: now } }
 
 pub fn Soundtrack.position_at(self, now: MonotonicTime) -> Duration {
-  if @is_playing { @position + (now - @since) } else { @position }
+  if @is_playing { max(@position + (now - @since) * @percent / 100, 0s) } else { @position }
 }
 
 pub fn Soundtrack.set_playing(edit self, is_playing: Bool, now: MonotonicTime) {
@@ -20,6 +21,15 @@ pub fn Soundtrack.set_playing(edit self, is_playing: Bool, now: MonotonicTime) {
 
 pub fn Soundtrack.skip_to(edit self, position: Duration, now: MonotonicTime) {
   self = Soundtrack { ..self, skips: @skips + 1, position, since: now }
+}
+
+// Neither of these is counted as a skip.
+pub fn Soundtrack.wind(edit self, percent: Int, now: MonotonicTime) {
+  self = Soundtrack { ..self, percent, position: @position_at(now), since: now }
+}
+
+pub fn Soundtrack.step(edit self, length: Duration, now: MonotonicTime) {
+  self = Soundtrack { ..self, position: max(@position_at(now) + length, 0s), since: now }
 }
 
 // Returns none for a line that isn't a question.
@@ -36,6 +46,8 @@ pub data Hardware {
   seek_time: Duration,
   start_time: Duration = 0s,  // How long it holds its frame after `play`.
   says_while_starting: Motion = :playing,
+  start_error: Int = 0,            // It slips this many frames at each start.
+  is_deaf_in_seeks: Bool = false,  // It finishes each seek before it reads its next line.
 }
 
 pub type Projector {
@@ -62,6 +74,11 @@ pub fn Projector.frame_at(self, now: MonotonicTime) -> Int {
 // Whether it has been told to play, and has yet to start.
 pub fn Projector.is_starting(self, now: MonotonicTime) -> Bool { @is_playing and now < @moves_at }
 
+// How long it will be before it reads a line.
+pub fn Projector.deaf_for(self, now: MonotonicTime) -> Duration {
+  if @hardware.is_deaf_in_seeks { max(@since - now, 0s) } else { 0s }
+}
+
 // Moves the picture by this many frames, as a hiccup in the decoder would.
 pub fn Projector.slip(edit self, frames: Int, now: MonotonicTime) {
   @catch_up(now)
@@ -86,7 +103,9 @@ pub fn Projector.hear(edit self, line: Str, now: MonotonicTime) -> Text? {
 }
 
 fn Projector.play(edit self) {
-  if not @is_playing { @moves_at = @since + @hardware.start_time }
+  if @is_playing { return }
+  @moves_at = @since + @hardware.start_time
+  @frames = max(@frames + F64(@hardware.start_error), 0.0)
   @is_playing = true
 }
 
@@ -153,4 +172,31 @@ test "the soundtrack pauses, and counts its skips" {
   expect sound.answer("where 1", start + 2s) == "sound 1 61000 playing 1\n"
   sound.set_playing(false, start + 3s)
   expect sound.answer("where 2", start + 9s) == "sound 2 62000 paused 1\n"
+}
+
+test "the soundtrack is wound and stepped with no skip counted, and stops at its beginning" {
+  start = Clock.monotonic()
+  var sound = Soundtrack.new(start)
+  sound.wind(-400, start + 10s)
+  expect sound.answer("where 1", start + 11s) == "sound 1 6000 playing 0\n"
+  expect sound.answer("where 2", start + 20s) == "sound 2 0 playing 0\n"
+  sound.set_playing(false, start + 11s)
+  sound.step(-100ms, start + 12s)
+  expect sound.answer("where 3", start + 13s) == "sound 3 5900 paused 0\n"
+}
+
+test "a projector may be deaf while it seeks, and may start from a wrong frame" {
+  start = Clock.monotonic()
+  hardware = Hardware {
+    frames_per_second: 30.0,
+    seek_time: 600ms,
+    start_error: 3,
+    is_deaf_in_seeks: true,
+  }
+
+  var projector = Projector.new(hardware, start)
+  _ = projector.hear("seek 100", start)
+  expect projector.deaf_for(start + 100ms) == 500ms and projector.deaf_for(start + 1s) == 0s
+  _ = projector.hear("play", start + 1s)
+  expect projector.hear("where 1", start + 2.01s) == "player 1 133 playing dark\n"
 }

@@ -8,6 +8,8 @@ pub type Event =
   | pause
   | play
   | skip(to: Duration)
+  | wind(percent: Int)      // From now on, the soundtrack plays at this much of its normal speed.
+  | step(length: Duration)  // The soundtrack moves by this much, and counts no skip.
   | slip(player: Int, frames: Int)
   | crash(device: Int)  // It drops its connections. A player also loses its place.
   | switch_off(device: Int, time: Duration)  // The same, and it's back after this long.
@@ -17,6 +19,8 @@ pub type Event =
   | garble(device: Int)  // Its next reply makes no sense.
   | seek_in(player: Int, time: Duration)  // From now on, its seeks take this long.
   | start_in(player: Int, time: Duration, says: Motion)  // It holds this long after each `play`.
+  | start_off(player: Int, frames: Int)  // From now on, it slips this far at each start.
+  | deafen(player: Int)  // From now on, it finishes each seek before it reads its next line.
 
 pub type Response = reply(line: Text, after: Duration) | nothing | hang_up
 
@@ -85,6 +89,8 @@ pub fn Dome.apply(edit self, event: Event, now: MonotonicTime) -> Bool {
     :pause => @sound.set_playing(false, now)
     :play => @sound.set_playing(true, now)
     :skip(position) => @sound.skip_to(position, now)
+    :wind(percent) => @sound.wind(percent, now)
+    :step(length) => @sound.step(length, now)
     :slip(player, frames) if 1 <= player < @health.size => @projectors[player - 1].slip(frames, now)
     :crash(device) if 0 <= device < @health.size => @switch_off(device, boot_time, now)
     :switch_off(device, time) if 0 <= device < @health.size => @switch_off(device, time, now)
@@ -98,6 +104,12 @@ pub fn Dome.apply(edit self, event: Event, now: MonotonicTime) -> Bool {
     :start_in(player, time, says) if 1 <= player < @health.size => {
       @projectors[player - 1].hardware.start_time = time
       @projectors[player - 1].hardware.says_while_starting = says
+    }
+    :start_off(player, frames) if 1 <= player < @health.size => {
+      @projectors[player - 1].hardware.start_error = frames
+    }
+    :deafen(player) if 1 <= player < @health.size => {
+      @projectors[player - 1].hardware.is_deaf_in_seeks = true
     }
     else => return false
   }
@@ -130,8 +142,9 @@ pub fn Dome.hear(
 }
 
 // How long a device takes to get to this line.
-pub fn Dome.delay_for(self, device: Int, line: Str) -> Duration {
-  if line.starts_with("where") { @health[device].delay } else { 0s }
+pub fn Dome.delay_for(self, device: Int, line: Str, now: MonotonicTime) -> Duration {
+  busy = if device > 0 { @projectors[device - 1].deaf_for(now) } else { 0s }
+  busy + if line.starts_with("where") { @health[device].delay } else { 0s }
 }
 
 // A pause is judged by the whole milliseconds that the soundtrack gives. The next frame may have

@@ -37,7 +37,7 @@ fn talk(device: Int, client: net.Conn) {
   var lines = streams.LineReader.new(max_line_bytes)
   while client.next_line(edit lines) {
     line = lines.line().utf8_lossy()
-    if not waits_out(Stage.delay_for(device, line)) { return }
+    if not waits_out(Stage.delay_for(device, line, Clock.monotonic())) { return }
     match Stage.hear(device, line, connected, Clock.monotonic()) {
       :reply(text, lag) => {
         if not waits_out(lag) { return }
