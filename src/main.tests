@@ -1801,3 +1801,37 @@ test "a pause and a resume black out no player whose delay is well within --jump
     }
   })
 }
+
+test "players with delays are lit within 2 s of a resume that follows a skip" with scenarios {
+  with_dome(() => {
+    fit_out(30.0, prompt)
+    _ = start_command("{arguments} --delay 2=100 --delay 3=140")
+    play_to(3s)
+    happen(:pause)
+    wait(1s)
+    happen(:skip(10m))
+    wait(each(60ms, 100ms))
+    happen(:play)
+    play_to(10m + 2s)
+    expect throughout(13s, is_all_lit) and is_up_at([18_450, 18_453, 18_454])
+  })
+}
+
+test "a keeper that's started with a new delay has the show lit within 2 s" with scenarios {
+  with_dome(() => {
+    fit_out(30.0, prompt)
+    happen(:skip(100s))
+    for player in 1..=players {
+      happen(:slip(player, 3000))
+      for order in ["play", "show"] { meddle(player, order) }
+    }
+
+    _ = start_command("{arguments} --delay 3=180")
+    play_to(102s)
+    expect throughout(8s, is_all_lit) and is_up_at([3300, 3300, 3305])
+
+    // Now that it's lit, a small error is only nudged.
+    happen(:slip(1, 4))
+    expect throughout(10s, is_all_lit) and is_up_at([3600, 3600, 3605])
+  })
+}
