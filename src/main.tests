@@ -1835,3 +1835,69 @@ test "a keeper that's started with a new delay has the show lit within 2 s" with
     expect throughout(10s, is_all_lit) and is_up_at([3600, 3600, 3605])
   })
 }
+
+type Percent = Int where 0 <= it <= 800
+type Error = Int where -8 <= it <= 8
+
+// Something that the soundtrack does. A wind lasts until the next move.
+type Move = pause | play | skip(to: u8) | step(i8) | wind(Percent)
+type Moves = List<(Move, u8)> where it.size <= 6
+
+// Each move is followed by a wait of up to 2 s. Then the soundtrack is left at its normal speed.
+fn make_moves(moves: Moves) {
+  for (move, gap) in moves {
+    happen(match move {
+      :pause => :pause
+      :play => :play
+      :skip(to) => :skip(125ms * to)
+      :step(length) => :step(2ms * length)
+      :wind(percent) => :wind(percent)
+    })
+
+    wait(8ms * gap)
+    happen(:wind(100))
+  }
+}
+
+test "however players are found, and whatever the soundtrack does, 2 s of playing has them lit" (
+  film: Film,
+  delays_ms: [DelayMs; players],
+  errors: [Error; players],
+  moves: Moves,
+) with scenarios {
+  set_time_limit(120s)
+  reel = Reel { name: "film", start_ms: 0, first: 10, last: 99_999 }
+  with_dome(() => {
+    _ = open_show(Show { rate: film.rate, reels: [reel] }.with_delays(delays_ms), 0s, prompt)
+    for player in 1..=players {
+      happen(:slip(player, reel.first + errors[player - 1]))
+      meddle(player, "play")
+    }
+
+    make_moves(moves)
+    happen(:play)
+    wait(2s)
+    expect throughout(1s, is_all_lit)
+  })
+}
+
+type Miss = Int where -5 <= it <= 5
+
+test "a player whose jumps keep missing by a little is still lit, and for good" (
+  film: Film,
+  misses: [Miss; players],
+  delay_ms: DelayMs,
+) with scenarios {
+  set_time_limit(120s)
+  with_dome(() => {
+    fit_out(film.rate, prompt)
+    Stage.start_recording()
+    for player in 1..=players { happen(:start_off(player, misses[player - 1])) }
+    happen(:skip(60s))
+    _ = start_command("{devices} --fps {film.rate} --delay 1={delay_ms}")
+    expect soon(9s, is_all_lit) and throughout(1s, is_all_lit)
+    for player in 1..=players {
+      expect heard("seek").count(seek => seek.player == player) <= 2
+    }
+  })
+}
