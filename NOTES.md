@@ -11,8 +11,8 @@
    the soundtrack plays, that's its clip's frame for its `--delay` later, with no rounding of the
    delay. In a pause it's the soundtrack's own frame.
 3. Replies to questions asked before a chapter skip never cause a correction.
-4. A small error gets only a slight speed change, toward the right frame. A large one is blacked out
-   before the player jumps.
+4. A lit player's small error gets only a slight speed change, toward the right frame. A large one
+   is blacked out before the player jumps.
 5. A slow reply is never mistaken for drift.
 6. A projector that crashes, or is slow to start or seek, comes back by itself, at the right frame.
 7. Trouble with one player, or with the log, never holds up the other players.
@@ -23,10 +23,13 @@
 12. A lit player is blacked out before either it or the soundtrack passes its clip's last frame, as
     far as the measurements tell, even if the soundtrack is out of reach by then.
 13. One player's `--delay` changes nothing for another.
+14. Once the soundtrack has been heard playing normally in a clip for 2 s, an untroubled, prompt
+    player is lit until that clip's blackout, whatever the soundtrack did before. A prompt player
+    starts and replies promptly, and seeks in 80 ms. The 2 s is for 24 to 60 frames a second.
 
 ## Other rules
-- A jump that misses by a little is part of the large error that caused it, and not rule 4's small
-  error. So a dark player whose start delay was misjudged jumps once more.
+- A dark player jumps for a small error of at least two frames, if that should be quicker than a
+  nudge. It's only nudged if its last jump missed by its own doing, or its start couldn't be timed.
 - Seeing a player move takes a whole frame. The keeper waits for it, even below about 5 frames a
   second, where that's over the 250 ms that a prompt player may lose.
 - A pause or a skip counts from when the keeper hears of it. It asks the soundtrack every 20 ms, so
@@ -110,5 +113,4 @@
 - A waiting player is started earlier by its delay, and needs that much more time to get ready.
 - Its blackout at a clip's end is earlier by its delay, even if it's lagging, since its right frame
   has then left the clip. A pause in that time brings the picture back.
-- A player that's found in step with the soundtrack itself is behind by its delay. If that's a small
-  error, it's nudged in the dark, which can take several seconds.
+- A player that's found in step with the soundtrack itself is behind by its delay.

@@ -42,7 +42,8 @@ pub data Situation {
   motion: Motion,
   is_lit: Bool,
   sound_is_playing: Bool,
-  is_starting: Bool = false,  // It has been told to play, and still has time to start.
+  is_starting: Bool = false,    // It has been told to play, and still has time to start.
+  jump_time: Duration? = none,  // How long a jump would take, if one can be expected to land well.
 }
 
 // Whether the player is playing while the soundtrack plays, or paused while it's paused.
@@ -53,15 +54,17 @@ pub fn Situation.moves_with_sound(self) -> Bool {
 pub fn choose(situation: Situation, limits: Limits) -> Correction {
   spec drift = situation.drift
   spec is_large = drift.least > limits.jump_frames or drift.most < -limits.jump_frames
+  spec is_shortcut = result is :jump and not situation.is_lit and situation.jump_time is not none
 
-  // A large error always ends in the dark, and a small one never does.
+  // A large error always ends in the dark, and a small one never blacks a player out.
   claim if is_large { result is :jump | :hide }
-  claim if not is_large and situation.moves_with_sound() { result is not :jump | :hide }
-  claim if not is_large and situation.is_starting { result is not :jump | :hide }
+  claim if not is_large and (situation.moves_with_sound() or situation.is_starting) {
+    result is not :jump | :hide or is_shortcut
+  }
 
   // A player that's certainly ahead is slowed down, and one that's certainly behind is sped up.
   claim if not is_large and situation.moves_with_sound() and situation.sound_is_playing {
-    result is :run_at(_)
+    result is :run_at(_) or is_shortcut
   }
 
   claim if result is :run_at(speed) {
@@ -88,9 +91,21 @@ pub fn choose(situation: Situation, limits: Limits) -> Correction {
     return if error == 0 { :wait } else { :align }
   }
 
+  if not situation.is_lit
+      and situation.jump_time is some(time)
+      and time < time_to_nudge(error, limits) {
+    return :jump
+  }
+
   // A dark player is steered to the middle of its range. On a slow link, that's the only place
   // where all of the range fits in the allowed frames.
   :run_at(speed_for(if situation.is_lit { error } else { situation.drift.likely() }))
+}
+
+// About how long the strongest nudge would keep a player dark. One frame may only be rounding.
+fn time_to_nudge(error: Int, limits: Limits) -> Duration {
+  frames = error.abs() - max(limits.frames_to_show(true), 1)
+  timing.start_of(frames, limits.rate) * normal_speed / (max_nudged_frames * nudge_per_frame)
 }
 
 fn speed_for(frames_ahead: Int) -> Speed {

@@ -299,12 +299,21 @@ test "a lit player is blacked out beyond --jump-frames, and not a frame inside" 
   })
 }
 
+// Starts another keeper, whose jump of this player misses, so that it's only nudged from then on.
+// The player is left dark, and this many frames ahead.
+fn restart_with_miss(player: Int, frames: Int) {
+  happen(:slip(player, 60))
+  happen(:start_off(player, 4))
+  _ = start_command(arguments)
+  expect soon(2s, () => Stage.speeds()[player - 1] == 970) and not lit()[player - 1]
+  happen(:slip(player, frames - 4))
+}
+
 test "a player that's nudged into step isn't shown while it's still partly outside" with scenarios {
   with_show(process => {
     process.signal(:kill)
-    happen(:slip(1, -5))
     wait(3ms * each(1..=11))  // This decides how far into a frame the next keeper's questions fall.
-    _ = start_command(arguments)
+    restart_with_miss(1, -5)
     expect soon(1s, () => not lit()[0]) and soon(10s, () => lit()[0])
     expect throughout(1s, () => frames_ahead()[0].abs() <= 2)
   })
@@ -313,9 +322,8 @@ test "a player that's nudged into step isn't shown while it's still partly outsi
 test "the last frame of an error is nudged away too" with scenarios {
   with_show(process => {
     process.signal(:kill)
-    happen(:slip(2, -3))
     wait(3ms * each(1..=11))  // This decides how far into a frame the next keeper's questions fall.
-    _ = start_command(arguments)
+    restart_with_miss(2, -3)
     wait(15s)
 
     var total = 0
@@ -527,9 +535,13 @@ test "a player that misses the order to show is put right" with scenarios {
 test "a player that misses a nudge is put right, lit or dark" with scenarios {
   with_show(process => {
     is_lit = each(true, false)
-    if not is_lit { process.signal(:kill) }
-    happen(:slip(2, -4))
-    if not is_lit { _ = start_command(arguments) }
+    if is_lit {
+      happen(:slip(2, -4))
+    } else {
+      process.signal(:kill)
+      restart_with_miss(2, -4)
+    }
+
     expect soon(200ms, () => Stage.speeds()[1] == 1030) and lit()[1] == is_lit
 
     meddle(2, "speed 1000")  // It's as if that order had never come.

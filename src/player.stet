@@ -43,6 +43,9 @@ pub type Player {
   phase: Phase = :following,
   pace: Pace = Pace.new(),
   redone: Redone = Redone {},
+
+  // Its last jump missed, or may have, and not because the soundtrack moved. So might the next.
+  has_missed: Bool = false,
   sighting: Sighting? = none,
   cutoff: Cutoff = Cutoff.new(),
 }
@@ -236,13 +239,16 @@ pub fn Player.follow(edit self, sound: Reading, now: MonotonicTime) -> Step {
   }
 
   // In a playing show, a small error gets a change of speed toward the soundtrack, and no jump.
-  // The order is sent whatever was sent before, since the player may have missed that.
+  // The order is sent whatever was sent before, since the player may have missed that. Only a dark
+  // player whose last jump didn't miss may jump instead.
   claim if result.measurement is some(Measurement { answer, drift: some(off) }) {
     if old @phase is :following and sound.is_playing and answer.report.motion is :playing {
       if off.least <= large and off.most >= -large and not is_past_last {
-        result.orders.all(order => order is :show | :speed(_))
-          and (if off.least > 0 { @speed < 1000 and result.orders.has(:speed(@speed)) })
-          and (if off.most < 0 { @speed > 1000 and result.orders.has(:speed(@speed)) })
+        if old @is_lit or old @has_missed or result.orders.last() is not some(:seek(_)) {
+          result.orders.all(order => order is :show | :speed(_))
+            and (if off.least > 0 { @speed < 1000 and result.orders.has(:speed(@speed)) })
+            and (if off.most < 0 { @speed > 1000 and result.orders.has(:speed(@speed)) })
+        }
       }
     }
   }
@@ -547,6 +553,7 @@ fn Player.correct(
     is_lit: @is_lit,
     sound_is_playing: sound.is_playing,
     is_starting: @is_starting(answer),
+    jump_time: if @has_missed { none } else { @pace.lead() },
   }
 
   is_fit = @hold is none
@@ -570,6 +577,7 @@ fn Player.is_starting(self, answer: Answer) -> Bool {
 
 fn Player.jump(edit self, sound: Reading, now: MonotonicTime) -> List<Order> {
   if @phase is :following | :parking(_) { @redone = Redone {} }
+  @has_missed = false
   orders = @black_out() + @run_at(normal_speed)
   if @clip_under(sound) is some(clip) {
     if not sound.is_playing { return orders + [@hold_with(sound, clip)] }
@@ -641,6 +649,7 @@ fn Player.check_start(
 
   // A slow reply may have held up `play` too, and then the start can't be timed.
   measured = @measure(answer, sound, clip)
+  var is_on_time = @can_time(answer)
   if measured.could_fit_within(@limits.allowed_frames) {
     if @is_starting(answer) {
       @questions.hurry()
@@ -649,7 +658,8 @@ fn Player.check_start(
 
     if @hold is not none { return @jump(sound, now) }
     expected = @pace.start_delay
-    @pace.time_start(arrived, answer.report.frame - target, answer.exchange, @limits.rate)
+    miss = @pace.time_start(arrived, answer.report.frame - target, answer.exchange, @limits.rate)
+    if miss > timing.start_of(1, @limits.rate) / 2 { is_on_time = false }
 
     // It missed for a reason that's now known, and a nudge would keep it dark for seconds.
     if @has_missed_start(measured, sound)
@@ -660,6 +670,7 @@ fn Player.check_start(
     }
   }
 
+  @has_missed = not is_on_time
   @phase = :following
   @correct(answer, clip, sound, now)
 }

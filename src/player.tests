@@ -39,8 +39,16 @@ test "nothing is asked until the soundtrack has been heard" {
   expect player.ask(at(0)) is none
 }
 
-test "a dark player is nudged, and shown only once it's within the allowed frames" {
-  var player = dark_player()
+test "a dark player jumps for a small error, unless a nudge would be quicker" {
+  var player = dark_player(), slow = dark_player()
+  expect player.poll(1010, each(u32(23), 27)) == [:seek(38)]
+
+  slow.pace.time_seek(2s)
+  expect slow.poll(1010, 27) == [:speed(980)]
+}
+
+test "a dark player whose jump missed is nudged, and shown only within the allowed frames" {
+  var player = Player { ..dark_player(), has_missed: true }
   expect player.poll(1010, 28) == [:speed(970)]
   expect player.poll(2010, 52) == [:speed(980)]  // It may really be 2.9 frames ahead.
   expect player.poll(2410, 61) == [:show, :speed(990)]
@@ -186,6 +194,18 @@ test "a start that misses by a little is redone once for each jump, and then nud
   expect player.follow(playing(3740, 3740, skips: 1), at(3740)).orders == [:seek(107)]
 }
 
+test "a jump that misses by a little is made again if it was the soundtrack that moved" {
+  var player = restarted_player()
+  player.exchange(1570, 39, :playing)
+  expect player.follow(playing(1570, 1690), at(1570)).orders == [:seek(55)]
+}
+
+test "a jump that misses by a little is nudged if its start couldn't be timed" {
+  var player = restarted_player()
+  _ = player.poll(1520, 38, delay: 220)
+  expect player.poll(1790, 39) == [:speed(1030)]
+}
+
 test "a player that never starts jumps again, once it has had its time" {
   var player = restarted_player()
   motion = each(Motion.all)
@@ -288,7 +308,7 @@ fn delayed_player() -> Player {
 }
 
 test "a player with a delay is shown and nudged by its own right frame" {
-  var player = delayed_player()
+  var player = Player { ..delayed_player(), has_missed: true }
   expect player.poll(1000, 25) == [:speed(1030)]  // This is the soundtrack's own frame.
   expect player.poll(2000, 53) == [:show, :speed(1000)]
   expect player.poll(3000, 84) == [:speed(970)]
