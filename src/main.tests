@@ -1913,3 +1913,33 @@ test "a player whose jumps keep missing by a little is still lit, and for good" 
     }
   })
 }
+
+const opening_and_main = Show {
+  rate: 30.0,
+  reels: [
+    Reel { name: "opening", start_ms: 0, first: 0, last: 1799 },
+    Reel { name: "main", start_ms: 120_000, first: 5000, last: 5999 },
+  ],
+}
+
+fn is_all_at(frame: Int) -> Bool { is_all_lit() and frames().all(at => at == frame) }
+
+test "a soundtrack that comes back just before a clip's old end is followed within 2 s"
+    with scenarios {
+  set_time_limit(120s)
+  with_clips(opening_and_main, 54s, holds: prompt, process => {
+    // The keeper tries again every 250 ms, so this decides when it hears the soundtrack.
+    play_to(57s + 10ms * each(0..25))
+    happen(:switch_off(0, 59.74s - position()))
+    play_to(58s)
+    is_paused = each(false, true)
+    happen(if is_paused { :pause } else { :skip(5s) })
+    expect soon(2.1s, () => notices_of(process, "soundtrack").size == 3)
+    wait(2s)
+    if is_paused {
+      expect throughout(1s, () => is_all_at(1740))
+    } else {
+      expect throughout(15s - position(), is_all_lit) and is_up_at([450, 450, 450])
+    }
+  })
+}
