@@ -467,6 +467,11 @@ pub fn Player.end_clip_if_due(edit self, now: MonotonicTime) -> List<Order> {
     }
   }
 
+  // Whatever set the blackout's time, the player isn't sent on while there's a clip to show.
+  claim if not result.is_empty() and @sound is some(sound) {
+    not @is_missing_a_clip(sound, now + @pace.lead() + 1s)
+  }
+
   claim @speed == old @speed or result.has(:speed(@speed))
   claim @pace == old @pace
   claim if (old self).is_in_whole_film() { self == old self }

@@ -22,6 +22,15 @@ fn Player.clip_under(self, sound: Reading) -> Clip? {
   if @order.clip_at(sound.position(), @limits.rate) == clip { clip } else { none }
 }
 
+// Whether it's headed past the soundtrack's clip, which may not have begun, or past a clip that's
+// on and will still be on at this time. In a pause, a clip stays on.
+spec fn Player.is_missing_a_clip(self, sound: Reading, time: MonotonicTime) -> Bool {
+  index = @order.index_at(sound.position(), @limits.rate)
+  is_ending = @order.clip_at(sound.position(), @limits.rate) is some(clip)
+    and clip.is_over_at(sound.latest_at(time) + @head_start(sound), @limits.rate)
+  @clip_index > if is_ending { index + 1 } else { index }
+}
+
 fn Player.waiting_frame(self) -> Int { (@clip() else @order.clips[0]).first }
 
 // The frame that it has been sent to wait at, if it has had no order to move since.
