@@ -99,6 +99,8 @@
 - The blackout at a clip's end is about 50 ms and a round trip before the earliest that the player or
   the soundtrack could pass the last frame. A pause before the end brings the picture back, unless
   the soundtrack's rounding to a millisecond leaves it in doubt whether the clip is over.
+- A player that has been blacked out for a clip's end goes back into that clip only in a pause, or if
+  a jump would land with a second of it left.
 - No player is shown at a frame outside its clip, however close it is. A lit one that's measured
   past the last frame goes dark, even in a pause and for a small error.
 - A jump that would land past a clip's end isn't made, and the player waits for the next clip. So a

@@ -451,7 +451,8 @@ fn Player.blackout_time(self) -> MonotonicTime? {
   if @is_lit { @cutoff.time(@limits.rate) } else { none }
 }
 
-// Blacks out a player whose clip is about to end, and sends it on to the next.
+// Blacks out a player that's about to pass its last frame. It goes on to the next clip, unless the
+// soundtrack is further back than it is.
 pub fn Player.end_clip_if_due(edit self, now: MonotonicTime) -> List<Order> {
   claim if (old self).blackout_time() is some(due) and now >= due {
     not @is_lit and result.first() == :dark and not result.has(:show) and not result.has(:play)
@@ -479,8 +480,12 @@ pub fn Player.end_clip_if_due(edit self, now: MonotonicTime) -> List<Order> {
   due = @blackout_time() else return []
   if now < due { return [] }
   @call_off()
-  @clip_index += 1
-  sound = @sound else return @black_out() + @park(now)
+  sound = @sound else {
+    @clip_index += 1
+    return @black_out() + @park(now)
+  }
+
+  @clip_index = @index_worth_showing(sound, now)
   @jump(sound, now)
 }
 
@@ -586,7 +591,9 @@ fn Player.jump(edit self, sound: Reading, now: MonotonicTime) -> List<Order> {
   orders = @black_out() + @run_at(normal_speed)
   if @clip_under(sound) is some(clip) {
     if not sound.is_playing { return orders + [@hold_with(sound, clip)] }
-    if clip.ends_before(@landing(clip, sound, now)) { @clip_index += 1 }
+    if clip.ends_before(@landing(clip, sound, now)) {
+      @clip_index = @order.index_at(sound.position(), @limits.rate) + 1
+    }
   }
 
   target = @jump_target(sound, now) else return orders + @park(now)

@@ -479,3 +479,11 @@ test "after a trial run, a start is redone only for a miss that's certain" {
   expect player.poll(20_110, 501, delay: 15) == [:speed(1010)]
   expect player.poll(20_250, 505) is [:show, ..]
 }
+
+test "a player that's blacked out early jumps back, if it would be seen for a second" {
+  (position, orders) = each((6400, [Order.dark, :seek(173)]), (6600, [Order.dark, :seek(500)]))
+  var player = player_with_clips(playing(7800, 7800))
+  expect player.poll(7810, 195) == [:show] and player.lose_soundtrack() == []
+  expect player.follow(playing(7930, position), at(7930)) == Step {}
+  expect player.end_clip_if_due(at(7930)) == orders
+}

@@ -1,6 +1,10 @@
 // A player between two clips, which waits in the dark at the first frame of the next.
 part of player
 
+// A player that has left a clip goes back only if it would be seen for this long. So one that was
+// blacked out a little early doesn't flash on again.
+const min_showing = 1s
+
 data Parking {
   frame: Int,
   sent: MonotonicTime? = none,  // When it was told to seek, if that seek is being timed.
@@ -22,12 +26,21 @@ fn Player.clip_under(self, sound: Reading) -> Clip? {
   if @order.clip_at(sound.position(), @limits.rate) == clip { clip } else { none }
 }
 
-// Whether it's headed past the soundtrack's clip, which may not have begun, or past a clip that's
-// on and will still be on at this time. In a pause, a clip stays on.
+// The clip that the soundtrack is in or is coming to, or the next if that one's all but over.
+fn Player.index_worth_showing(self, sound: Reading, now: MonotonicTime) -> Size {
+  index = @order.index_at(sound.position(), @limits.rate)
+  clip = @order.clip_at(sound.position(), @limits.rate) else return index
+  seen_until = @latest_at(sound, now + @pace.lead() + min_showing)
+  if clip.is_over_at(seen_until, @limits.rate) { index + 1 } else { index }
+}
+
+// Whether it's headed past the clip that the soundtrack is in or is coming to. It may leave out a
+// clip that's on, if that will be at its last frame by this time, or is paused at its very end.
 spec fn Player.is_missing_a_clip(self, sound: Reading, time: MonotonicTime) -> Bool {
   index = @order.index_at(sound.position(), @limits.rate)
-  is_ending = @order.clip_at(sound.position(), @limits.rate) is some(clip)
-    and clip.is_over_at(sound.latest_at(time) + @head_start(sound), @limits.rate)
+  clip = @order.clip_at(sound.position(), @limits.rate) else return @clip_index > index
+  frame = clip.frame_at(@latest_at(sound, time), @limits.rate)
+  is_ending = clip.ends_before(if sound.is_playing { frame + 1 } else { frame })
   @clip_index > if is_ending { index + 1 } else { index }
 }
 
