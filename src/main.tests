@@ -1943,3 +1943,18 @@ test "a soundtrack that comes back just before a clip's old end is followed with
     }
   })
 }
+
+test "a first seek that stalls doesn't cost the rest of the clip" with scenarios {
+  set_time_limit(120s)
+  with_clips(opening_and_main, 0s, holds: prompt, _ => {
+    happen(:seek_in(1, 25s))
+    wait(200ms)
+    happen(:seek_in(1, 80ms))
+    play_to(1s)
+    expect throughout(24s, () => lit() == [false, true, true])
+    play_to(30s)
+    expect throughout(10s, is_all_lit) and is_up_at([1200, 1200, 1200])
+    play_to(2m + 250ms)
+    expect opening_and_main.is_up() and Stage.showings() == [2, 2, 2]
+  })
+}
