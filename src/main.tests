@@ -1958,3 +1958,42 @@ test "a first seek that stalls doesn't cost the rest of the clip" with scenarios
     expect opening_and_main.is_up() and Stage.showings() == [2, 2, 2]
   })
 }
+
+// What the running order has after the clip, which decides where a player would go to wait.
+type Sequel = nothing | same_frames | touching | after_a_gap
+
+test "wherever a seek stalls, a player with 5 s of its clip left is lit within 4 s" (
+  film: Film,
+  delay_ms: DelayMs,
+  gap: u8,
+  stall: u8,
+  is_first_seek: Bool,
+  spare: u8,
+  sequel: Sequel,
+) with scenarios {
+  set_time_limit(120s)
+  (start, stall_time) = (10ms * gap, 500ms + 50ms * stall)
+  stall_begins = if is_first_seek { 0s } else { start + 1s }
+  stall_ends = max(stall_begins + 50ms + stall_time, start)
+  end = stall_ends + 5s + 20ms * spare
+  last = ((end - start).float_seconds() * film.rate).ceil().to_int() else panic("a show is finite")
+  clip = Reel { name: "clip", start_ms: start.ms(), first: 10, last: 10 + last }
+  next = Reel { name: "next", start_ms: end.ms() + 100, first: 5000, last: 9999 }
+  reels: List<Reel> = match sequel {
+    :nothing => [clip]
+    :same_frames => [clip, Reel { ..next, start_ms: 60_000, first: clip.first }]
+    :touching => [clip, next]
+    :after_a_gap => [clip, Reel { ..next, start_ms: 60_000 }]
+  }
+
+  show = Show { rate: film.rate, reels }.with_delays([delay_ms, 0, 0])
+  with_clips(show, 0s, holds: prompt, _ => {
+    play_to(stall_begins)
+    happen(:seek_in(1, stall_time))
+    if not is_first_seek { happen(:skip(position())) }
+    wait(50ms)
+    happen(:seek_in(1, 80ms))
+    play_to(stall_ends + 4s)
+    expect throughout(500ms, () => show.is_up())
+  })
+}
