@@ -103,8 +103,9 @@
   a jump would land with a second of it left.
 - No player is shown at a frame outside its clip, however close it is. A lit one that's measured
   past the last frame goes dark, even in a pause and for a small error.
-- A jump that would land past a clip's end isn't made, and the player waits for the next clip. So a
-  stalled seek, which lengthens the next jump, can cost the rest of a clip.
+- A jump that would land past a clip's end isn't made, and the player waits for the next clip. If
+  that's only because of a first seek that may have stalled, it tries a short jump first. So an
+  otherwise prompt player is lit within 4 s of a stall that leaves 5 s of the clip.
 - A row's drift is against the clip that the soundtrack is in, even for a player that's already
   waiting for the next.
 

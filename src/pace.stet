@@ -18,7 +18,8 @@ pub type Pace {
   pub readonly start_delay: Duration = 0s,  // From when `play` arrives until it moves.
   pub readonly has_had_trial: Bool = false,
   seek_allowance: Duration = 0s,
-  last_called_for: Duration = forever,  // The allowance that the last seek alone would have given.
+  last_called_for: Duration? = none,  // The allowance that the last seek alone would have given.
+  may_have_stalled: Bool = false,     // Its only seek so far was very slow.
 }
   claim 0s <= @start_delay <= 500ms
 
@@ -28,14 +29,30 @@ pub fn Pace.new() -> Pace { Pace {} }
 pub fn Pace.lead(self) -> Duration {
   claim result >= 500ms
 
-  max(min_lead, max(min_seek_allowance, @seek_allowance) + @start_delay)
+  @lead_for(@seek_allowance)
+}
+
+// The same, where the clip is too short for that. One slow seek isn't reason to give up on it.
+pub fn Pace.least_lead(self) -> Duration {
+  claim 500ms <= result <= @lead()
+
+  @lead_for(if @may_have_stalled { 0s } else { @seek_allowance })
+}
+
+fn Pace.lead_for(self, seek_allowance: Duration) -> Duration {
+  max(min_lead, max(min_seek_allowance, seek_allowance) + @start_delay)
 }
 
 // The next jump allows half as long again as this one needed. A very slow seek is believed only if
 // it's the first, or as far as the one before bears it out.
 pub fn Pace.time_seek(edit self, needed: Duration) {
+  // It takes two very slow seeks in a row to put a clip with over 3 s left out of reach.
+  claim @least_lead() <= 3s
+    or (needed > 1.5s and old @last_called_for is some(last) and last > 2.5s)
+
   called_for = needed * 3 / 2
-  @seek_allowance = min(called_for, max(max_ordinary_allowance, @last_called_for))
+  @may_have_stalled = @last_called_for is none and called_for > max_ordinary_allowance
+  @seek_allowance = min(called_for, max(max_ordinary_allowance, @last_called_for else forever))
   @last_called_for = called_for
 }
 

@@ -470,7 +470,7 @@ pub fn Player.end_clip_if_due(edit self, now: MonotonicTime) -> List<Order> {
 
   // Whatever set the blackout's time, the player isn't sent on while there's a clip to show.
   claim if not result.is_empty() and @sound is some(sound) {
-    not @is_missing_a_clip(sound, now + @pace.lead() + 1s)
+    not @is_missing_a_clip(sound, now + @pace.least_lead() + 1s)
   }
 
   claim @speed == old @speed or result.has(:speed(@speed))
@@ -606,7 +606,9 @@ fn Player.jump(edit self, sound: Reading, now: MonotonicTime) -> List<Order> {
 fn Player.landing(self, clip: Clip, sound: Reading, now: MonotonicTime) -> Int {
   claim result > clip.frame_at(@latest_at(sound, now + 500ms), @limits.rate)
 
-  clip.frame_at(@latest_at(sound, now + @pace.lead()), @limits.rate) + 1
+  target = clip.frame_at(@latest_at(sound, now + @pace.lead()), @limits.rate) + 1
+  if not clip.ends_before(target) { return target }
+  clip.frame_at(@latest_at(sound, now + @pace.least_lead()), @limits.rate) + 1
 }
 
 // It's none if the player had better wait at its clip's first frame.

@@ -30,7 +30,7 @@ fn Player.clip_under(self, sound: Reading) -> Clip? {
 fn Player.index_worth_showing(self, sound: Reading, now: MonotonicTime) -> Size {
   index = @order.index_at(sound.position(), @limits.rate)
   clip = @order.clip_at(sound.position(), @limits.rate) else return index
-  seen_until = @latest_at(sound, now + @pace.lead() + min_showing)
+  seen_until = @latest_at(sound, now + @pace.least_lead() + min_showing)
   if clip.is_over_at(seen_until, @limits.rate) { index + 1 } else { index }
 }
 
