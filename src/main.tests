@@ -1997,3 +1997,55 @@ test "wherever a seek stalls, a player with 5 s of its clip left is lit within 4
     expect throughout(500ms, () => show.is_up())
   })
 }
+
+// Runs the soundtrack smoothly backward, with no skip counted, and then lets it play on.
+fn rewind(length: Duration, times_normal: Int) {
+  happen(:wind(-100 * times_normal))
+  wait(length / times_normal)
+  happen(:wind(100))
+}
+
+test "the dome is lit within 2 s of the end of a rewind" with scenarios {
+  fit_out(30.0, prompt)
+  happen(:skip(5m))
+  with_show(_ => {
+    play_to(5m + 4s)
+    rewind(20s, each(4, 2))
+    play_to(4m + 46s)
+    expect throughout(4s, is_all_lit) and is_up_at([8700, 8700, 8700])
+  })
+}
+
+test "a rewind from a gap into a clip shows the rest of that clip" with scenarios {
+  with_clips(opening_and_main, 58s, holds: prompt, _ => {
+    play_to(64s)
+    rewind(20s, 4)
+    play_to(46s)
+    expect throughout(4s, is_all_lit) and is_up_at([1500, 1500, 1500])
+  })
+}
+
+test "a rewind from a clip into a gap has the players waiting for that clip" with scenarios {
+  with_clips(opening_and_main, 123s, holds: prompt, _ => {
+    play_to(126s)
+    rewind(12s, 4)
+    play_to(116s)
+    expect throughout(3.9s, () => is_waiting_at(5000))
+    play_to(2m + 250ms)
+    expect opening_and_main.is_up()
+  })
+}
+
+test "stepping back from a gap into a clip during a pause shows its frame" with scenarios {
+  with_clips(opening_and_main, 58s, holds: prompt, _ => {
+    play_to(61s)
+    happen(:pause)
+    for _ in 0..20 {
+      wait(200ms)
+      happen(:step(-100ms))
+    }
+
+    wait(2s)
+    expect throughout(1s, () => is_all_at(1770))
+  })
+}
