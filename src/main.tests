@@ -1848,27 +1848,35 @@ test "a keeper that's started with a new delay has the show lit within 2 s" with
   })
 }
 
-type Percent = Int where 0 <= it <= 800
+type Percent = Int where -1500 <= it <= 1500
 type Error = Int where -8 <= it <= 8
 
-// Something that the soundtrack does. A wind lasts until the next move.
-type Move = pause | play | skip(to: u8) | step(i8) | wind(Percent)
+// Something that the soundtrack does. A wind lasts until the next move, and an outage until the one
+// after that.
+type Move = pause | play | skip(to: u8) | step(i8) | wind(Percent) | drop_out
 type Moves = List<(Move, u8)> where it.size <= 6
 
-// Each move is followed by a wait of up to 2 s. Then the soundtrack is left at its normal speed.
+// Each move is followed by a wait of up to 2 s. Returns once the keeper can hear the soundtrack,
+// which is left at its normal speed.
 fn make_moves(moves: Moves) {
-  for (move, gap) in moves {
+  var heard_again = Clock.monotonic()
+  for index, (move, gap) in moves {
+    outage = 8ms * (Int(gap) + (moves.get(index + 1)?.1 else 0))
+    if move is :drop_out { heard_again = Clock.monotonic() + outage + 260ms }
     happen(match move {
       :pause => :pause
       :play => :play
       :skip(to) => :skip(125ms * to)
       :step(length) => :step(2ms * length)
       :wind(percent) => :wind(percent)
+      :drop_out => :switch_off(0, outage)
     })
 
     wait(8ms * gap)
     happen(:wind(100))
   }
+
+  wait(max(heard_again - Clock.monotonic(), 0s))
 }
 
 test "however players are found, and whatever the soundtrack does, 2 s of playing has them lit" (
@@ -2047,5 +2055,81 @@ test "stepping back from a gap into a clip during a pause shows its frame" with 
 
     wait(2s)
     expect throughout(1s, () => is_all_at(1770))
+  })
+}
+
+// Four clips of about 5 s, two of which touch.
+fn short_clips(film: Film) -> Show {
+  frames = (5.0 * film.rate).floor().to_int() else panic("a show is finite")
+  reels = [2000, 10_000, 15_000, 23_000].map(start_ms => {
+    Reel { name: "at-{start_ms}", start_ms, first: start_ms, last: start_ms + frames - 1 }
+  })
+
+  Show { rate: film.rate, reels }
+}
+
+// Whether players are as they should be once the soundtrack has been left alone for 2 s. A lit one
+// may still have a small error, which can bring its blackout forward.
+fn Show.has_settled(self) -> Bool {
+  (since, until) = if Stage.is_playing() {
+    (position() - 2s, position() + 650ms)
+  } else {
+    (position(), position() + 1ms)
+  }
+
+  begun = @reels.count(reel => 1ms * reel.start_ms <= since)
+  if begun != @reels.count(reel => 1ms * reel.start_ms <= until) { return true }
+  if @right_frame(since) is none {
+    return is_waiting_at((@reels.get(begun) else @reels[0]).first)
+  }
+
+  if @right_frame(until) is none { return true }
+  if not Stage.is_playing() {
+    return is_all_at(@right_frame(1ms * since.ms()) else return false)
+  }
+
+  is_all_lit()
+    and (every index in 0..players {
+      @right_frame(position() + 1ms * @delays_ms[index]) is some(right)
+        and (frames()[index] - right).abs() <= 7
+    })
+}
+
+test "2 s after anything that the soundtrack does, players are as after a skip to that place" (
+  film: Film,
+  delays_ms: [DelayMs; players],
+  from: u8,
+  moves: Moves,
+) with scenarios {
+  set_time_limit(120s)
+  show = short_clips(film).with_delays(delays_ms)
+  with_dome(() => {
+    _ = open_show(show, 125ms * from, prompt)
+    wait(1s)
+    make_moves(moves)
+    wait(2s)
+    expect throughout(1s, () => show.has_settled())
+    happen(:play)
+    wait(2s)
+    expect throughout(3s, () => show.has_settled() and show.is_fit_to_see())
+    expect seek_targets().all(target => show.has_frame(target))
+  })
+}
+
+test "wherever a rewind begins and ends, players are as after a skip 2 s later" (
+  film: Film,
+  delays_ms: [DelayMs; players],
+  from: u8,
+  length: u8,
+  speed: u8,
+) with scenarios {
+  set_time_limit(120s)
+  show = short_clips(film).with_delays(delays_ms)
+  with_dome(() => {
+    _ = open_show(show, 8s + 50ms * from, prompt)
+    wait(1s)
+    rewind(40ms * length, 1 + speed % 16)
+    wait(2s)
+    expect throughout(3s, () => show.has_settled() and show.is_fit_to_see())
   })
 }

@@ -159,6 +159,9 @@ pub fn Player.follow(edit self, sound: Reading, now: MonotonicTime) -> Step {
       })
   }
 
+  // However the soundtrack got here, a player isn't left waiting beyond a clip that it could show.
+  claim not @is_missing_a_clip(sound, now + max((old @pace).least_lead(), @pace.least_lead()) + 1s)
+
   // A player is shown only on a measurement that's within the allowed frames.
   claim if result.orders.has(:show) {
     result.measurement is some(Measurement { answer, drift: some(off) })
