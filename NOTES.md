@@ -65,6 +65,8 @@
   the soundtrack's frame, and holds it. If the show resumes before that seek has finished, the player
   starts late, which may be a large error.
 - A skip blacks out every player at once. So does a move of over 250 ms that wasn't counted as one.
+- A smoother move, such as a rewind, isn't announced, and is corrected like any other error. Within
+  2 s of its end, prompt players are as after a skip to that place. They may be dark during it.
 - A player that plays during a pause, or stops during the show, is treated as a large error. After
   a resume it has 600 ms and a frame to start, and until then only its drift counts.
 - A device that takes over a second, or sends a line that makes no sense, is dropped and tried again
@@ -99,8 +101,8 @@
 - The blackout at a clip's end is about 50 ms and a round trip before the earliest that the player or
   the soundtrack could pass the last frame. A pause before the end brings the picture back, unless
   the soundtrack's rounding to a millisecond leaves it in doubt whether the clip is over.
-- A player that has been blacked out for a clip's end goes back into that clip only in a pause, or if
-  a jump would land with a second of it left.
+- A player that has left a clip goes back into it only after a skip, in a pause, or if a jump would
+  land with a second of it left.
 - No player is shown at a frame outside its clip, however close it is. A lit one that's measured
   past the last frame goes dark, even in a pause and for a small error.
 - A jump that would land past a clip's end isn't made, and the player waits for the next clip. If

@@ -1083,7 +1083,8 @@ fn Show.file(self) -> Text {
 // It's none in a gap.
 fn Show.right_frame(self, position: Duration) -> Int? {
   for reel in @reels {
-    played = (position - 1ms * reel.start_ms).float_seconds() * @rate
+    // It divides last, since 2.28 * 25 falls just short of 57 in floating point.
+    played = F64((position - 1ms * reel.start_ms).micros()) * @rate / 1_000_000.0
     frame = reel.first + (played.floor().to_int() else panic("a show is finite"))
     if reel.first <= frame <= reel.last { return frame }
   }
@@ -2085,7 +2086,10 @@ fn Show.has_settled(self) -> Bool {
 
   if @right_frame(until) is none { return true }
   if not Stage.is_playing() {
-    return is_all_at(@right_frame(1ms * since.ms()) else return false)
+    // A frame may begin in the part of a millisecond that the soundtrack rounds off.
+    given = 1ms * since.ms()
+    could_be = [@right_frame(given), @right_frame(given + 999us)]
+    return is_all_lit() and frames().all(frame => could_be.has(frame))
   }
 
   is_all_lit()

@@ -11,11 +11,15 @@ import ./protocol { Motion, Order, Report, Speed, normal_speed }
 import ./questions { Answer, Questions }
 import ./running_order { RunningOrder }
 import ./sighting { Sighting }
-import ./soundtrack { Change, Reading }
+import ./soundtrack { Change, Reading, max_jitter }
 import ./timing
 
 // These put a player in the state that `Player.new` takes for granted.
 pub const opening_orders: List<Order> = [:dark, :speed(normal_speed)]
+
+// `play` comes before a clip by a start delay and a projector's delay. If the clip hasn't begun
+// this long after, the soundtrack has gone back.
+const max_early_start = 1s
 
 type Phase =
   | following  // It should be doing what the soundtrack does.
@@ -46,6 +50,7 @@ pub type Player {
 
   // Its last jump missed, or may have, and not because the soundtrack moved. So might the next.
   has_missed: Bool = false,
+  jumped_from: Duration = 0s,  // Where the soundtrack was as the last jump was aimed.
   sighting: Sighting? = none,
   cutoff: Cutoff = Cutoff.new(),
 }
@@ -329,7 +334,7 @@ pub fn Player.follow(edit self, sound: Reading, now: MonotonicTime) -> Step {
   }
 
   if change is some(made) { return Step { orders: @follow_presenter(made, sound, now) } }
-  if @has_lost_its_clip(sound) { return Step { orders: @start_over(sound, now) } }
+  if @has_lost_its_clip(sound, now) { return Step { orders: @start_over(sound, now) } }
 
   answer = @questions.release(sound) else return Step {}
   measured = showing.map(clip => @measure(answer, sound, clip))
@@ -344,6 +349,7 @@ pub fn Player.follow(edit self, sound: Reading, now: MonotonicTime) -> Step {
     :following =>
       @correct(answer, @clip_under(sound) else panic("it still has its clip"), sound, now)
     :jumping(target, since) => @check_jump(answer, target, since, sound, now)
+    :cued(_, _) | :restarted(_, _) if @was_rewound(sound, now) => @start_over(sound, now)
     :cued(_, _) => []
     :restarted(target, arrived) => @check_start(answer, target, arrived, sound, now)
     :parking(parking) => @check_wait(answer, parking, sound, now)
@@ -398,10 +404,22 @@ fn Player.find_place(edit self, sound: Reading) {
   }
 }
 
-// Whether its clip is over, or it's running on where there's none.
-fn Player.has_lost_its_clip(self, sound: Reading) -> Bool {
-  if @phase is :following { return @clip_under(sound) is none }
-  @clip() is some(clip) and clip.is_over_at(sound.position(), @limits.rate)
+// Whether it's running on where there's no clip, or its clip is over, or an earlier one is wanted.
+fn Player.has_lost_its_clip(self, sound: Reading, now: MonotonicTime) -> Bool {
+  if @clip_under(sound) is not none { return false }
+  @phase is :following
+    or (@clip() is some(clip) and clip.is_over_at(sound.position(), @limits.rate))
+    or @clip_index > @index_worth_showing(sound, now)
+}
+
+// A rewind may be too smooth to be taken for a skip, and leave a player far ahead. This is asked
+// only at a measurement, so that a long one doesn't send seeks faster than they can be made.
+fn Player.was_rewound(self, sound: Reading, now: MonotonicTime) -> Bool {
+  match @phase {
+    :cued(_, _) => sound.latest_at(now) < @jumped_from - max_jitter
+    :restarted(_, arrived) => @clip_under(sound) is none and now - arrived > max_early_start
+    else => false
+  }
 }
 
 // Sends it to wherever the soundtrack now calls for, in the dark.
@@ -589,6 +607,9 @@ fn Player.is_starting(self, answer: Answer) -> Bool {
 }
 
 fn Player.jump(edit self, sound: Reading, now: MonotonicTime) -> List<Order> {
+  // It gives up on a clip only if even its shortest jump wouldn't land there.
+  claim @clip_index == old @clip_index or not @is_missing_a_clip(sound, now + @pace.least_lead())
+
   if @phase is :following | :parking(_) { @redone = Redone {} }
   @has_missed = false
   orders = @black_out() + @run_at(normal_speed)
@@ -601,6 +622,7 @@ fn Player.jump(edit self, sound: Reading, now: MonotonicTime) -> List<Order> {
 
   target = @jump_target(sound, now) else return orders + @park(now)
   @phase = :jumping(target, now)
+  @jumped_from = sound.latest_at(now)
   @hold = none
   orders + [:seek(target)]
 }

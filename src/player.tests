@@ -487,3 +487,17 @@ test "a player that's blacked out early jumps back, if it would be seen for a se
   expect player.follow(playing(7930, position), at(7930)) == Step {}
   expect player.end_clip_if_due(at(7930)) == orders
 }
+
+test "a player that was told to play goes back to wait if its clip doesn't begin" {
+  var player = player_with_clips(playing(19_000, 19_000))
+  expect player.poll(19_010, 500, :paused) == []
+  _ = player.follow(playing(19_990, 19_990), at(19_990))
+  expect player.restart_if_due(at(20_000)) == [:play]
+
+  // The soundtrack is rewound at its normal speed.
+  for ms in 20_100..=21_100 by 100 {
+    player.exchange(ms, u32(500 + (ms - 20_000) / 40), :playing)
+    orders = player.follow(playing(ms, 40_000 - ms), at(ms)).orders
+    expect orders == if ms <= 21_000 { [] } else { [:seek(500)] }
+  }
+}

@@ -5,7 +5,7 @@ import ./timing { Exchange }
 const rounding = 999us
 
 // A position this far from where it should be isn't jitter: the soundtrack has moved.
-const max_jitter = 250ms
+pub const max_jitter = 250ms
 
 // The soundtrack's answer to one question.
 pub data Reading {

@@ -41,7 +41,7 @@ spec fn Player.is_missing_a_clip(self, sound: Reading, time: MonotonicTime) -> B
   clip = @order.clip_at(sound.position(), @limits.rate) else return @clip_index > index
   frame = clip.frame_at(@latest_at(sound, time), @limits.rate)
   is_ending = clip.ends_before(if sound.is_playing { frame + 1 } else { frame })
-  @clip_index > if is_ending { index + 1 } else { index }
+  @clip() != clip and @clip_index > if is_ending { index + 1 } else { index }
 }
 
 fn Player.waiting_frame(self) -> Int { (@clip() else @order.clips[0]).first }
