@@ -2137,3 +2137,45 @@ test "wherever a rewind begins and ends, players are as after a skip 2 s later" 
     expect throughout(3s, () => show.has_settled() and show.is_fit_to_see())
   })
 }
+
+// Player 1 reads no line during a seek, and player 2, whose seeks take as long, answers `seeking`.
+fn with_deaf_player(rate: F64, seek_time: Duration, hold: Duration, scene: fn()) {
+  with_dome(() => {
+    fit_out(rate, [hold, hold, 0s])
+    for player in [1, 2] { happen(:seek_in(player, seek_time)) }
+    happen(:deafen(1))
+    happen(:pause)
+    _ = start_command("{devices} --fps {rate}")
+    expect soon(1s, is_all_lit)
+    happen(:play)
+    scene()
+    expect Stage.tally().worst_reveal <= 2 and Stage.tally().shown_while_starting == 0
+  })
+}
+
+// Both are dark at first. Player 1 has to be lit for good within a second of player 2.
+fn expect_deaf_player_to_keep_up() {
+  expect soon(50ms, () => lit()[..2] == [false, false])
+  expect soon(7s, () => lit()[1])
+  wait(1s)
+  expect throughout(2s, is_all_lit)
+}
+
+test "a player that reads no line during a seek is lit within 1 s of one that answers"
+    with scenarios {
+  (rate, seek_time) = each((30, 600ms), (30, 300ms), (30, 900ms), (60, 500ms))
+  with_deaf_player(F64(rate), seek_time, 0s, () => {
+    play_to(3s)
+    is_skip = each(true, false)
+    if is_skip { happen(:skip(10m)) }
+    if not is_skip {
+      for player in [1, 2] { happen(:switch_off(player, 1s)) }
+    }
+
+    from = position()
+    expect_deaf_player_to_keep_up()
+    play_to(from + 10s)
+    right = rate * if is_skip { 610 } else { 13 }
+    expect is_up_at([right, right, right])
+  })
+}
