@@ -2179,3 +2179,40 @@ test "a player that reads no line during a seek is lit within 1 s of one that an
     expect is_up_at([right, right, right])
   })
 }
+
+type SeekMs = Int where 0 <= it <= 900
+
+test "however long its seeks, up to 900 ms, a player loses under 1 s by not answering in them" (
+  film: Film,
+  seek_ms: SeekMs,
+  starts_late: Bool,
+  troubles: [(Bool, u8); 2],
+) with scenarios {
+  set_time_limit(120s)
+  with_deaf_player(film.rate, 1ms * seek_ms, if starts_late { 400ms } else { 0s }, () => {
+    wait(6s)
+    for (is_skip, after_ms) in troubles {
+      wait(1ms * after_ms)
+      if is_skip { happen(:skip(position() + 10m)) }
+      if not is_skip {
+        for player in [1, 2] { happen(:switch_off(player, 1s)) }
+      }
+
+      expect_deaf_player_to_keep_up()
+    }
+  })
+}
+
+test "a player that doesn't answer in its seeks starts a clip as well as one that does" (
+  film: Film,
+  seek_ms: SeekMs,
+  gap: u8,
+) with scenarios {
+  set_time_limit(120s)
+  reel = Reel { name: "film", start_ms: 20 * Int(gap), first: 40, last: 99_999 }
+  with_clips(Show { rate: film.rate, reels: [reel] }, 0s, holds: prompt, _ => {
+    for player in [1, 2] { happen(:seek_in(player, 1ms * seek_ms)) }
+    happen(:deafen(1))
+    expect_deaf_player_to_keep_up()
+  })
+}
