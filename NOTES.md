@@ -48,6 +48,9 @@
 - A jump allows for the player's start delay, and for one and a half times as long as its last seek
   took. It lands at least half a second ahead. A player that arrives late or at the wrong frame
   jumps again. One that never finishes seeking stays dark.
+- If the first reply after a jump or a seek to wait takes over a frame and isn't `seeking`, it may
+  have waited for the seek, so the player is asked again at once. That reply is still logged, and
+  may bring a moment's notice that replies are too slow.
 - A seek gets more than 2.5 s only if the last two both called for it, or the only one so far did.
   A player that then has over 2.5 s to wait, and would be back sooner by jumping again, does so,
   once for each jump. So one stall costs under 4 s, but a run of stalls can cost more. A first seek

@@ -121,6 +121,10 @@ bridge to this. Without `--clips`, frame 0 belongs at the start of the soundtrac
 A player takes its lines in order, and replies only to `where`. It has to start up dark, and to
 close its connection if it restarts.
 
+It may answer `seeking` during a seek, or finish the seek before it reads its next line. But a player
+that's silent for over a second is dropped, and **that includes a seek**. So one of the second kind
+has to seek in up to 900 ms. It's then lit at most a second later than one of the first.
+
 It may hold its frame for a steady time of **up to 500 ms** after `play`, and answer `playing`,
 `paused` or `seeking` meanwhile. The keeper learns each player's delay at its first jump or in a gap, and
 sends `play` that much earlier. A player that takes longer, or whose delay keeps changing, may stay

@@ -51,7 +51,7 @@ pub type Player {
   // Its last jump missed, or may have, and not because the soundtrack moved. So might the next.
   has_missed: Bool = false,
   jumped_from: Duration = 0s,  // Where the soundtrack was as the last jump was aimed.
-  sighting: Sighting? = none,
+  sighting: Sighting? = none,  // It's none from a jump, or a seek to wait, until the next reply.
   cutoff: Cutoff = Cutoff.new(),
 }
   claim if @is_lit { @phase is :following }
@@ -338,7 +338,8 @@ pub fn Player.follow(edit self, sound: Reading, now: MonotonicTime) -> Step {
 
   answer = @questions.release(sound) else return Step {}
   measured = showing.map(clip => @measure(answer, sound, clip))
-  seen = Sighting.of(answer, @sighting, @limits.rate)
+  previous = @sighting
+  seen = Sighting.of(answer, previous, @limits.rate)
   @sighting = seen
   if showing is some(clip) {
     @cutoff.note_player(seen, sound.is_playing, clip, @limits.rate)
@@ -348,6 +349,7 @@ pub fn Player.follow(edit self, sound: Reading, now: MonotonicTime) -> Step {
   orders = match @phase {
     :following =>
       @correct(answer, @clip_under(sound) else panic("it still has its clip"), sound, now)
+    :jumping(_, _) | :parking(_) if @may_have_waited(answer, previous) => @ask_again()
     :jumping(target, since) => @check_jump(answer, target, since, sound, now)
     :cued(_, _) | :restarted(_, _) if @was_rewound(sound, now) => @start_over(sound, now)
     :cued(_, _) => []
@@ -623,6 +625,7 @@ fn Player.jump(edit self, sound: Reading, now: MonotonicTime) -> List<Order> {
   target = @jump_target(sound, now) else return orders + @park(now)
   @phase = :jumping(target, now)
   @jumped_from = sound.latest_at(now)
+  @sighting = none
   @hold = none
   orders + [:seek(target)]
 }
@@ -642,6 +645,19 @@ fn Player.jump_target(self, sound: Reading, now: MonotonicTime) -> Int? {
   if @parked_at() == clip.first and @has_time_to_start(sound, now) { return none }
   target = @landing(clip, sound, now)
   if sound.is_playing and target > clip.first and clip.has_frame(target) { target } else { none }
+}
+
+// Some players read no line until a seek has finished. The first reply after one then says nothing
+// of how long `play` will take to arrive, unless it's quick.
+fn Player.may_have_waited(self, answer: Answer, previous: Sighting?) -> Bool {
+  previous is none
+    and answer.report.motion is not :seeking
+    and answer.exchange.round_trip() > timing.start_of(1, @limits.rate)
+}
+
+fn Player.ask_again(edit self) -> List<Order> {
+  @questions.hurry()
+  []
 }
 
 // Cues a player that has reached its target in time, and jumps again if it was late or missed, or
@@ -681,19 +697,13 @@ fn Player.check_start(
   proved require not @is_lit
 
   // It can be told to play before its clip begins, but it can't be judged until then.
-  clip = @clip_under(sound) else {
-    @questions.hurry()
-    return []
-  }
+  clip = @clip_under(sound) else return @ask_again()
 
   // A slow reply may have held up `play` too, and then the start can't be timed.
   measured = @measure(answer, sound, clip)
   var is_on_time = @can_time(answer)
   if measured.could_fit_within(@limits.allowed_frames) {
-    if @is_starting(answer) {
-      @questions.hurry()
-      return []
-    }
+    if @is_starting(answer) { return @ask_again() }
 
     if @hold is not none { return @jump(sound, now) }
     expected = @pace.start_delay

@@ -501,3 +501,10 @@ test "a player that was told to play goes back to wait if its clip doesn't begin
     expect orders == if ms <= 21_000 { [] } else { [:seek(500)] }
   }
 }
+
+test "a slow first reply after a seek doesn't time the restart, but the next reply does" {
+  var player = dark_player()
+  expect player.poll(1010, 0, :paused) == [:seek(38)]
+  expect player.poll(1110, 38, :paused, delay: 200) == [] and player.restart_time() is none
+  expect player.poll(1310, 38, :paused, delay: 60) == [] and player.restart_time() == at(1490)
+}

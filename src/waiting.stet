@@ -69,6 +69,7 @@ fn Player.send_to_wait(edit self, now: MonotonicTime, strayed_to: Int? = none) -
   sent = if @sound is none { none } else { now }  // With no soundtrack, it won't be asked.
   @phase = :parking(Parking { frame, sent, strayed_to })
   @hold = none
+  @sighting = none
   [:seek(frame)]
 }
 
@@ -146,8 +147,7 @@ fn Player.check_trial(
   if start.is_ended_by(answer.report) and @can_time(answer) {
     @pace.time_trial(arrived, seen.frame - frame, seen, @limits.rate)
   } else if not start.is_overdue(answer.exchange.asked, @limits.rate) {
-    @questions.hurry()
-    return []
+    return @ask_again()
   }
 
   @send_to_wait(now)
