@@ -2216,3 +2216,17 @@ test "a player that doesn't answer in its seeks starts a clip as well as one tha
     expect_deaf_player_to_keep_up()
   })
 }
+
+test "a soundtrack that was slow to reply during a skip leaves nobody dark afterward"
+    with scenarios {
+  fit_out(30.0, prompt)
+  with_show(_ => {
+    happen(each(Event.lag(0, 900ms), :delay(0, 900ms)))
+    happen(:skip(60s))
+    wait(3s + 300ms * each(0..10))
+    for event in [Event.lag(0, 0s), :delay(0, 0s)] { happen(event) }
+    wait(900ms)  // The last slow reply is in by now.
+    wait(2s)
+    expect throughout(1s, is_in_step)
+  })
+}
