@@ -1850,19 +1850,21 @@ test "a keeper that's started with a new delay has the show lit within 2 s" with
 }
 
 type Percent = Int where -1500 <= it <= 1500
+type LagMs = Int where 0 <= it <= 950
 type Error = Int where -8 <= it <= 8
 
 // Something that the soundtrack does. A wind lasts until the next move, and an outage until the one
 // after that.
-type Move = pause | play | skip(to: u8) | step(i8) | wind(Percent) | drop_out
+type Move = pause | play | skip(to: u8) | step(i8) | wind(Percent) | drop_out | lag(LagMs)
 type Moves = List<(Move, u8)> where it.size <= 6
 
-// Each move is followed by a wait of up to 2 s. Returns once the keeper can hear the soundtrack,
-// which is left at its normal speed.
+// Each move is followed by a wait of up to 2 s. Returns once the keeper can hear the soundtrack
+// promptly, which is left at its normal speed.
 fn make_moves(moves: Moves) {
-  var heard_again = Clock.monotonic()
+  var heard_again = Clock.monotonic(), longest_lag = 0s
   for index, (move, gap) in moves {
     outage = 8ms * (Int(gap) + (moves.get(index + 1)?.1 else 0))
+    if move is :lag(ms) { longest_lag = max(longest_lag, 1ms * ms) }
     if move is :drop_out { heard_again = Clock.monotonic() + outage + 260ms }
     happen(match move {
       :pause => :pause
@@ -1871,13 +1873,15 @@ fn make_moves(moves: Moves) {
       :step(length) => :step(2ms * length)
       :wind(percent) => :wind(percent)
       :drop_out => :switch_off(0, outage)
+      :lag(ms) => :lag(0, 1ms * ms)
     })
 
     wait(8ms * gap)
     happen(:wind(100))
   }
 
-  wait(max(heard_again - Clock.monotonic(), 0s))
+  happen(:lag(0, 0s))
+  wait(max(heard_again - Clock.monotonic(), longest_lag))
 }
 
 test "however players are found, and whatever the soundtrack does, 2 s of playing has them lit" (
@@ -2229,4 +2233,29 @@ test "a soundtrack that was slow to reply during a skip leaves nobody dark after
     wait(2s)
     expect throughout(1s, is_in_step)
   })
+}
+
+test "however slowly the soundtrack replied, and for however long, a later skip takes under 2 s" (
+  film: Film,
+  lag_ms: LagMs,
+  length: u8,
+  is_in_gap: Bool,
+) with scenarios {
+  set_time_limit(120s)
+  reel = Reel { name: "film", start_ms: 60_000, first: 0, last: 99_999 }
+  with_clips(
+    Show { rate: film.rate, reels: [reel] },
+    if is_in_gap { 0s } else { 60s },
+    holds: prompt,
+    _ => {
+      happen(:slip(1, 1000))
+      happen(:lag(0, 1ms * lag_ms))
+      wait(2s + 20ms * length)
+      happen(:lag(0, 0s))
+      wait(1ms * lag_ms)
+      happen(:skip(10m))
+      wait(2s)
+      expect is_all_lit()
+    },
+  )
 }
