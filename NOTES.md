@@ -48,6 +48,8 @@
 - A jump allows for the player's start delay, and for one and a half times as long as its last seek
   took. It lands at least half a second ahead. A player that arrives late or at the wrong frame
   jumps again. One that never finishes seeking stays dark.
+- A seek's time takes in waiting for the soundtrack only as far as a player could be shown with
+  replies that slow. So under a slower one, dark players may keep jumping until it recovers.
 - If the first reply after a jump or a seek to wait takes over a frame and isn't `seeking`, it may
   have waited for the seek, so the player is asked again at once. That reply is still logged, and
   may bring a moment's notice that replies are too slow.

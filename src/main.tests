@@ -2259,3 +2259,14 @@ test "however slowly the soundtrack replied, and for however long, a later skip 
     },
   )
 }
+
+test "a soundtrack that's always slow still gets a picture, where --allowed-frames has room for it"
+    with scenarios {
+  with_dome(() => {
+    fit_out(30.0, prompt)
+    happen(:skip(60s))
+    happen(:lag(0, each(100ms, 300ms, 550ms)))
+    _ = start_command("{arguments} --allowed-frames 10 --jump-frames 20")
+    expect soon(30s, is_all_lit) and Stage.tally().worst_reveal <= 10
+  })
+}

@@ -21,6 +21,9 @@ pub const opening_orders: List<Order> = [:dark, :speed(normal_speed)]
 // this long after, the soundtrack has gone back.
 const max_early_start = 1s
 
+// The longest gap between two questions, and then between two readings of the soundtrack.
+const usual_wait = 140ms
+
 type Phase =
   | following  // It should be doing what the soundtrack does.
   | jumping(target: Int, since: MonotonicTime)  // It's seeking to a frame ahead of the soundtrack.
@@ -350,12 +353,12 @@ pub fn Player.follow(edit self, sound: Reading, now: MonotonicTime) -> Step {
     :following =>
       @correct(answer, @clip_under(sound) else panic("it still has its clip"), sound, now)
     :jumping(_, _) | :parking(_) if @may_have_waited(answer, previous) => @ask_again()
-    :jumping(target, since) => @check_jump(answer, target, since, sound, now)
+    :jumping(target, since) => @check_jump(answer, previous, target, since, sound, now)
     :cued(_, _) | :restarted(_, _) if @was_rewound(sound, now) => @start_over(sound, now)
     :cued(_, _) => []
     :restarted(target, arrived) => @check_start(answer, target, arrived, sound, now)
-    :parking(parking) => @check_wait(answer, parking, sound, now)
-    :ready(frame, _) => @check_wait(answer, Parking { frame }, sound, now)
+    :parking(parking) => @check_wait(answer, previous, parking, sound, now)
+    :ready(frame, _) => @check_wait(answer, previous, Parking { frame }, sound, now)
     :trial(frame, arrived) => @check_trial(answer, seen, frame, arrived, now)
   }
 
@@ -660,11 +663,29 @@ fn Player.ask_again(edit self) -> List<Order> {
   []
 }
 
+// Learns how long it takes to hear that a seek has ended. Each reply, and so the next question,
+// waits for up to two of the soundtrack's exchanges. That counts only as far as a player could be
+// shown with them so slow, or a slow spell would lengthen the first jump after it.
+fn Player.time_seek(
+  edit self,
+  answer: Answer,
+  previous: Sighting?,
+  since: MonotonicTime,
+  now: MonotonicTime,
+) {
+  slowest_exchange = timing.start_of(2 * @limits.allowed_frames, @limits.rate)
+  longest_wait = usual_wait + 4 * slowest_exchange
+  last_heard = previous?.exchange.answered else since
+  heard = min(now, last_heard + answer.exchange.round_trip() + longest_wait)
+  @pace.time_seek(heard + answer.exchange.one_way() - since)
+}
+
 // Cues a player that has reached its target in time, and jumps again if it was late or missed, or
 // is far too early.
 fn Player.check_jump(
   edit self,
   answer: Answer,
+  previous: Sighting?,
   target: Int,
   since: MonotonicTime,
   sound: Reading,
@@ -674,7 +695,7 @@ fn Player.check_jump(
 
   if answer.report.motion is :seeking { return [] }
   one_way = answer.exchange.one_way()
-  @pace.time_seek(now + one_way - since)
+  @time_seek(answer, previous, since, now)
 
   @phase = :cued(target, one_way)
   is_there = answer.report.motion is :paused and answer.report.frame == target

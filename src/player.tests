@@ -94,6 +94,7 @@ test "a reply from before the restart isn't taken for a stall" {
 test "a player that seeks too slowly is sent further ahead" {
   var player = dark_player()
   expect player.poll(1010, 0, :paused) == [:seek(38)]
+  expect player.poll(2880, 0, :seeking) == []
   expect player.poll(3010, 38, :paused) == [:seek(151)]
   expect player.poll(5010, 151, :paused) == []
   expect player.restart_time() == at(6040)

@@ -83,6 +83,7 @@ fn Player.has_time_to_start(self, sound: Reading, now: MonotonicTime) -> Bool {
 fn Player.check_wait(
   edit self,
   answer: Answer,
+  previous: Sighting?,
   parking: Parking,
   sound: Reading,
   now: MonotonicTime,
@@ -96,7 +97,7 @@ fn Player.check_wait(
   }
 
   one_way = answer.exchange.one_way()
-  if parking.sent is some(since) { @pace.time_seek(now + one_way - since) }
+  if parking.sent is some(since) { @time_seek(answer, previous, since, now) }
 
   // One that was ready in time isn't late just because its restart has fallen due.
   is_there = report.motion is :paused and report.frame == parking.frame
