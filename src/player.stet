@@ -338,6 +338,8 @@ pub fn Player.follow(edit self, sound: Reading, now: MonotonicTime) -> Step {
 
   if change is some(made) { return Step { orders: @follow_presenter(made, sound, now) } }
   if @has_lost_its_clip(sound, now) { return Step { orders: @start_over(sound, now) } }
+  prove not @is_missing_a_clip(sound, now + @pace.least_lead() + 1s)
+  spec index = @clip_index
 
   answer = @questions.release(sound) else return Step {}
   measured = showing.map(clip => @measure(answer, sound, clip))
@@ -362,6 +364,7 @@ pub fn Player.follow(edit self, sound: Reading, now: MonotonicTime) -> Step {
     :trial(frame, arrived) => @check_trial(answer, seen, frame, arrived, now)
   }
 
+  prove @clip_index == index or not @is_missing_a_clip(sound, now + @pace.least_lead())
   Step { orders, measurement: Measurement { answer, drift: measured } }
 }
 
@@ -614,6 +617,8 @@ fn Player.is_starting(self, answer: Answer) -> Bool {
 fn Player.jump(edit self, sound: Reading, now: MonotonicTime) -> List<Order> {
   // It gives up on a clip only if even its shortest jump wouldn't land there.
   claim @clip_index == old @clip_index or not @is_missing_a_clip(sound, now + @pace.least_lead())
+  claim @seeks_are_aimed(result, sound, now)
+  claim result.all(order => order is :dark | :speed(1000) | :seek(_))
 
   if @phase is :following | :parking(_) { @redone = Redone {} }
   @has_missed = false
@@ -725,7 +730,6 @@ fn Player.check_start(
   var is_on_time = @can_time(answer)
   if measured.could_fit_within(@limits.allowed_frames) {
     if @is_starting(answer) { return @ask_again() }
-
     if @hold is not none { return @jump(sound, now) }
     expected = @pace.start_delay
     miss = @pace.time_start(arrived, answer.report.frame - target, answer.exchange, @limits.rate)
