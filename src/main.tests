@@ -2243,21 +2243,23 @@ test "however slowly the soundtrack replied, and for however long, a later skip 
 ) with scenarios {
   set_time_limit(120s)
   reel = Reel { name: "film", start_ms: 60_000, first: 0, last: 99_999 }
-  with_clips(
-    Show { rate: film.rate, reels: [reel] },
-    if is_in_gap { 0s } else { 60s },
-    holds: prompt,
-    _ => {
-      happen(:slip(1, 1000))
-      happen(:lag(0, 1ms * lag_ms))
-      wait(2s + 20ms * length)
-      happen(:lag(0, 0s))
-      wait(1ms * lag_ms)
-      happen(:skip(10m))
-      wait(2s)
-      expect is_all_lit()
-    },
-  )
+  show = Show { rate: film.rate, reels: [reel] }
+  with_dome(() => {
+    _ = open_show(show, if is_in_gap { 0s } else { 60s }, prompt)
+    happen(:slip(1, 1000))
+    happen(:lag(0, 1ms * lag_ms))
+    wait(2s + 20ms * length)
+    happen(:lag(0, 0s))
+    wait(1ms * lag_ms)
+    happen(:skip(10m))
+    wait(2s)
+    expect show.is_up() and Stage.tally().shown_while_starting == 0
+    expect Stage.tally().orders_to_soundtrack == 0
+      and seek_targets().all(target => show.has_frame(target))
+
+    // The keeper takes up to 25 ms to hear of the skip, and may show a player meanwhile.
+    expect heard("show").all(shown => show.was_close(shown) or 10m <= shown.position < 10m + 25ms)
+  })
 }
 
 test "a soundtrack that's always slow still gets a picture, where --allowed-frames has room for it"
