@@ -1935,6 +1935,27 @@ const opening_and_main = Show {
   ],
 }
 
+test "--check lists the same clips at several rates, and they may overlap at a slower one"
+    with scenarios {
+  with_dome(() => {
+    write_file("show.txt", "opening 0:00 0 1799\nmain 2:00 5000 5999\n")
+    (added, opening_ends, main_ends) = each(
+      ("--fps 30", "1:00.000", "2:33.334"),
+      ("--fps 60 --delay 2=100 --delay 3=140", "0:30.000", "2:16.667"),
+      ("--fps 15", "2:00.000", "3:06.667"),
+    )
+    listed = run_command("{devices} {added} --clips show.txt --check")
+    expect listed.exit_code == 0
+      and listed.stdout.lines() == [
+        "opening: 0:00.000 to {opening_ends}, frames 0 to 1799",
+        "main: 2:00.000 to {main_ends}, frames 5000 to 5999",
+      ]
+
+    refused = run_command("{devices} --fps 14 --clips show.txt")
+    expect refused.exit_code == 2 and refused.stdout == "" and refused.stderr.contains("line 2")
+  })
+}
+
 fn is_all_at(frame: Int) -> Bool { is_all_lit() and frames().all(at => at == frame) }
 
 test "a soundtrack that comes back just before a clip's old end is followed within 2 s"
