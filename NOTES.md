@@ -1,9 +1,9 @@
 # Notes
 
 ## Open questions
-- Should a player with a `--delay` be shown that long before its clip starts? Its right frame is in
-  the clip by then, but the soundtrack is still in the gap. Rule 10 is kept, so it runs in the dark
-  until the clip starts, and the audience misses up to that much more of the opening in its sector.
+- Is a player that reads no line during a seek meant to survive two seeks in a row, as from a pause
+  and then a quick skip? Its silences add up, so it's dropped if they come to over a second. It then
+  comes back by itself, as after a crash, which may be over a second later than one that answers.
 
 ## Rules that must always hold
 1. The soundtrack is never moved to suit a projector.
@@ -66,12 +66,13 @@
   at its first skip. With seeks of 80 ms, that's just within 2 s.
 - A dark player has to be seen to move after a resume too. One that the keeper hasn't told to play
   is taken at its word when it answers `playing`.
-- A pause in a clip has no blackout, unless a `--delay` makes it a large error: each player steps to
-  the soundtrack's frame, and holds it. If the show resumes before that seek has finished, the player
-  starts late, which may be a large error.
+- At a pause in a clip, each player steps to the soundtrack's frame, and holds it. One that has run
+  on by more than `--jump-frames` may be blacked out, with or without a `--delay`. If the show resumes
+  before that seek has finished, the player starts late, which may be a large error.
 - A skip blacks out every player at once. So does a move of over 250 ms that wasn't counted as one.
 - A smoother move, such as a rewind, isn't announced, and is corrected like any other error. Within
-  2 s of its end, prompt players are as after a skip to that place. They may be dark during it.
+  2 s of its end, prompt players are as after a skip to that place. They may be dark during it. One
+  that's still lit, with a small error, is only nudged.
 - A player that plays during a pause, or stops during the show, is treated as a large error. After
   a resume it has 600 ms and a frame to start, and until then only its drift counts.
 - A device that takes over a second, or sends a line that makes no sense, is dropped and tried again
@@ -101,7 +102,8 @@
 - A trial run is made until one has been timed on that connection, once for each wait. It needs a
   quick reply, and time to come back: about 1.6 s, or more for slow seeks. None is made once all are
   over. After one, a start is redone only for a miss that no delay could explain.
-- A player that's waiting is `dark, and ready` until it's told to play, and then `dark` until it's lit.
+- A player that's waiting is `dark, and ready` until it's told to play, and then `dark` until it's
+  lit.
 - A pause in a gap, any skip, or losing the soundtrack calls off a start that was due.
 - The blackout at a clip's end is about 50 ms and a round trip before the earliest that the player or
   the soundtrack could pass the last frame. A pause before the end brings the picture back, unless
@@ -120,7 +122,8 @@
 - The numbers in `--delay` may have leading zeros. A player is given twice even if the delays agree.
 - Gaps, the `clip` notices and the log's empty drift columns go by the soundtrack itself, for every
   player. Near a clip's end, a row's right frame is counted on past the last, as if there were more.
-- A waiting player is started earlier by its delay, and needs that much more time to get ready.
+- A waiting player is started earlier by its delay, and needs that much more time to get ready. It
+  stays dark until the soundtrack itself is in the clip.
 - Its blackout at a clip's end is earlier by its delay, even if it's lagging, since its right frame
   has then left the clip. A pause in that time brings the picture back.
 - A player that's found in step with the soundtrack itself is behind by its delay.

@@ -3,8 +3,13 @@
 Holds a planetarium's video players in step with the soundtrack. It asks each player for its frame
 about ten times a second, allows for the delay in the reply, and compares it with the soundtrack. A
 small error gets a speed change of up to 3%. A large one gets a blackout, a jump ahead and a timed
-restart, which is also how a crashed projector comes back. It follows the presenter's pauses and
-chapter skips, plays a running order of clips, and logs each player's drift.
+restart, which is also how a crashed projector comes back. A player that's dark anyway may jump for a
+small error too. It follows the presenter's pauses, chapter skips and rewinds, plays a running order
+of clips, and logs each player's drift.
+
+Once the soundtrack has been heard playing normally in a clip for 2 s, whatever it did before, every
+untroubled, prompt player is lit until that clip's blackout. A prompt player starts and replies
+promptly, and seeks in 80 ms. The 2 s is for 24 to 60 frames a second.
 
 ## Try it
 
@@ -57,11 +62,11 @@ In a pause the delay doesn't count, and every player holds the soundtrack's own 
 
 The limits:
 
-- So a player steps back by its delay at a pause, and lags by it after the resume. If either is above
-  `--jump-frames`, it may be blacked out as a large error. Otherwise the lag is nudged away, which
-  takes several seconds. Hearing of the change and rounding add about 20 ms and a frame, so with the
-  default of 6, a prompt player stays lit with a delay of up to about 145 ms at 30 frames a second,
-  or 60 ms at 60. For a longer one, raise `--jump-frames`.
+- So a player steps back by its delay at a pause, and lags by it after the resume. If either is
+  above `--jump-frames`, it may be blacked out as a large error. Otherwise a lit player's lag is
+  nudged away, over several seconds. Hearing of the change and rounding add about 20 ms and a frame,
+  so with the default of 6, a prompt player stays lit with a delay of up to about 145 ms at 30
+  frames a second, or 60 ms at 60. For a longer one, raise `--jump-frames`.
 - With a running order, a player is started early by its delay, but is still dark until the
   soundtrack is in the clip. So that much more of the clip's opening may not be seen. Its blackout at
   the end is early by its delay too.
@@ -100,6 +105,8 @@ The limits:
   be seen at all. Slow replies bring the blackout earlier.
 - While the soundtrack is out of reach, a clip ends by the last measurements, and none starts. In a
   long outage, a player whose clock is fast can pass its last frame before it goes dark.
+- After a rewind, an outage or a stalled seek, a player that has gone to wait for the next clip
+  comes back only if it would be seen for a second, or in a pause.
 - Once the keeper is stopped, nothing ends a clip.
 - A start can be up to 71582:47.295 and a frame up to 4294967295, as in the protocol.
 - The rehearsal knows of no clips, so `look` counts frames ahead as if for one whole film.
@@ -123,13 +130,14 @@ close its connection if it restarts.
 
 It may answer `seeking` during a seek, or finish the seek before it reads its next line. But a player
 that's silent for over a second is dropped, and **that includes a seek**. So one of the second kind
-has to seek in up to 900 ms. It's then lit at most a second later than one of the first.
+has to seek in up to 900 ms. It's then lit at most a second later than one of the first, unless two
+seeks come so close together that it's dropped.
 
 It may hold its frame for a steady time of **up to 500 ms** after `play`, and answer `playing`,
-`paused` or `seeking` meanwhile. The keeper learns each player's delay at its first jump or in a gap, and
-sends `play` that much earlier. A player that takes longer, or whose delay keeps changing, may stay
-dark. A resume can't be foreseen, so there a late start is nudged or blacked out like any other
-error.
+`paused` or `seeking` meanwhile. The keeper learns each player's delay at its first jump or in a
+gap, and sends `play` that much earlier. A player that takes longer, or whose delay keeps changing,
+may stay dark. A resume can't be foreseen, so there a late start is nudged or blacked out like any
+other error.
 
 ## What's proved
 
@@ -160,6 +168,12 @@ own in a pause.
   soundtrack plays, a lit player's blackout is set for no later than the soundtrack or its right
   frame could reach the end, or than the keeper expects the player to. Losing the soundtrack doesn't
   change that time. Once it has come, the next check blacks the player out.
+- **A clip isn't given up early.** After each reading of the soundtrack, however it got there, no
+  player is headed past the clip that it's in or is coming to. Nor does a blackout send one past it
+  while the soundtrack is heard. The exceptions are a clip whose last frame will be the player's
+  right frame within a second of its shortest jump, and a pause in a clip's last millisecond. As
+  each seek is timed, that jump is set at 3 s or less, unless that seek and the one before both took
+  over 1.5 s.
 - **A slow reply isn't drift.** The range holds the true drift, whether the question or the reply was
   slow. So a lit player that's exactly in step, in its clip, isn't taken to have an error. A slow
   reply can still bring forward the blackout at a clip's end, and one that takes over a second gets
@@ -176,7 +190,8 @@ own in a pause.
 - **A small error is nudged.** Short of a clip's end, it never blacks out a player that plays or
   pauses along with the soundtrack, or that's within its time to start. While both play, each
   measurement that's certainly ahead slows the player down, and each that's certainly behind speeds
-  it up, by 3% at most. That leaves out a player that's jumping, waiting or being restarted.
+  it up, by 3% at most. That leaves out a player that's jumping, waiting or being restarted. A dark
+  one may jump instead, unless the keeper has found that its last jump missed.
 - **Without a running order, the exceptions for clips don't apply.** No player waits for a clip, or is
   blacked out for the end of one. This assumes that the keeper's clock doesn't run backward.
 
@@ -185,9 +200,9 @@ own in a pause.
 - They're about what the keeper sends. That a player gets an order and obeys it is only tested.
 - They don't say that anything happens in time, or at all: that questions keep being asked, that
   replies are kept, or that a restart or the check for a clip's end comes.
-- **They don't rule out a player staying dark through a clip.** Nothing proved limits how early its
-  blackout comes, or when it gives up on a clip and waits for the next. REVIEWS.md has two cases
-  where the rest of a clip is lost.
+- **They don't rule out a player staying dark through a clip.** One that's headed for the right
+  clip still has to get there, and nothing proved limits how early its blackout comes. The 2 s is only
+  tested. REVIEWS.md lists some players that are never shown.
 - A slow reply widens the range, so a lit player on a slow link can stay well out of step. That a
   quick reply gives a narrow range, which showing and every correction depend on, is only tested.
 - The true drift is the drift as the player looked at its position, if the soundtrack ran steadily
@@ -197,7 +212,7 @@ own in a pause.
 - A skip while the soundtrack is out of reach isn't taken as one. No reply from before the outage is
   measured afterward, but the time that earlier replies set for a clip's blackout still stands.
 - They're about the clips as the keeper holds them. Reading the file, passing it to each player's
-  task, finding a clip whenever one is on and choosing the clip to wait for are only tested. So is
+  task, finding the clip that's on or next and the frame to wait at are only tested. So is
   working out when a clip ends, and when a player will get to its last frame.
 - They don't rule out a panic, which would stop the keeper. Overflow, and that a reply's time isn't
   before its question's, are checked at run time.
@@ -208,10 +223,13 @@ own in a pause.
   reconnecting, blacking out a player that doesn't answer in time, passing the soundtrack's readings
   to the players' tasks, and that one player's trouble doesn't hold up the others.
 - **Starting:** the timing of a restart, learning a start delay, how long a player has to start, and
-  coming back after a stalled seek.
+  coming back after a stalled seek, a rewind or a seek in which a player doesn't answer. So is
+  choosing between a jump and a nudge for a dark player, and finding that a jump missed.
 - **Clips:** the 250 ms at a clip's start, the 150 ms at its end, and not sending a waiting player to
   its frame again.
-- **The rest:** reading and refusing `--delay`, starting a player early by it, the notices and the log.
+- **The rest:** reading and refusing `--delay`, starting a player early by it, the notices and the
+  log.
 
 The tests run whole shows against the pretend dome, at several rates and limits, with generated
-running orders, delays and mishaps, and injected faults. It hasn't been run with real projectors.
+running orders, delays, rewinds and mishaps, and injected faults. It hasn't been run with real
+projectors.
