@@ -1,31 +1,29 @@
 # Notes
 
 ## Open questions
-- Is a player that reads no line during a seek meant to survive two seeks in a row, as from a pause
-  and then a quick skip? Its silences add up, so it's dropped if they come to over a second. It then
-  comes back by itself, as after a crash, which may be over a second later than one that answers.
+None.
 
 ## Rules that must always hold
 1. The soundtrack is never moved to suit a projector.
-2. A player stays dark until it's measured within the allowed frames of its own right frame. While
-   the soundtrack plays, that's its clip's frame for its `--delay` later, with no rounding of the
-   delay. In a pause it's the soundtrack's own frame.
-3. Replies to questions asked before a chapter skip never cause a correction.
+2. A player stays dark until it's measured within the allowed frames of its own right frame, and,
+   after a jump in a playing show, until it's been seen to move. While the soundtrack plays, the
+   right frame is its clip's frame for its `--delay` later, with no rounding of the delay. In a
+   pause it's the soundtrack's own frame.
+3. A reply to a question that was asked before a chapter skip never causes a correction, and nothing
+   is learned about the player from it.
 4. A lit player's small error gets only a slight speed change, toward the right frame. A large one
    is blacked out before the player jumps.
 5. A slow reply is never mistaken for drift.
-6. A projector that crashes, or is slow to start or seek, comes back by itself, at the right frame.
-7. Trouble with one player, or with the log, never holds up the other players.
-8. After a jump in a playing show, no player is shown before it's been seen to move.
-9. What's learned about a player never comes from a reply to a question asked before a skip.
-10. No player is shown during a gap, or told to seek to a frame that's in no clip.
-11. A player that isn't ready never delays another's start or blackout.
-12. A lit player is blacked out before either it or the soundtrack passes its clip's last frame, as
-    far as the measurements tell, even if the soundtrack is out of reach by then.
-13. One player's `--delay` changes nothing for another.
-14. Once the soundtrack has been heard playing normally in a clip for 2 s, an untroubled, prompt
-    player is lit until that clip's blackout, whatever the soundtrack did before. A prompt player
-    starts and replies promptly, and seeks in 80 ms. The 2 s is for 24 to 60 frames a second.
+6. The picture comes back by itself, at the right frame, for a projector that crashes or is slow to
+   start or seek. Once the soundtrack has been heard playing normally in a clip for 2 s, whatever it
+   did before, an untroubled, prompt player is lit until that clip's blackout. A prompt player
+   starts and replies promptly, and seeks in 80 ms. The 2 s is for 24 to 60 frames a second.
+7. No player is held up, at a clip's start, at its blackout or anywhere else, by trouble with the
+   log or by another player that's in trouble or isn't ready. One player's `--delay` changes nothing
+   for another.
+8. No player is shown during a gap, or told to seek to a frame that's in no clip.
+9. A lit player is blacked out before either it or the soundtrack passes its clip's last frame, as
+   far as the measurements tell, even if the soundtrack is out of reach by then.
 
 ## Other rules
 - A dark player jumps for a small error of at least two frames, if that should be quicker than a

@@ -131,7 +131,8 @@ close its connection if it restarts.
 It may answer `seeking` during a seek, or finish the seek before it reads its next line. But a player
 that's silent for over a second is dropped, and **that includes a seek**. So one of the second kind
 has to seek in up to 900 ms. It's then lit at most a second later than one of the first, unless two
-seeks come so close together that it's dropped.
+seeks come close together, as with a pause and a quick skip. It may then lose over a second, whether
+or not it's dropped. Each of its seeks may also bring a moment's notice that its replies are too slow.
 
 It may hold its frame for a steady time of **up to 500 ms** after `play`, and answer `playing`,
 `paused` or `seeking` meanwhile. The keeper learns each player's delay at its first jump or in a
