@@ -140,6 +140,18 @@ gap, and sends `play` that much earlier. A player that takes longer, or whose de
 may stay dark. A resume can't be foreseen, so there a late start is nudged or blacked out like any
 other error.
 
+## Other limits
+
+- Don't give `--log` the name of the running order. The rows would be added to it, and spoil it.
+- A player has to report `lit` or `dark` as soon as it's ordered, or it's shown and dropped over and
+  over. It also has to answer during its start delay, or it may never be shown.
+- A player that's never shown, as when it starts too late or never finishes a seek, may get no notice
+  but `dark`.
+- The dome stays dark if the keeper is stopped during a jump. If it's started with the soundtrack out
+  of reach, the dome is dark until the soundtrack answers.
+- A player that hangs while the soundtrack is out of reach isn't noticed until that's back.
+- A pause in the millisecond in which a frame begins can leave two players a frame apart.
+
 ## What's proved
 
 A *measurement* compares one reply of a player with the soundtrack, and gives a range for its drift.
@@ -203,7 +215,7 @@ own in a pause.
   replies are kept, or that a restart or the check for a clip's end comes.
 - **They don't rule out a player staying dark through a clip.** One that's headed for the right
   clip still has to get there, and nothing proved limits how early its blackout comes. The 2 s is only
-  tested. REVIEWS.md lists some players that are never shown.
+  tested.
 - A slow reply widens the range, so a lit player on a slow link can stay well out of step. That a
   quick reply gives a narrow range, which showing and every correction depend on, is only tested.
 - The true drift is the drift as the player looked at its position, if the soundtrack ran steadily
