@@ -911,6 +911,7 @@ test "a refused command line prints nothing but its complaint" with scenarios {
       ("--fps 30", "--player"),
       ("--player 127.0.0.1:7001 --fps 60 --allowed-frames 7", "--jump-frames"),
       ("--player 127.0.0.1:7000 --fps 60", "twice"),
+      ("--player localhost:7001 --player LocalHost:7001 --fps 30", "twice"),
     )
     result = run_command("--soundtrack 127.0.0.1:7000 {added}")
     expect result.exit_code == 2 and result.stdout == "" and result.stderr.contains(complaint)
@@ -1020,6 +1021,32 @@ test "--check lists the clips, with no connection and no log" with scenarios {
   })
 }
 
+test "--check lists clips that are at the edges of what's allowed" with scenarios {
+  (added, file, listing) = each(
+    (
+      "--fps 24",
+      "Logo 0:00 0 23\n  # Once more\n\tlogo 0:01 0 23 \n",
+      "Logo: 0:00.000 to 0:01.000, frames 0 to 23\nlogo: 0:01.000 to 0:02.000, frames 0 to 23\n",
+    ),
+    (
+      "--fps 23.976",
+      "last 71582:47.295 4294967295 4294967295\n",
+      "last: 71582:47.295 to 71582:47.337, frames 4294967295 to 4294967295\n",
+    ),
+    (
+      "--fps 1000 --allowed-frames 6 --delay 01=0200",
+      "flash 0:59.999 7 7\n",
+      "flash: 0:59.999 to 1:00.000, frames 7 to 7\n",
+    ),
+  )
+  with_dome(() => {
+    write_file("show.txt", file)
+    one_player = "--soundtrack 127.0.0.1:7000 --player 127.0.0.1:7001"
+    result = run_command("{one_player} {added} --clips show.txt --check")
+    expect result.exit_code == 0 and result.stdout == listing and result.stderr == ""
+  })
+}
+
 test "a running order that's wrong is refused before connecting, naming the file" with scenarios {
   (rate, file, complaint) = each(
     (
@@ -1030,6 +1057,7 @@ test "a running order that's wrong is refused before connecting, naming the file
     ("30", "trailer 1:30 0 899\nmain 2:05 1000 999\ncredits 1:00 0 9\n", "line 2"),
     ("30", "trailer 1:30 0 899\n\n\nmain 2:60 1000 45999\n", "line 4"),
     ("60", "logo 0:00 0 59\nmain 0:10 100 699\nlogo 5:00 0 59\n", "line 3"),
+    ("30", "logo 0:00 0 59\nmain 0:10 100 699 # the film\n", "line 2"),
     ("30", "# Nothing tonight\n\n", "no clips"),
   )
   with_dome(() => {
@@ -1044,7 +1072,11 @@ test "a running order that's wrong is refused before connecting, naming the file
 
 test "a running order that's missing is refused, and so is --check without one" with scenarios {
   with_dome(() => {
-    (added, complaint) = each(("--clips show.txt", "show.txt"), ("--check", "--clips"))
+    (added, complaint) = each(
+      ("--clips show.txt", "show.txt"),
+      ("--clips tonight.txt", "tonight.txt"),
+      ("--check", "--clips"),
+    )
     result = run_command("{arguments} {added}")
     expect result.exit_code == 2 and result.stdout == "" and result.stderr.contains(complaint)
   })
@@ -2291,5 +2323,47 @@ test "a soundtrack that's always slow still gets a picture, where --allowed-fram
     happen(:lag(0, each(100ms, 300ms, 550ms)))
     _ = start_command("{arguments} --allowed-frames 10 --jump-frames 20")
     expect soon(30s, is_all_lit) and Stage.tally().worst_reveal <= 10
+  })
+}
+
+test "a player that a resume leaves too late to start early is sent into the clip, with no `play`"
+    with scenarios {
+  show = Show { ..evening, reels: [evening.reels[0]], delays_ms: [0, 0, 200] }
+  with_clips(show, 7.95s, holds: prompt, _ => {
+    happen(:pause)
+    wait(1s)
+    expect is_waiting_at(300)
+    earlier = heard("").size
+    happen(:play)
+    play_to(8.25s)
+    expect lit() == [true, true, false]
+
+    next =
+      heard("")[earlier..].filter(line => line.player == 3 and not line.line.starts_with("where"))
+    expect next[0].line is "seek 319" | "seek 320" | "seek 321"
+    play_to(8.7s)
+    expect show.is_up()
+  })
+}
+
+test "a jump that missed no longer counts against a player after a skip" with scenarios {
+  with_dome(() => {
+    fit_out(30.0, prompt)
+    happen(:skip(1m))
+    happen(:start_off(1, 3))
+    _ = start_command("{arguments} --delay 1=140")
+    expect soon(2s, () => Stage.speeds()[0] < 1000) and not lit()[0]
+    happen(:start_off(1, 0))
+    play_to(1m + 5s)
+    expect is_all_lit()
+
+    play_to(1m + 10s)
+    happen(:pause)
+    wait(1s)
+    happen(:skip(10m))
+    wait(60ms)
+    happen(:play)
+    play_to(10m + 2s)  // A nudge would take twice as long.
+    expect is_all_lit()
   })
 }
