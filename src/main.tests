@@ -13,7 +13,7 @@ import ./rehearsal/dome { Dome, Event, Heard, Tally }
 import ./rehearsal/stage { Stage }
 
 const players = 3
-const devices = "--soundtrack 127.0.0.1:7000 --player 127.0.0.1:7001 --player 127.0.0.1:7002 --player 127.0.0.1:7003"
+pub const devices = "--soundtrack 127.0.0.1:7000 --player 127.0.0.1:7001 --player 127.0.0.1:7002 --player 127.0.0.1:7003"
 const arguments = devices + " --fps 30"
 
 with Stage = Dome.new(players, 30.0, Clock.monotonic())
@@ -22,7 +22,7 @@ fn serve_dome() {
   stage.serve(stage.listen(7000, players) catch e { panic("{e}") })
 }
 
-fn with_dome(scene: fn()) {
+pub fn with_dome(scene: fn()) {
   sim.set_max_delay(1ms)
   scenarios.run(main, autostart: false, beside: serve_dome, scene)
 }
@@ -333,56 +333,6 @@ test "the last frame of an error is nudged away too" with scenarios {
     }
 
     expect total.abs() <= 50  // On average, it's within half a frame.
-  })
-}
-
-test "a pause holds every player on the same frame, with no blackout" with scenarios {
-  with_show(_ => {
-    happen(:pause)
-    wait(1s)
-    expect throughout(2s, () => frames_ahead() == [0, 0, 0])
-    happen(:play)
-    expect soon(500ms, is_in_step) and Stage.tally().blackouts == 0
-  })
-}
-
-test "a pause as a frame begins is held at the position that the soundtrack gives" with scenarios {
-  // It rounds down to a millisecond. Frame 22 begins at 733.33 ms, and frame 123 at exactly 4.1 s.
-  (position, frame) = each((733_300us, 21), (733_400us, 21), (734ms, 22), (4_100_500us, 123))
-  with_dome(() => {
-    happen(:pause)
-    happen(:skip(position))
-    _ = start_command("{arguments} --delay 2=200")
-    expect soon(1s, is_all_lit)
-    expect throughout(1s, () => frames() == [frame, frame, frame])
-    expect frames_ahead() == [0, 0, 0]
-  })
-}
-
-test "a chapter skip is hidden until the players have caught up" with scenarios {
-  with_show(_ => {
-    if each(false, true) { happen(:pause) }
-    happen(:skip(each(0s, 20m)))
-    expect soon(50ms, () => not lit().has(true))
-    expect soon(1s, is_in_step)
-  })
-}
-
-test "a prompt player is back half a second and a few frames after a skip" with scenarios {
-  fit_out(30.0, [0s, 0s, 0s])
-  with_show(_ => {
-    wait(7ms * each(0..6))
-    happen(:skip(60s))
-    expect soon(50ms, () => not lit().has(true)) and soon(650ms, is_in_step)
-  })
-}
-
-test "a skip is hidden within 20 ms and a round trip, whenever it comes" with scenarios {
-  with_show(_ => {
-    wait(5ms * each(0..8))
-    happen(:skip(60s))
-    wait(25ms)
-    expect not lit().has(true)
   })
 }
 
@@ -767,21 +717,6 @@ test "the log goes where --log says, every second, and a later run adds to it" w
     }
 
     expect read_file("drift.csv") is none
-  })
-}
-
-test "a reply that's on its way during a skip isn't used" with scenarios {
-  with_show(process => {
-    happen(:lag(1, 150ms))
-    wait(1s + 10ms * each(0..18))
-    happen(:skip(60s))
-    happen(:lag(1, 0s))
-    expect soon(100ms, () => not is_in_step()) and soon(2s, is_in_step)
-
-    // Compared with the new chapter, the old reply would be some 1,750 frames behind.
-    rows = stop_and_read_log(process, 1)
-    expect rows.all(row => row.drift_min > -100 or row.motion == "seeking")
-    expect rows.count(row => row.orders.contains("seek")) == 1  // This one started the show.
   })
 }
 
