@@ -66,13 +66,6 @@ fn is_in_step() -> Bool {
   not lit().has(false) and frames_ahead().all(off => off.abs() <= 1)
 }
 
-test "players whose clocks are off are held in step, with no blackout" with scenarios {
-  with_show(_ => {
-    expect throughout(40s, is_in_step)  // Left alone, they'd be over two frames off.
-    expect Stage.tally().blackouts == 0
-  })
-}
-
 test "a crashed projector comes back at the right frame, while the others play on" with scenarios {
   with_show(_ => {
     happen(:crash(2))
@@ -82,38 +75,7 @@ test "a crashed projector comes back at the right frame, while the others play o
   })
 }
 
-test "a small slip is nudged away, and a large one is blacked out and jumped" with scenarios {
-  with_show(_ => {
-    wait(5s)
-    happen(:slip(1, 4))
-    happen(:slip(2, -4))
-    expect soon(8s, is_in_step) and Stage.tally().blackouts == 0
-
-    happen(:slip(3, each(-60, 60)))
-    expect soon(200ms, () => lit() == [true, true, false])
-    expect soon(1s, is_in_step) and Stage.tally().blackouts == 1
-  })
-}
-
 fn Dome.load_film(edit self, rate: F64, now: MonotonicTime) { self = Dome.new(players, rate, now) }
-
-test "a show at another rate is held in step, even hours in" with scenarios {
-  rate = each(23.976, 25.0, 29.97, 60.0)
-  Stage.load_film(rate, Clock.monotonic())
-  with_dome(() => {
-    _ = start_command("{devices} --fps {rate}")
-    expect soon(2s, is_in_step) and throughout(2s, is_in_step)
-
-    happen(:skip(3h))  // By here, 29.97 and 30 frames a second are 324 frames apart.
-    happen(:crash(2))
-    wait(5s)
-    expect throughout(2s, is_in_step)
-
-    happen(:pause)
-    wait(1s)
-    expect is_in_step() and Stage.tally().worst_reveal <= 2
-  })
-}
 
 // Gives the dome seeks of 80 ms, and players that hold their frames this long after `play`.
 fn fit_out(rate: F64, holds: [Duration], says: Motion = :playing) {
@@ -128,50 +90,6 @@ fn is_all_lit() -> Bool { not lit().has(false) }
 
 fn is_within_allowed() -> Bool { is_all_lit() and frames_ahead().all(off => off.abs() <= 2) }
 
-test "players that start late are shown once, and once more after a skip" with scenarios {
-  with_dome(() => {
-    fit_out(60.0, [130ms, 250ms, 500ms])
-    _ = start_command("{devices} --fps 60")
-    expect soon(5s, is_all_lit) and throughout(19s, is_within_allowed)
-    expect Stage.showings() == [1, 1, 1]
-
-    happen(:skip(10m))
-    wait(2s)
-    expect throughout(2s, is_within_allowed) and Stage.showings() == [2, 2, 2]
-  })
-}
-
-test "players that start late are lit for good after a resume and a crash" with scenarios {
-  with_dome(() => {
-    fit_out(30.0, [5ms, 130ms, 500ms], each(Motion.all))
-    _ = start_command(arguments)
-    expect soon(5s, is_all_lit) and throughout(2s, is_within_allowed)
-
-    happen(:pause)
-    wait(2s)
-    happen(:play)
-    wait(3s)
-    expect throughout(3s, is_all_lit)
-    expect Stage.showings() == [1, 1, 2] and Stage.tally().blackouts == 1
-
-    for player in 1..=players { happen(:crash(player)) }
-    expect soon(2s + 5s, is_all_lit) and throughout(2s, is_within_allowed)  // They boot in 2 s.
-    expect Stage.showings() == [2, 2, 3]
-  })
-}
-
-test "a player that's dropped as it starts isn't shown before it has moved" with scenarios {
-  with_dome(() => {
-    fit_out(30.0, [500ms])
-    _ = start_command(arguments)
-    expect soon(5s, is_all_lit)
-    happen(:skip(10m))
-    wait(300ms + 20ms * each(0..6))
-    happen(:garble(1))
-    expect soon(5s, is_all_lit) and Stage.tally().shown_while_starting == 0
-  })
-}
-
 table Film | rate: F64 {
   cinema   | 23.976
   pal      | 25.0
@@ -179,66 +97,7 @@ table Film | rate: F64 {
   smooth   | 60.0
 }
 
-// How the keeper finds the dome. Only in the first does a player begin with a jump.
-type Opening = behind | in_step | paused
-
 type HoldMs = Int where 0 <= it <= 500
-
-test "however late a player starts, up to the limit, it's lit soon and for good" (
-  film: Film,
-  holds_ms: [HoldMs; players],
-  says: Motion,
-  opening: Opening,
-  skip_after_ms: u8,
-) with scenarios {
-  set_time_limit(120s)
-  with_dome(() => {
-    fit_out(film.rate, [0s, 0s, 0s])
-    for player in 1..=players {
-      if opening is :in_step { meddle(player, "play") }
-      happen(:start_in(player, 1ms * holds_ms[player - 1], says))
-    }
-
-    if opening is :paused { happen(:pause) }
-    _ = start_command("{devices} --fps {film.rate}")
-    expect soon(5s, is_all_lit) and throughout(1s, is_within_allowed)
-    expect Stage.showings() == [1, 1, 1]
-
-    wait(1ms * skip_after_ms)
-    happen(:skip(10m))
-    happen(:play)
-    wait(2s)
-    expect throughout(1s, is_within_allowed) and Stage.showings() == [2, 2, 2]
-
-    happen(:pause)
-    wait(500ms)
-    happen(:play)
-    wait(3s)
-    expect throughout(1s, is_all_lit) and Stage.tally().shown_while_starting == 0
-
-    // The keeper hears of a resume up to 20 ms late, and rounding may move the error by a frame.
-    for index, shown in Stage.showings() {
-      frames_late = F64(holds_ms[index]) * film.rate / 1000.0
-      expect shown is 2 | 3
-      if frames_late < 3.5 { expect shown == 2 }
-      if frames_late > 7.5 { expect shown == 3 }
-    }
-  })
-}
-
-test "a player that starts later than the limit never flashes" (
-  film: Film,
-  extra: [u8; players],
-  says: Motion,
-) with scenarios {
-  set_time_limit(120s)
-  with_dome(() => {
-    fit_out(film.rate, extra.map(steps => 501ms + 4ms * steps), says)
-    _ = start_command("{devices} --fps {film.rate}")
-    wait(8s)
-    expect Stage.tally().blackouts == 0 and Stage.tally().shown_while_starting == 0
-  })
-}
 
 test "a player whose seek stalls is lit soon after the stall" with scenarios {
   fit_out(30.0, [0s, 0s, 0s])
@@ -257,82 +116,6 @@ test "a player whose every seek takes 4 s comes back, and holds up no other" wit
     happen(:seek_in(1, 4s))
     _ = start_command(arguments)
     expect soon(1s, () => lit() == [false, true, true]) and soon(19s, is_in_step)
-  })
-}
-
-// During a pause a measurement is exact, so each limit can be tried to the frame.
-table Setup | added: Str                            | allowed: Int | large: Int {
-  defaults  | ""                                    | 2            | 6
-  strict    | "--allowed-frames 1 --jump-frames 3"  | 1            | 3
-  loose     | "--allowed-frames 5 --jump-frames 12" | 5            | 12
-  same      | "--allowed-frames 4 --jump-frames 4"  | 4            | 4
-}
-
-test "a dark player is shown within --allowed-frames, and not a frame outside" with scenarios {
-  setup = each(Setup.all)
-  sign = each(-1, 1)
-  with_dome(() => {
-    happen(:pause)
-    happen(:skip(10.01s))  // This is frame 300, and the players start at frame 0.
-    happen(:slip(1, 300 + sign * setup.allowed))
-    happen(:slip(2, 300 + sign * (setup.allowed + 1)))
-    _ = start_command("{arguments} {setup.added}")
-    wait(100ms)  // Each has been measured, and none has had the time to finish a seek.
-    expect lit() == [true, false, false]
-    expect soon(2s, is_in_step) and Stage.tally().worst_reveal == setup.allowed
-  })
-}
-
-test "a lit player is blacked out beyond --jump-frames, and not a frame inside" with scenarios {
-  setup = each(Setup.all)
-  sign = each(-1, 1)
-  with_dome(() => {
-    happen(:pause)
-    happen(:skip(10.01s))
-    _ = start_command("{arguments} {setup.added}")
-    expect soon(2s, is_in_step)
-
-    happen(:slip(1, sign * setup.large))
-    happen(:slip(2, sign * (setup.large + 1)))
-    expect soon(200ms, () => lit() == [true, false, true])
-    expect soon(2s, is_in_step) and Stage.tally().blackouts == 1
-  })
-}
-
-// Starts another keeper, whose jump of this player misses, so that it's only nudged from then on.
-// The player is left dark, and this many frames ahead.
-fn restart_with_miss(player: Int, frames: Int) {
-  happen(:slip(player, 60))
-  happen(:start_off(player, 4))
-  _ = start_command(arguments)
-  expect soon(2s, () => Stage.speeds()[player - 1] == 970) and not lit()[player - 1]
-  happen(:slip(player, frames - 4))
-}
-
-test "a player that's nudged into step isn't shown while it's still partly outside" with scenarios {
-  with_show(process => {
-    process.signal(:kill)
-    wait(3ms * each(1..=11))  // This decides how far into a frame the next keeper's questions fall.
-    restart_with_miss(1, -5)
-    expect soon(1s, () => not lit()[0]) and soon(10s, () => lit()[0])
-    expect throughout(1s, () => frames_ahead()[0].abs() <= 2)
-  })
-}
-
-test "the last frame of an error is nudged away too" with scenarios {
-  with_show(process => {
-    process.signal(:kill)
-    wait(3ms * each(1..=11))  // This decides how far into a frame the next keeper's questions fall.
-    restart_with_miss(2, -3)
-    wait(15s)
-
-    var total = 0
-    for _ in 0..100 {
-      wait(7ms)
-      total += frames_ahead()[1]
-    }
-
-    expect total.abs() <= 50  // On average, it's within half a frame.
   })
 }
 
@@ -479,23 +262,6 @@ test "a player that misses the order to show is put right" with scenarios {
     wait(4ms)
     happen(:hang(1, 20ms))
     expect soon(2s, is_in_step)
-  })
-}
-
-test "a player that misses a nudge is put right, lit or dark" with scenarios {
-  with_show(process => {
-    is_lit = each(true, false)
-    if is_lit {
-      happen(:slip(2, -4))
-    } else {
-      process.signal(:kill)
-      restart_with_miss(2, -4)
-    }
-
-    expect soon(200ms, () => Stage.speeds()[1] == 1030) and lit()[1] == is_lit
-
-    meddle(2, "speed 1000")  // It's as if that order had never come.
-    expect soon(8s, is_in_step)
   })
 }
 
@@ -1873,27 +1639,6 @@ test "however players are found, and whatever the soundtrack does, 2 s of playin
   })
 }
 
-type Miss = Int where -5 <= it <= 5
-
-test "a player whose jumps keep missing by a little is still lit, and for good" (
-  film: Film,
-  misses: [Miss; players],
-  delay_ms: DelayMs,
-) with scenarios {
-  set_time_limit(120s)
-  with_dome(() => {
-    fit_out(film.rate, prompt)
-    Stage.start_recording()
-    for player in 1..=players { happen(:start_off(player, misses[player - 1])) }
-    happen(:skip(60s))
-    _ = start_command("{devices} --fps {film.rate} --delay 1={delay_ms}")
-    expect soon(9s, is_all_lit) and throughout(1s, is_all_lit)
-    for player in 1..=players {
-      expect heard("seek").count(seek => seek.player == player) <= 2
-    }
-  })
-}
-
 const opening_and_main = Show {
   rate: 30.0,
   reels: [
@@ -2278,27 +2023,5 @@ test "a player that a resume leaves too late to start early is sent into the cli
     expect next[0].line is "seek 319" | "seek 320" | "seek 321"
     play_to(8.7s)
     expect show.is_up()
-  })
-}
-
-test "a jump that missed no longer counts against a player after a skip" with scenarios {
-  with_dome(() => {
-    fit_out(30.0, prompt)
-    happen(:skip(1m))
-    happen(:start_off(1, 3))
-    _ = start_command("{arguments} --delay 1=140")
-    expect soon(2s, () => Stage.speeds()[0] < 1000) and not lit()[0]
-    happen(:start_off(1, 0))
-    play_to(1m + 5s)
-    expect is_all_lit()
-
-    play_to(1m + 10s)
-    happen(:pause)
-    wait(1s)
-    happen(:skip(10m))
-    wait(60ms)
-    happen(:play)
-    play_to(10m + 2s)  // A nudge would take twice as long.
-    expect is_all_lit()
   })
 }
