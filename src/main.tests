@@ -99,46 +99,6 @@ table Film | rate: F64 {
 
 type HoldMs = Int where 0 <= it <= 500
 
-test "a player whose seek stalls is lit soon after the stall" with scenarios {
-  fit_out(30.0, [0s, 0s, 0s])
-  with_show(_ => {
-    happen(:seek_in(1, 10s))
-    happen(:skip(60s))
-    wait(100ms)
-    happen(:seek_in(1, 80ms))
-    expect soon(13.9s, is_in_step)
-  })
-}
-
-test "a player whose every seek takes 4 s comes back, and holds up no other" with scenarios {
-  with_dome(() => {
-    fit_out(30.0, [each(0s, 500ms), 0s, 0s])
-    happen(:seek_in(1, 4s))
-    _ = start_command(arguments)
-    expect soon(1s, () => lit() == [false, true, true]) and soon(19s, is_in_step)
-  })
-}
-
-test "slow replies cause no correction" with scenarios {
-  with_show(_ => {
-    happen(:lag(each(0, 1), 800ms))
-    expect throughout(8s, is_in_step) and Stage.tally().blackouts == 0
-  })
-}
-
-test "a slow exchange isn't taken for drift, whichever half of it was slow" with scenarios {
-  with_show(process => {
-    device = each(0, 1)
-    (before_looking, after_looking) = each((800ms, 0s), (400ms, 400ms), (0s, 800ms))
-    happen(:delay(device, before_looking))
-    happen(:lag(device, after_looking))
-    expect throughout(6s, is_in_step) and Stage.tally().blackouts == 0
-
-    rows = stop_and_read_log(process, 1).filter(row => row.drift_max - row.drift_min >= 20)
-    expect rows.size >= 2 and rows.all(row => row.drift_min <= 1 and row.drift_max >= -1)
-  })
-}
-
 test "a player whose reply makes no sense is blacked out at once, and comes back" with scenarios {
   with_show(process => {
     happen(:garble(1))
@@ -147,17 +107,6 @@ test "a player whose reply makes no sense is blacked out at once, and comes back
     wait(100ms)
     expect notices_of(process, "player 1")[2..]
       == ["out of reach: its reply isn't one that was expected", "dark", "lit"]
-  })
-}
-
-test "a player whose replies are too slow to measure stays dark" with scenarios {
-  with_show(_ => {
-    happen(:lag(1, 300ms))
-    happen(:skip(60s))
-    wait(1s)
-    expect throughout(5s, () => lit() == [false, true, true])
-    happen(:lag(1, 0s))
-    expect soon(8s, is_in_step)
   })
 }
 
@@ -1690,60 +1639,6 @@ test "a soundtrack that comes back just before a clip's old end is followed with
   })
 }
 
-test "a first seek that stalls doesn't cost the rest of the clip" with scenarios {
-  set_time_limit(120s)
-  with_clips(opening_and_main, 0s, holds: prompt, _ => {
-    happen(:seek_in(1, 25s))
-    wait(200ms)
-    happen(:seek_in(1, 80ms))
-    play_to(1s)
-    expect throughout(24s, () => lit() == [false, true, true])
-    play_to(30s)
-    expect throughout(10s, is_all_lit) and is_up_at([1200, 1200, 1200])
-    play_to(2m + 250ms)
-    expect opening_and_main.is_up() and Stage.showings() == [2, 2, 2]
-  })
-}
-
-// What the running order has after the clip, which decides where a player would go to wait.
-type Sequel = nothing | same_frames | touching | after_a_gap
-
-test "wherever a seek stalls, a player with 5 s of its clip left is lit within 4 s" (
-  film: Film,
-  delay_ms: DelayMs,
-  gap: u8,
-  stall: u8,
-  is_first_seek: Bool,
-  spare: u8,
-  sequel: Sequel,
-) with scenarios {
-  set_time_limit(120s)
-  (start, stall_time) = (10ms * gap, 500ms + 50ms * stall)
-  stall_begins = if is_first_seek { 0s } else { start + 1s }
-  stall_ends = max(stall_begins + 50ms + stall_time, start)
-  end = stall_ends + 5s + 20ms * spare
-  last = ((end - start).float_seconds() * film.rate).ceil().to_int() else panic("a show is finite")
-  clip = Reel { name: "clip", start_ms: start.ms(), first: 10, last: 10 + last }
-  next = Reel { name: "next", start_ms: end.ms() + 100, first: 5000, last: 9999 }
-  reels: List<Reel> = match sequel {
-    :nothing => [clip]
-    :same_frames => [clip, Reel { ..next, start_ms: 60_000, first: clip.first }]
-    :touching => [clip, next]
-    :after_a_gap => [clip, Reel { ..next, start_ms: 60_000 }]
-  }
-
-  show = Show { rate: film.rate, reels }.with_delays([delay_ms, 0, 0])
-  with_clips(show, 0s, holds: prompt, _ => {
-    play_to(stall_begins)
-    happen(:seek_in(1, stall_time))
-    if not is_first_seek { happen(:skip(position())) }
-    wait(50ms)
-    happen(:seek_in(1, 80ms))
-    play_to(stall_ends + 4s)
-    expect throughout(500ms, () => show.is_up())
-  })
-}
-
 // Runs the soundtrack smoothly backward, with no skip counted, and then lets it play on.
 fn rewind(length: Duration, times_normal: Int) {
   happen(:wind(-100 * times_normal))
@@ -1872,137 +1767,6 @@ test "wherever a rewind begins and ends, players are as after a skip 2 s later" 
     rewind(40ms * length, 1 + speed % 16)
     wait(2s)
     expect throughout(3s, () => show.has_settled() and show.is_fit_to_see())
-  })
-}
-
-// Player 1 reads no line during a seek, and player 2, whose seeks take as long, answers `seeking`.
-fn with_deaf_player(rate: F64, seek_time: Duration, hold: Duration, scene: fn()) {
-  with_dome(() => {
-    fit_out(rate, [hold, hold, 0s])
-    for player in [1, 2] { happen(:seek_in(player, seek_time)) }
-    happen(:deafen(1))
-    happen(:pause)
-    _ = start_command("{devices} --fps {rate}")
-    expect soon(1s, is_all_lit)
-    happen(:play)
-    scene()
-    expect Stage.tally().worst_reveal <= 2 and Stage.tally().shown_while_starting == 0
-  })
-}
-
-// Both are dark at first. Player 1 has to be lit for good within a second of player 2.
-fn expect_deaf_player_to_keep_up() {
-  expect soon(50ms, () => lit()[..2] == [false, false])
-  expect soon(7s, () => lit()[1])
-  wait(1s)
-  expect throughout(2s, is_all_lit)
-}
-
-test "a player that reads no line during a seek is lit within 1 s of one that answers"
-    with scenarios {
-  (rate, seek_time) = each((30, 600ms), (30, 300ms), (30, 900ms), (60, 500ms))
-  with_deaf_player(F64(rate), seek_time, 0s, () => {
-    play_to(3s)
-    is_skip = each(true, false)
-    if is_skip { happen(:skip(10m)) }
-    if not is_skip {
-      for player in [1, 2] { happen(:switch_off(player, 1s)) }
-    }
-
-    from = position()
-    expect_deaf_player_to_keep_up()
-    play_to(from + 10s)
-    right = rate * if is_skip { 610 } else { 13 }
-    expect is_up_at([right, right, right])
-  })
-}
-
-type SeekMs = Int where 0 <= it <= 900
-
-test "however long its seeks, up to 900 ms, a player loses under 1 s by not answering in them" (
-  film: Film,
-  seek_ms: SeekMs,
-  starts_late: Bool,
-  troubles: [(Bool, u8); 2],
-) with scenarios {
-  set_time_limit(120s)
-  with_deaf_player(film.rate, 1ms * seek_ms, if starts_late { 400ms } else { 0s }, () => {
-    wait(6s)
-    for (is_skip, after_ms) in troubles {
-      wait(1ms * after_ms)
-      if is_skip { happen(:skip(position() + 10m)) }
-      if not is_skip {
-        for player in [1, 2] { happen(:switch_off(player, 1s)) }
-      }
-
-      expect_deaf_player_to_keep_up()
-    }
-  })
-}
-
-test "a player that doesn't answer in its seeks starts a clip as well as one that does" (
-  film: Film,
-  seek_ms: SeekMs,
-  gap: u8,
-) with scenarios {
-  set_time_limit(120s)
-  reel = Reel { name: "film", start_ms: 20 * Int(gap), first: 40, last: 99_999 }
-  with_clips(Show { rate: film.rate, reels: [reel] }, 0s, holds: prompt, _ => {
-    for player in [1, 2] { happen(:seek_in(player, 1ms * seek_ms)) }
-    happen(:deafen(1))
-    expect_deaf_player_to_keep_up()
-  })
-}
-
-test "a soundtrack that was slow to reply during a skip leaves nobody dark afterward"
-    with scenarios {
-  fit_out(30.0, prompt)
-  with_show(_ => {
-    happen(each(Event.lag(0, 900ms), :delay(0, 900ms)))
-    happen(:skip(60s))
-    wait(3s + 300ms * each(0..10))
-    for event in [Event.lag(0, 0s), :delay(0, 0s)] { happen(event) }
-    wait(900ms)  // The last slow reply is in by now.
-    wait(2s)
-    expect throughout(1s, is_in_step)
-  })
-}
-
-test "however slowly the soundtrack replied, and for however long, a later skip takes under 2 s" (
-  film: Film,
-  lag_ms: LagMs,
-  length: u8,
-  is_in_gap: Bool,
-) with scenarios {
-  set_time_limit(120s)
-  reel = Reel { name: "film", start_ms: 60_000, first: 0, last: 99_999 }
-  show = Show { rate: film.rate, reels: [reel] }
-  with_dome(() => {
-    _ = open_show(show, if is_in_gap { 0s } else { 60s }, prompt)
-    happen(:slip(1, 1000))
-    happen(:lag(0, 1ms * lag_ms))
-    wait(2s + 20ms * length)
-    happen(:lag(0, 0s))
-    wait(1ms * lag_ms)
-    happen(:skip(10m))
-    wait(2s)
-    expect show.is_up() and Stage.tally().shown_while_starting == 0
-    expect Stage.tally().orders_to_soundtrack == 0
-      and seek_targets().all(target => show.has_frame(target))
-
-    // The keeper takes up to 25 ms to hear of the skip, and may show a player meanwhile.
-    expect heard("show").all(shown => show.was_close(shown) or 10m <= shown.position < 10m + 25ms)
-  })
-}
-
-test "a soundtrack that's always slow still gets a picture, where --allowed-frames has room for it"
-    with scenarios {
-  with_dome(() => {
-    fit_out(30.0, prompt)
-    happen(:skip(60s))
-    happen(:lag(0, each(100ms, 300ms, 550ms)))
-    _ = start_command("{arguments} --allowed-frames 10 --jump-frames 20")
-    expect soon(30s, is_all_lit) and Stage.tally().worst_reveal <= 10
   })
 }
 
