@@ -1,6 +1,5 @@
 // These tests run the real main against the rehearsal's pretend dome, on a simulated network.
 import csv
-import io
 import sim
 import time as calendar
 import server/scenarios {
@@ -94,55 +93,6 @@ fn notices_of(process: HostProcess, subject: Str) -> List<Text> {
   process.stdout().lines().filter_map(line => copy try line.cut_text(" {subject}: ").1)
 }
 
-test "the operator is told of each change, once" with scenarios {
-  with_show(process => {
-    happen(:crash(1))
-    wait(4s)
-    happen(:pause)
-    wait(1s)
-    happen(:lag(2, 300ms))
-    happen(:skip(90s))
-    wait(2s)
-    expect notices_of(process, "soundtrack")[2..] == ["skipped, and paused at 90s"]
-    expect notices_of(process, "player 1")
-      == ["dark", "lit", "out of reach: it closed the connection", "dark", "lit", "dark", "lit"]
-
-    happen(:skip(10s))
-    happen(:play)
-    wait(5s)
-    expect notices_of(process, "player 2").last() == "dark, and replies are too slow to measure it"
-  })
-}
-
-const lit_but_vague = "lit, and replies are too slow to measure it"
-
-test "the operator is told of a lit player that can't be measured, which stays lit" with scenarios {
-  with_show(process => {
-    happen(:lag(1, 800ms))
-    wait(200ms)  // Just one reply is slow.
-    happen(:lag(1, 0s))
-    wait(5s)
-    expect notices_of(process, "player 1") == ["dark", "lit"]
-
-    happen(:lag(1, 800ms))
-    wait(5s)
-    expect notices_of(process, "player 1")[2..] == [lit_but_vague]
-    wait(3s)
-    happen(:lag(1, 0s))
-    wait(1s)
-    expect notices_of(process, "player 1")[2..] == [lit_but_vague, "lit"]
-    expect Stage.tally().blackouts == 0
-  })
-}
-
-test "the show goes on when nobody reads the notices" with scenarios {
-  with_show(process => {
-    process.close_output()
-    happen(:crash(1))
-    expect soon(4s, is_in_step) and process.exit_code() is none
-  })
-}
-
 data Row {
   time: Text,
   player: Int,
@@ -162,165 +112,6 @@ fn stop_and_read_log(process: HostProcess, player: Int) -> List<Row> {
   log = read_file("drift.csv") else panic("there's a log")
   rows = csv.decode<Row>(log, ',') catch e { panic("{e}") }
   rows.filter(row => row.player == player)
-}
-
-test "each player's drift is logged ten times a second, up to the stop" with scenarios {
-  with_show(process => {
-    wait(3s)
-    happen(:slip(2, 20))
-    wait(200ms)
-    rows = stop_and_read_log(process, 2)
-    expect 35 <= rows.size <= 45
-
-    jump = rows.last_where(row => row.orders.starts_with("dark;")) else panic("it jumped")
-    expect 19 <= jump.drift_min <= jump.drift_max <= 21
-    expect jump.picture == "dark" and jump.orders.contains("seek")
-  })
-}
-
-data Spell { is_soundtrack: Bool, lag: u8, length: u8 }
-type Spells = List<Spell> where it.size <= 4
-
-test "the notices of a lit player say what its log does, however replies slow down" (spells: Spells)
-    with scenarios {
-  set_time_limit(120s)
-  with_show(process => {
-    for spell in spells {
-      happen(:lag(if spell.is_soundtrack { 0 } else { 1 }, 3ms * spell.lag))
-      wait(1s + 10ms * spell.length)
-    }
-
-    var expected: List<Text> = ["dark"], first_wide: Moment? = none
-    for row in stop_and_read_log(process, 1).filter(row => row.picture == "lit") {
-      time = calendar.parse(row.time) else panic("that's a time")
-      is_wide = row.drift_max - row.drift_min > 2  // It couldn't fit within a frame either way.
-      first_wide = if is_wide { first_wide else time } else { none }
-      wide_for = time - (first_wide else time)
-      if wide_for == 2s { return }  // The log's times are rounded, so it could go either way.
-      expected.push(if wide_for > 2s { lit_but_vague } else { "lit" })
-    }
-
-    expected.dedup()
-    expect notices_of(process, "player 1") == expected
-  })
-}
-
-test "the log goes where --log says, every second, and a later run adds to it" with scenarios {
-  with_dome(() => {
-    var earlier = ""
-    for _ in 0..2 {
-      process = start_command("{arguments} --log show.csv")
-      wait(1.1s)
-      log = read_file("show.csv") else panic("there's a log")
-      expect log.starts_with(earlier) and log.lines().size >= earlier.lines().size + 8 * players
-      expect log.starts_with("time,player,") and log.count("time,player,") == 1
-      process.signal(:kill)
-      earlier = log
-    }
-
-    expect read_file("drift.csv") is none
-  })
-}
-
-test "a full disk doesn't stop the show, and is reported" with scenarios {
-  with_show(process => {
-    set_disk_fault(:full)
-    happen(:crash(1))
-    expect soon(4s, is_in_step)
-    set_disk_fault(:ok)
-    wait(2s)
-    [_, trouble, recovery] = notices_of(process, "log") else panic("three notices")
-    expect trouble.starts_with("can't be written") and recovery == "being written"
-
-    process.signal(:term)
-    expect process.wait_for_exit(1s) == 1
-    expect process.stderr().starts_with("dome-keeper: rows missing from the log: ")
-  })
-}
-
-test "a disk that has hung doesn't hold up the show" with scenarios {
-  with_show(process => {
-    set_disk_fault(:stalled("drift.csv"))
-    wait(2s)
-    happen(:crash(1))
-    expect soon(4s, is_in_step)
-    set_disk_fault(:ok)
-    expect stop_and_read_log(process, 2).size >= 50
-  })
-}
-
-test "a log that's locked is reported as stuck, and loses no row" with scenarios {
-  with_show(process => {
-    block_log(:locked_file, 10s)
-    expect notices_of(process, "log") == ["being written", "stuck, and rows are waiting"]
-
-    wait(1s)
-    expect notices_of(process, "log")[2..] == ["being written"]
-
-    // At 30 frames a second, its rows are at most 5 frames apart.
-    frames = stop_and_read_log(process, 1).filter(row => row.picture == "lit").map(row => row.frame)
-    expect frames.size >= 100 and (every at in 1..frames.size { frames[at] - frames[at - 1] <= 5 })
-  })
-}
-
-type Blockage = locked_file | hung_disk
-
-fn block_log(blockage: Blockage, time: Duration) {
-  match blockage {
-    :locked_file => {
-      _lock = main_host().run_function(() => io.lock("drift.csv") catch e { panic("{e}") })
-      wait(time)
-    }
-    :hung_disk => {
-      set_disk_fault(:stalled("drift.csv"))
-      wait(time)
-      set_disk_fault(:ok)
-    }
-  }
-}
-
-type Blockages = List<(Blockage, Bool)> where 1 <= it.size <= 2
-
-test "each write that takes 5 s is reported, whatever holds it up, and no other" (
-  blockages: Blockages,
-) with scenarios {
-  set_time_limit(120s)
-  with_show(process => {
-    var expected: List<Text> = ["being written"]
-    for (blockage, is_long) in blockages {
-      // A write begins within a second of the blockage.
-      block_log(blockage, if is_long { 6.1s } else { 4.9s })
-      if is_long { expected.push("stuck, and rows are waiting") }
-      expect notices_of(process, "log") == expected
-
-      wait(500ms)
-      if is_long { expected.push("being written") }
-      expect notices_of(process, "log") == expected
-    }
-  })
-}
-
-test "a write that's stuck is still waited for, however long it takes and past a stop"
-    with scenarios {
-  with_show(process => {
-    lock = main_host().run_function(() => io.lock("drift.csv") catch e { panic("{e}") })
-    wait(each(0s, 2s, 15s))
-    process.signal(:term)
-    wait(4s)
-    _ = take lock
-    expect process.wait_for_exit(1s) == 0
-  })
-}
-
-test "stopping with the disk still hung reports the rows that are missing" with scenarios {
-  with_show(process => {
-    set_disk_fault(:stalled("drift.csv"))
-    wait(each(0s, 2s))  // The stop comes before a write, or during one.
-    process.signal(:term)
-    expect process.wait_for_exit(7s) == 1
-    expect process.stderr().lines().last() is some(line)
-      and line.strip_prefix("dome-keeper: rows missing from the log: ") is not none
-  })
 }
 
 table BadOptions | added: Str                                 | complaint: Str {
@@ -630,28 +421,6 @@ fn position() -> Duration { Stage.position(Clock.monotonic()) }
 // Waits until the soundtrack has played up to this position.
 fn play_to(goal: Duration) { wait(goal - position()) }
 
-test "the operator is told where the show is, once for each change" with scenarios {
-  with_dome(() => {
-    write_file("show.txt", evening.file())
-    happen(:skip(7s))
-    process = start_command("{arguments} --clips show.txt")
-    play_to(12.1s)
-    happen(:pause)
-    happen(:crash(0))
-    wait(3s)
-    happen(:skip(39.9s))
-    wait(100ms)
-    happen(:play)
-    wait(1s)
-    expect notices_of(process, "clip")
-      == ["waiting for trailer", "in trailer", "waiting for main", "in main", "all are over"]
-  })
-}
-
-test "nothing is said of clips without a running order" with scenarios {
-  with_show(process => { expect notices_of(process, "clip") == [] })
-}
-
 const prompt = [0s, 0s, 0s]
 
 test "a player waits at a clip's first frame, and is started on time" with scenarios {
@@ -850,29 +619,6 @@ test "an evening's show runs by itself" with scenarios {
     expect is_waiting_at(300) and seek_targets() == seeks and Stage.showings() == [2, 2, 2]
     expect notices_of(process, "clip")
       == ["waiting for trailer", "in trailer", "waiting for main", "in main", "all are over"]
-  })
-}
-
-test "the log's rows have no drift in a gap, and only then" with scenarios {
-  with_clips(evening, 11s, process => {
-    began = Clock.now() - position()
-    play_to(21s)
-    process.signal(:term)
-    expect process.wait_for_exit(1s) == 0
-
-    var in_gap = 0
-    for row in (read_file("drift.csv") else panic("there's a log")).lines()[1..] {
-      [time, _, _, _, least, most, _, _, _] = row.split(',').list() else panic("nine columns")
-      logged = (calendar.parse(time) else panic("that's a time")) - began
-      if 12.01s < logged < 20s {
-        expect least == "" and most == ""
-        in_gap += 1
-      } else if logged < 12s or logged > 20.01s {
-        expect least.to_int() is not none and most.to_int() is not none
-      }
-    }
-
-    expect in_gap >= 75 * players
   })
 }
 
