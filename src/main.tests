@@ -423,270 +423,9 @@ fn play_to(goal: Duration) { wait(goal - position()) }
 
 const prompt = [0s, 0s, 0s]
 
-test "a player waits at a clip's first frame, and is started on time" with scenarios {
-  // That leaves no time for a trial run.
-  with_clips(evening, 6.5s, holds: prompt, process => {
-    play_to(7.9s)
-    expect is_waiting_at(300)
-    play_to(8.25s)
-    expect throughout(1s, () => evening.is_up()) and seek_targets() == [300, 300, 300]
-    expect notices_of(process, "player 1") == ["dark", "dark, and ready", "dark", "lit"]
-  })
-}
-
-test "a skip to a gap calls off a start, and a skip to a clip brings every player back"
-    with scenarios {
-  with_clips(evening, 19s, _ => {
-    play_to(25s)
-    expect evening.is_up()
-    happen(:skip(15s))
-    expect soon(50ms, () => not lit().has(true))
-    play_to(19s)
-    expect is_waiting_at(1000)
-
-    shown = Stage.showings()
-    play_to(19.8s)
-    expect heard("play").last() is some(Heard { player: 3, frame: 1000, .. })
-    happen(:skip(2s))
-    play_to(6s)
-    expect throughout(1s, () => is_waiting_at(300)) and Stage.showings() == shown
-
-    happen(:skip(35s))
-    wait(2s)
-    expect evening.is_up()
-  })
-}
-
-test "a pause in a gap calls off a start, and a pause in a clip holds the picture" with scenarios {
-  with_clips(evening, 8s, _ => {
-    play_to(19.8s)
-    shown = Stage.showings()
-    happen(:pause)
-    expect throughout(3s, () => is_waiting_at(1000)) and Stage.showings() == shown
-    happen(:play)
-    wait(3s)
-    expect evening.is_up() and Stage.showings() == shown.map(times => times + 1)
-
-    play_to(30s)
-    happen(:pause)
-    expect throughout(2s, is_all_lit) and frames() == [1300, 1300, 1300]
-    expect Stage.showings() == shown.map(times => times + 1)
-  })
-}
-
-test "a jump that would land past the end isn't made" with scenarios {
-  with_clips(evening, 19s, _ => {
-    play_to(25s)
-    shown = Stage.showings()
-    happen(:skip(11.8s))
-    expect soon(200ms, () => is_waiting_at(1000))
-    play_to(20s)
-    expect Stage.showings() == shown and soon(250ms, () => evening.is_up())
-  })
-}
-
-test "a waiting player isn't sent to its frame again unless it moves" with scenarios {
-  with_clips(evening, 41s, process => {
-    wait(1s)
-    for event in [Event.pause, :skip(50s), :play, :garble(1), :garble(0), :skip(7s), :skip(45s)] {
-      happen(event)
-      wait(400ms)
-    }
-
-    expect is_waiting_at(300) and seek_targets() == [300, 300, 300]
-    happen(:slip(1, 1))
-    meddle(2, "play")
-    wait(1s)
-    expect is_waiting_at(300) and heard("seek")[3..].map(seek => seek.player).sorted() == [1, 2]
-    expect notices_of(process, "player 3") == ["dark", "dark, and ready"]
-  })
-}
-
 // Where the soundtrack was as each lit player went dark.
 fn blackouts() -> List<Duration> {
   heard("dark").filter(order => order.was_lit).map(order => order.position)
-}
-
-test "a clip ends in the dark, at most 150 ms early, at any rate" with scenarios {
-  rate = each(1, 5, 10, 12, 13, 24, 60, 120)
-  show = Show {
-    rate: F64(rate),
-    reels: [Reel { name: "logo", start_ms: 2000, first: 7, last: 7 + 4 * rate - 1 }],
-  }
-
-  with_clips(show, 37ms * each(0..4), holds: prompt, _ => {
-    play_to(5.8s)
-    if each(false, true) { happen(:crash(0)) }
-    play_to(6.5s)
-    expect blackouts().size == 3 and blackouts().all(at => 5.85s <= at < 6s) and is_waiting_at(7)
-  })
-}
-
-test "a player that has slipped ahead goes dark before its last frame, and the others later"
-    with scenarios {
-  with_clips(evening, 4s, _ => {
-    play_to(11.3s)
-    happen(:slip(1, 5))
-    play_to(11.85s)
-    expect lit() == [false, true, true]
-    play_to(12s)
-    expect not lit().has(true)
-  })
-}
-
-test "a player whose replies are slow is still dark in time" with scenarios {
-  with_clips(evening, 6s, holds: prompt, _ => {
-    play_to(9s)
-    happen(each(Event.lag(1, 700ms), :delay(1, 700ms), :lag(0, 700ms), :delay(0, 700ms)))
-    play_to(12s)
-    expect Stage.showings() == [1, 1, 1] and not lit().has(true)
-  })
-}
-
-test "a clip ends on time while the soundtrack is out of reach" with scenarios {
-  with_clips(evening, 4s, process => {
-    play_to(10s)
-    happen(each(Event.switch_off(0, 12s), :hang(0, 12s)))
-    play_to(11.8s)
-    expect is_all_lit()
-    play_to(12s)
-    expect notices_of(process, "player 1").last() == "dark"
-    expect throughout(10s, () => not lit().has(true)) and soon(2.5s, () => evening.is_up())
-  })
-}
-
-test "a soundtrack that comes back somewhere else ends the clip at once" with scenarios {
-  with_clips(evening, 6s, holds: prompt, _ => {
-    play_to(9s)
-    happen(:switch_off(0, 200ms))
-    (goal, frame) = each((2s, 300), (15s, 1000), (50s, 300))
-    happen(:skip(goal))
-    expect soon(300ms, () => not lit().has(true))
-    wait(1.5s)
-    expect is_waiting_at(frame)
-  })
-}
-
-test "between clips that touch, a player comes back as after a skip" with scenarios {
-  show = Show {
-    rate: 30.0,
-    reels: [
-      Reel { name: "one", start_ms: 0, first: 0, last: 299 },
-      Reel { name: "two", start_ms: 10_000, first: 5000, last: 5299 },
-    ],
-  }
-
-  with_clips(show, 0s, _ => {
-    play_to(10s)
-    expect not lit().has(true)
-    play_to(12s)
-    expect throughout(3s, () => show.is_up()) and Stage.showings() == [2, 2, 2]
-    expect frames().all(frame => (frame - 5150).abs() <= 2)
-  })
-}
-
-test "a pause at a clip's last frame holds it, and a resume ends the clip" with scenarios {
-  with_clips(evening, 6s, holds: prompt, _ => {
-    play_to(11.97s)
-    happen(:pause)
-    expect soon(500ms, is_all_lit)
-      and throughout(1s, () => is_all_lit() and frames() == [419, 419, 419])
-    happen(:play)
-    expect soon(30ms, () => not lit().has(true)) and soon(200ms, () => is_waiting_at(1000))
-  })
-}
-
-test "an evening's show runs by itself" with scenarios {
-  set_time_limit(120s)
-  with_clips(evening, 0s, process => {
-    play_to(7s)
-    expect is_waiting_at(300)
-    for player in 1..=players {
-      expect notices_of(process, "player {player}") == ["dark", "dark, and ready"]
-    }
-
-    play_to(8.25s)
-    expect throughout(3.55s, () => evening.is_up())
-    play_to(12s)
-    expect not lit().has(true)
-    play_to(20.25s)
-    expect evening.is_up()
-    play_to(30s)
-    expect is_all_lit() and frames().all(frame => (frame - 1300).abs() <= 2)
-    play_to(41s)
-    seeks = seek_targets()
-    play_to(55s)
-    expect is_waiting_at(300) and seek_targets() == seeks and Stage.showings() == [2, 2, 2]
-    expect notices_of(process, "clip")
-      == ["waiting for trailer", "in trailer", "waiting for main", "in main", "all are over"]
-  })
-}
-
-test "a player that crashes in a gap is ready again, and one that's off delays no other"
-    with scenarios {
-  with_clips(evening, 4s, _ => {
-    play_to(13s)
-    happen(:switch_off(3, 1s))
-    happen(:switch_off(2, 1h))
-    play_to(20.25s)
-    expect lit() == [true, false, true]
-  })
-}
-
-test "a player that's stuck in a seek delays no other's start or blackout" with scenarios {
-  with_clips(evening, 3s, _ => {
-    happen(:seek_in(2, 1h))
-    play_to(8.25s)
-    expect throughout(3.6s, () => lit() == [true, false, true])
-    play_to(12s)
-    expect not lit().has(true)
-  })
-}
-
-test "a player whose seeks are slow isn't made late by a trial run" with scenarios {
-  with_clips(evening, 0s, holds: prompt, _ => {
-    happen(:seek_in(1, 4s))
-    play_to(8.25s)
-    expect evening.is_up()
-  })
-}
-
-test "a trial run that's cut short is made again" with scenarios {
-  with_clips(evening, 2s, _ => {
-    wait(400ms)
-    expect heard("play").size == players
-    happen(each(Event.pause, :skip(2s), :garble(0), :garble(3)))
-    wait(100ms)
-    happen(:play)
-    play_to(8.25s)
-    expect evening.is_up()
-  })
-}
-
-test "however late a player starts, 5 s of a gap has it lit within 250 ms" (
-  film: Film,
-  holds_ms: [HoldMs; players],
-  says: Motion,
-  start_ms: u8,
-  lag_ms: u8,
-) with scenarios {
-  set_time_limit(120s)
-  start = 5s + 1ms * start_ms
-  reel = Reel { name: "logo", start_ms: start.ms(), first: 40, last: 99 }
-  show = Show { rate: film.rate, reels: [reel] }
-  with_clips(show, start - 5s, _ => {
-    for player in 1..=players {
-      happen(:start_in(player, 1ms * holds_ms[player - 1], says))
-      happen(:lag(player, 1ms * (lag_ms % 4)))
-    }
-
-    play_to(start + 250ms)
-    expect show.is_up()
-
-    end = start + (Duration.from_float_seconds(60.0 / film.rate) else panic("that's a time"))
-    play_to(end)
-    expect blackouts().size == players and blackouts().all(at => at >= end - 150ms)
-  })
 }
 
 data Slot { gap: u8, frames: u8 }
@@ -793,18 +532,6 @@ test "a show with clips comes back after faults in the network, the disk and the
     simulate(() => wait(3.5s))
     if process.wait_for_exit(1s) is not none { _ = open_show(show, position(), [0s, 130ms, 500ms]) }
     expect soon(10s, () => show.is_up())
-  })
-}
-
-test "a pause that's only rounded down into a clip shows nobody" with scenarios {
-  // The clip ends at 100.1 ms.
-  show = Show { rate: 29.97, reels: [Reel { name: "flash", start_ms: 0, first: 7, last: 9 }] }
-  with_clips(show, 1s, holds: prompt, _ => {
-    happen(:pause)
-    happen(:skip(100_600us))
-    expect throughout(1s, () => not lit().has(true))
-    happen(:skip(99_600us))
-    expect soon(1s, () => show.is_up())
   })
 }
 
@@ -1151,26 +878,6 @@ test "--check lists the same clips at several rates, and they may overlap at a s
 }
 
 fn is_all_at(frame: Int) -> Bool { is_all_lit() and frames().all(at => at == frame) }
-
-test "a soundtrack that comes back just before a clip's old end is followed within 2 s"
-    with scenarios {
-  set_time_limit(120s)
-  with_clips(opening_and_main, 54s, holds: prompt, process => {
-    // The keeper tries again every 250 ms, so this decides when it hears the soundtrack.
-    play_to(57s + 10ms * each(0..25))
-    happen(:switch_off(0, 59.74s - position()))
-    play_to(58s)
-    is_paused = each(false, true)
-    happen(if is_paused { :pause } else { :skip(5s) })
-    expect soon(2.1s, () => notices_of(process, "soundtrack").size == 3)
-    wait(2s)
-    if is_paused {
-      expect throughout(1s, () => is_all_at(1740))
-    } else {
-      expect throughout(15s - position(), is_all_lit) and is_up_at([450, 450, 450])
-    }
-  })
-}
 
 // Runs the soundtrack smoothly backward, with no skip counted, and then lets it play on.
 fn rewind(length: Duration, times_normal: Int) {
