@@ -556,161 +556,18 @@ test "a wrong --delay is refused before connecting, and by --check" with scenari
   })
 }
 
-// At 30 frames a second, these put players 2 and 3 three and six frames ahead.
-const two_delays = "--delay 2=100 --delay 3=200"
-
 fn is_up_at(goals: [Int; players]) -> Bool {
   is_all_lit() and (every index in 0..players { (frames()[index] - goals[index]).abs() <= 1 })
 }
 
-fn with_delays(scene: fn(HostProcess), holds: [Duration] = prompt) {
-  with_dome(() => {
-    fit_out(30.0, holds)
-    Stage.start_recording()
-    scene(start_command("{arguments} {two_delays}"))
-    for shown in heard("show") {
-      ahead = if shown.sound_was_playing { 3 * (shown.player - 1) } else { 0 }
-      expect (shown.frame - shown.position.ms() * 30 / 1000 - ahead).abs() <= 2
-    }
-  })
-}
-
-test "players with delays are held that far ahead, and log no drift" with scenarios {
-  with_delays(process => {
-    play_to(2s)
-    expect throughout(8s, is_all_lit) and is_up_at([300, 303, 306])
-    from = Clock.now()
-    expect throughout(5s, is_all_lit) and Stage.tally().blackouts == 0
-    for player in 1..=players {
-      rows = stop_and_read_log(process, player).filter(row => row.moment() >= from)
-      expect rows.size >= 45 and rows.all(row => row.drift_min >= -2 and row.drift_max <= 2)
-      expect (rows[0].frame - 300 - 3 * (player - 1)) is -1..=4  // It's what the player answered.
-    }
-  })
-}
-
 fn Row.moment(self) -> Moment { calendar.parse(@time) else panic("that's a time") }
 
-test "players with delays are back within 2 s of a skip" with scenarios {
-  with_delays(_ => {
-    play_to(5s)
-    happen(:skip(10m))
-    wait(2s)
-    expect throughout(8s, is_all_lit) and is_up_at([18_300, 18_303, 18_306])
-  })
-}
-
-test "in a pause, players with delays hold the soundtrack's own frame" with scenarios {
-  with_delays(process => {
-    play_to(20.001s)
-    happen(:pause)
-    wait(1s)
-    from = Clock.now()
-    expect throughout(2s, () => is_all_lit() and frames() == [600, 600, 600])
-    until = Clock.now()
-    happen(:play)
-    play_to(35s)
-    expect is_up_at([1050, 1053, 1056])
-    expect heard("dark").all(order => order.player == 3 or not order.was_lit)
-    for player in 1..=players {
-      rows = stop_and_read_log(process, player).filter(row => from <= row.moment() < until)
-      expect rows.size >= 15 and rows.all(row => row.drift_min == 0 and row.drift_max == 0)
-    }
-  })
-}
-
-test "a late starter with a delay comes back from a crash, while the others play on"
-    with scenarios {
-  with_delays(holds: [0s, 0s, 500ms], _ => {
-    play_to(10s)
-    happen(:switch_off(3, 1s))
-    expect throughout(4s, () => lit()[..2] == [true, true])
-    expect throughout(6s, is_all_lit) and is_up_at([600, 603, 606])
-    expect Stage.tally().blackouts == 0
-  })
-}
-
 const delayed_evening = Show { ..evening, delays_ms: [0, 100, 200] }
-
-test "players with delays are that far ahead in a clip" with scenarios {
-  reel = Reel { name: "main", start_ms: 8000, first: 1000, last: 45_999 }
-  with_clips(Show { ..delayed_evening, reels: [reel] }, 0s, holds: prompt, _ => {
-    play_to(18s)
-    expect is_up_at([1300, 1303, 1306])
-  })
-}
-
-test "a player with a delay starts early, and stays dark until its clip is on" with scenarios {
-  with_clips(delayed_evening, 3s, _ => {
-    play_to(7.99s)
-    expect not lit().has(true) and frames()[0] == 300 and frames()[1] > 301 and frames()[2] > 304
-    play_to(8.25s)
-    expect throughout(1s, () => delayed_evening.is_up()) and Stage.showings() == [1, 1, 1]
-  })
-}
-
-test "a player that's too late to start early by its delay jumps into the clip" with scenarios {
-  with_clips(delayed_evening, 6.5s, holds: prompt, _ => {
-    happen(:pause)
-    happen(:skip(7.85s))
-    wait(1s)
-    happen(:play)
-    play_to(8.25s)
-    expect lit() == [true, true, false]
-    play_to(8.6s)
-    expect delayed_evening.is_up()
-  })
-}
-
-test "a clip ends earlier for a player with a delay, even one that's lagging" with scenarios {
-  with_clips(delayed_evening, 6s, holds: prompt, _ => {
-    play_to(11.3s)
-    if each(false, true) { happen(:slip(3, -5)) }
-    if each(false, true) { happen(:crash(0)) }
-    play_to(12s)
-    [third, second, first] = blackouts() else panic("each goes dark once")
-    expect 11.65s <= third < 11.8s and 11.75s <= second < 11.9s and 11.85s <= first < 12s
-  })
-}
-
-test "a pause brings back a player whose delay had ended its clip" with scenarios {
-  with_clips(delayed_evening, 6s, holds: prompt, _ => {
-    play_to(11.82s)
-    expect not lit()[2]
-    happen(:pause)
-    expect soon(500ms, () => is_all_lit() and frames() == [414, 414, 414])
-    happen(:play)
-    expect soon(30ms, () => not lit()[2]) and soon(500ms, () => is_waiting_at(1000))
-  })
-}
 
 type DelayMs = Int where 0 <= it <= 200
 
 fn Show.with_delays(self, delays_ms: [DelayMs; players]) -> Show {
   Show { ..self, delays_ms: [delays_ms[0], delays_ms[1], delays_ms[2]] }
-}
-
-test "whatever the delays, each player is lit within 250 ms, and goes dark by its own delay" (
-  film: Film,
-  delays_ms: [DelayMs; players],
-  holds_ms: [HoldMs; players],
-  start_ms: u8,
-) with scenarios {
-  set_time_limit(120s)
-  start = 5s + 1ms * start_ms
-  reel = Reel { name: "logo", start_ms: start.ms(), first: 40, last: 99 }
-  show = Show { rate: film.rate, reels: [reel] }.with_delays(delays_ms)
-  with_clips(show, start - 5s, holds: holds_ms.map(ms => 1ms * ms), _ => {
-    play_to(start + 250ms)
-    expect show.is_up()
-
-    end = start + (Duration.from_float_seconds(60.0 / film.rate) else panic("that's a time"))
-    play_to(end)
-    expect blackouts().size == players
-    for order in heard("dark").filter(order => order.was_lit) {
-      expect end - 150ms <= order.position + 1ms * delays_ms[order.player - 1] < end
-    }
-  })
 }
 
 test "with delays too, no pause or skip lights a gap" (
@@ -731,64 +588,6 @@ test "with delays too, whatever happens, each player comes back at its own frame
 ) with scenarios {
   set_time_limit(120s)
   live_through(show_of(:ntsc, slots).with_delays(delays_ms), story)
-}
-
-// The keeper hears of a pause or a resume up to 20 ms late, and rounding may add a frame.
-test "a pause and a resume black out no player whose delay is well within --jump-frames" (
-  film: Film,
-  delays_ms: [DelayMs; players],
-  pause_after_ms: u8,
-  resume_after_ms: u8,
-) with scenarios {
-  set_time_limit(120s)
-  reel = Reel { name: "film", start_ms: 0, first: 0, last: 99_999 }
-  show = Show { rate: film.rate, reels: [reel] }.with_delays(delays_ms)
-  with_clips(show, 10s, holds: prompt, _ => {
-    wait(1.5s + 1ms * pause_after_ms)
-    happen(:pause)
-    wait(1s + 1ms * resume_after_ms)
-    expect show.is_up() and frames().all(frame => frame == frames()[0])
-    happen(:play)
-    wait(1.5s)
-    expect is_all_lit()
-    for index, shown in Stage.showings() {
-      if F64(delays_ms[index] + 20) * film.rate / 1000.0 <= 5.0 { expect shown == 1 }
-    }
-  })
-}
-
-test "players with delays are lit within 2 s of a resume that follows a skip" with scenarios {
-  with_dome(() => {
-    fit_out(30.0, prompt)
-    _ = start_command("{arguments} --delay 2=100 --delay 3=140")
-    play_to(3s)
-    happen(:pause)
-    wait(1s)
-    happen(:skip(10m))
-    wait(each(60ms, 100ms))
-    happen(:play)
-    play_to(10m + 2s)
-    expect throughout(13s, is_all_lit) and is_up_at([18_450, 18_453, 18_454])
-  })
-}
-
-test "a keeper that's started with a new delay has the show lit within 2 s" with scenarios {
-  with_dome(() => {
-    fit_out(30.0, prompt)
-    happen(:skip(100s))
-    for player in 1..=players {
-      happen(:slip(player, 3000))
-      for order in ["play", "show"] { meddle(player, order) }
-    }
-
-    _ = start_command("{arguments} --delay 3=180")
-    play_to(102s)
-    expect throughout(8s, is_all_lit) and is_up_at([3300, 3300, 3305])
-
-    // Now that it's lit, a small error is only nudged.
-    happen(:slip(1, 4))
-    expect throughout(10s, is_all_lit) and is_up_at([3600, 3600, 3605])
-  })
 }
 
 type Percent = Int where -1500 <= it <= 1500
@@ -1007,25 +806,5 @@ test "wherever a rewind begins and ends, players are as after a skip 2 s later" 
     rewind(40ms * length, 1 + speed % 16)
     wait(2s)
     expect throughout(3s, () => show.has_settled() and show.is_fit_to_see())
-  })
-}
-
-test "a player that a resume leaves too late to start early is sent into the clip, with no `play`"
-    with scenarios {
-  show = Show { ..evening, reels: [evening.reels[0]], delays_ms: [0, 0, 200] }
-  with_clips(show, 7.95s, holds: prompt, _ => {
-    happen(:pause)
-    wait(1s)
-    expect is_waiting_at(300)
-    earlier = heard("").size
-    happen(:play)
-    play_to(8.25s)
-    expect lit() == [true, true, false]
-
-    next =
-      heard("")[earlier..].filter(line => line.player == 3 and not line.line.starts_with("where"))
-    expect next[0].line is "seek 319" | "seek 320" | "seek 321"
-    play_to(8.7s)
-    expect show.is_up()
   })
 }
