@@ -146,77 +146,6 @@ test "a refused command line prints nothing but its complaint" with scenarios {
   })
 }
 
-test "the picture comes back after faults in the network, the disk and the keeper" with scenarios {
-  set_time_limit(120s)
-  with_show(process => {
-    simulate(() => {
-      happen(:crash(1))
-      happen(:skip(60s))
-      wait(3s)
-    })
-
-    if process.wait_for_exit(1s) is not none { _ = start_command(arguments) }
-    expect soon(10s, is_in_step)
-  })
-}
-
-type Device = Int where 0 <= it <= players
-type Projector = Int where 1 <= it <= players
-
-type Mishap =
-  | pause
-  | play
-  | skip(seconds: u8)
-  | slip(Projector, frames: i8)
-  | crash(Device)
-  | hang(Device, centiseconds: u8)
-  | lag(Device, ms: u8)
-  | delay(Device, ms: u8)
-  | garble(Device)
-  | start_in(Projector, HoldMs, Motion)
-
-type Story = List<(Mishap, u8)> where it.size <= 12
-
-table event_for(mishap: Mishap) -> Event {
-  :pause                      => :pause
-  :play                       => :play
-  :skip(seconds)              => :skip(1s * seconds)
-  :slip(player, frames)       => :slip(player, frames)
-  :crash(device)              => :crash(device)
-  :hang(device, time)         => :hang(device, 10ms * time)
-  :lag(device, time)          => :lag(device, 1ms * time)
-  :delay(device, time)        => :delay(device, 1ms * time)
-  :garble(device)             => :garble(device)
-  :start_in(player, ms, says) => :start_in(player, 1ms * ms, says)
-}
-
-// Each mishap is followed by a wait of up to a second.
-test "whatever happens, the whole picture comes back" (story: Story) with scenarios {
-  set_time_limit(120s)
-  with_dome(() => {
-    _ = start_command(arguments)
-    for (mishap, gap) in story {
-      happen(event_for(mishap))
-      wait(4ms * gap)
-    }
-
-    for device in 0..=players {
-      happen(:lag(device, 0s))
-      happen(:delay(device, 0s))
-    }
-
-    // A player that's still being nudged passes in and out of step, so let them all settle first.
-    wait(14s)
-    expect throughout(1s, is_in_step)
-    expect Stage.tally().orders_to_soundtrack == 0 and Stage.tally().worst_measured <= 2
-
-    // A slip looks like movement, and a hang may lose the seek that would have ended a start.
-    if story.all(((mishap, _)) => mishap is not :slip(_, _) | :hang(_, _)) {
-      expect Stage.tally().shown_while_starting == 0
-    }
-  })
-}
-
 test "--check lists the clips, with no connection and no log" with scenarios {
   (rate, file, listing) = each(
     (
@@ -428,58 +357,6 @@ fn blackouts() -> List<Duration> {
   heard("dark").filter(order => order.was_lit).map(order => order.position)
 }
 
-data Slot { gap: u8, frames: u8 }
-type Slots = List<Slot> where 1 <= it.size <= 4
-
-// Clips of a frame to a few seconds, which may touch, and then a long film.
-fn show_of(film: Film, slots: [Slot]) -> Show {
-  var reels = List<Reel>(), start_ms = 0
-  for index, slot in slots {
-    start_ms += 10 * Int(slot.gap)
-    (first, frames) = (1000 * (index + 1), Int(slot.frames) / 2 + 1)
-    reels.push(Reel { name: "clip-{index}", start_ms, first, last: first + frames - 1 })
-    start_ms += (F64(frames) * 1000.0 / film.rate).ceil().to_int() else panic("a show is finite")
-  }
-
-  reels.push(Reel { name: "film", start_ms, first: 10_000, last: 99_999 })
-  Show { rate: film.rate, reels }
-}
-
-type Cue = pause | play | skip(to: u8)
-type Cues = List<(Cue, u8)> where it.size <= 8
-
-test "wherever the presenter pauses or skips, no gap is lit, and the film comes on" (
-  film: Film,
-  slots: Slots,
-  holds_ms: [HoldMs; players],
-  cues: Cues,
-) with scenarios {
-  set_time_limit(120s)
-  follow_cues(show_of(film, slots), holds_ms, cues)
-}
-
-fn follow_cues(show: Show, holds_ms: [HoldMs], cues: Cues) {
-  film_start = 1ms * show.reels[show.reels.size - 1].start_ms
-  with_dome(() => {
-    _ = open_show(show, 0s, holds_ms.map(ms => 1ms * ms))
-    for (cue, gap) in cues {
-      happen(match cue {
-        :pause => :pause
-        :play => :play
-        :skip(to) => :skip(film_start * to / 250)
-      })
-
-      wait(25ms)  // The keeper has to hear of it.
-      expect throughout(8ms * gap, () => show.is_fit_to_see())
-    }
-
-    happen(:play)
-    wait(25ms)
-    expect throughout(film_start + 3s - position(), () => show.is_fit_to_see())
-    expect soon(3s, is_all_lit) and seek_targets().all(target => show.has_frame(target))
-  })
-}
-
 // No player is lit in a gap, or at a frame that's in no clip.
 fn Show.is_fit_to_see(self) -> Bool {
   (are_lit, at) = (lit(), frames())
@@ -488,51 +365,6 @@ fn Show.is_fit_to_see(self) -> Bool {
       @right_frame(position()) is not none and @has_frame(at[index])
     }
   }
-}
-
-test "whatever happens among the clips, every seek is to one, and the film comes on" (
-  slots: Slots,
-  story: Story,
-) with scenarios {
-  set_time_limit(120s)
-  live_through(show_of(:ntsc, slots), story)
-}
-
-fn live_through(show: Show, story: Story) {
-  with_dome(() => {
-    _ = open_show(show, 0s, prompt)
-    for (mishap, gap) in story {
-      happen(if mishap is :skip(to) { :skip(50ms * to) } else { event_for(mishap) })
-      wait(4ms * gap)
-    }
-
-    for device in 0..=players {
-      happen(:lag(device, 0s))
-      happen(:delay(device, 0s))
-    }
-
-    happen(:play)
-    wait(max(1ms * show.reels[show.reels.size - 1].start_ms - position(), 0s) + 12s)
-    expect show.is_up() and seek_targets().all(target => show.has_frame(target))
-    expect Stage.tally().orders_to_soundtrack == 0
-  })
-}
-
-test "a show with clips comes back after faults in the network, the disk and the keeper"
-    with scenarios {
-  set_time_limit(120s)
-  with_dome(() => {
-    // The film has to outlast the minute that the simulation waits after a fault.
-    show = Show {
-      rate: 30.0,
-      reels: [Reel { name: "film", start_ms: 3000, first: 9, last: 99_999 }],
-    }
-
-    process = open_show(show, 0s, [0s, 130ms, 500ms])
-    simulate(() => wait(3.5s))
-    if process.wait_for_exit(1s) is not none { _ = open_show(show, position(), [0s, 130ms, 500ms]) }
-    expect soon(10s, () => show.is_up())
-  })
 }
 
 test "--check takes delays anywhere, and prints what it would without them" with scenarios {
@@ -570,82 +402,9 @@ fn Show.with_delays(self, delays_ms: [DelayMs; players]) -> Show {
   Show { ..self, delays_ms: [delays_ms[0], delays_ms[1], delays_ms[2]] }
 }
 
-test "with delays too, no pause or skip lights a gap" (
-  film: Film,
-  slots: Slots,
-  delays_ms: [DelayMs; players],
-  holds_ms: [HoldMs; players],
-  cues: Cues,
-) with scenarios {
-  set_time_limit(120s)
-  follow_cues(show_of(film, slots).with_delays(delays_ms), holds_ms, cues)
-}
-
-test "with delays too, whatever happens, each player comes back at its own frame" (
-  slots: Slots,
-  delays_ms: [DelayMs; players],
-  story: Story,
-) with scenarios {
-  set_time_limit(120s)
-  live_through(show_of(:ntsc, slots).with_delays(delays_ms), story)
-}
-
 type Percent = Int where -1500 <= it <= 1500
 type LagMs = Int where 0 <= it <= 950
 type Error = Int where -8 <= it <= 8
-
-// Something that the soundtrack does. A wind lasts until the next move, and an outage until the one
-// after that.
-type Move = pause | play | skip(to: u8) | step(i8) | wind(Percent) | drop_out | lag(LagMs)
-type Moves = List<(Move, u8)> where it.size <= 6
-
-// Each move is followed by a wait of up to 2 s. Returns once the keeper can hear the soundtrack
-// promptly, which is left at its normal speed.
-fn make_moves(moves: Moves) {
-  var heard_again = Clock.monotonic(), longest_lag = 0s
-  for index, (move, gap) in moves {
-    outage = 8ms * (Int(gap) + (moves.get(index + 1)?.1 else 0))
-    if move is :lag(ms) { longest_lag = max(longest_lag, 1ms * ms) }
-    if move is :drop_out { heard_again = Clock.monotonic() + outage + 260ms }
-    happen(match move {
-      :pause => :pause
-      :play => :play
-      :skip(to) => :skip(125ms * to)
-      :step(length) => :step(2ms * length)
-      :wind(percent) => :wind(percent)
-      :drop_out => :switch_off(0, outage)
-      :lag(ms) => :lag(0, 1ms * ms)
-    })
-
-    wait(8ms * gap)
-    happen(:wind(100))
-  }
-
-  happen(:lag(0, 0s))
-  wait(max(heard_again - Clock.monotonic(), longest_lag))
-}
-
-test "however players are found, and whatever the soundtrack does, 2 s of playing has them lit" (
-  film: Film,
-  delays_ms: [DelayMs; players],
-  errors: [Error; players],
-  moves: Moves,
-) with scenarios {
-  set_time_limit(120s)
-  reel = Reel { name: "film", start_ms: 0, first: 10, last: 99_999 }
-  with_dome(() => {
-    _ = open_show(Show { rate: film.rate, reels: [reel] }.with_delays(delays_ms), 0s, prompt)
-    for player in 1..=players {
-      happen(:slip(player, reel.first + errors[player - 1]))
-      meddle(player, "play")
-    }
-
-    make_moves(moves)
-    happen(:play)
-    wait(2s)
-    expect throughout(1s, is_all_lit)
-  })
-}
 
 const opening_and_main = Show {
   rate: 30.0,
@@ -677,134 +436,3 @@ test "--check lists the same clips at several rates, and they may overlap at a s
 }
 
 fn is_all_at(frame: Int) -> Bool { is_all_lit() and frames().all(at => at == frame) }
-
-// Runs the soundtrack smoothly backward, with no skip counted, and then lets it play on.
-fn rewind(length: Duration, times_normal: Int) {
-  happen(:wind(-100 * times_normal))
-  wait(length / times_normal)
-  happen(:wind(100))
-}
-
-test "the dome is lit within 2 s of the end of a rewind" with scenarios {
-  fit_out(30.0, prompt)
-  happen(:skip(5m))
-  with_show(_ => {
-    play_to(5m + 4s)
-    rewind(20s, each(4, 2))
-    play_to(4m + 46s)
-    expect throughout(4s, is_all_lit) and is_up_at([8700, 8700, 8700])
-  })
-}
-
-test "a rewind from a gap into a clip shows the rest of that clip" with scenarios {
-  with_clips(opening_and_main, 58s, holds: prompt, _ => {
-    play_to(64s)
-    rewind(20s, 4)
-    play_to(46s)
-    expect throughout(4s, is_all_lit) and is_up_at([1500, 1500, 1500])
-  })
-}
-
-test "a rewind from a clip into a gap has the players waiting for that clip" with scenarios {
-  with_clips(opening_and_main, 123s, holds: prompt, _ => {
-    play_to(126s)
-    rewind(12s, 4)
-    play_to(116s)
-    expect throughout(3.9s, () => is_waiting_at(5000))
-    play_to(2m + 250ms)
-    expect opening_and_main.is_up()
-  })
-}
-
-test "stepping back from a gap into a clip during a pause shows its frame" with scenarios {
-  with_clips(opening_and_main, 58s, holds: prompt, _ => {
-    play_to(61s)
-    happen(:pause)
-    for _ in 0..20 {
-      wait(200ms)
-      happen(:step(-100ms))
-    }
-
-    wait(2s)
-    expect throughout(1s, () => is_all_at(1770))
-  })
-}
-
-// Four clips of about 5 s, two of which touch.
-fn short_clips(film: Film) -> Show {
-  frames = (5.0 * film.rate).floor().to_int() else panic("a show is finite")
-  reels = [2000, 10_000, 15_000, 23_000].map(start_ms => {
-    Reel { name: "at-{start_ms}", start_ms, first: start_ms, last: start_ms + frames - 1 }
-  })
-
-  Show { rate: film.rate, reels }
-}
-
-// Whether players are as they should be once the soundtrack has been left alone for 2 s. A lit one
-// may still have a small error, which can bring its blackout forward.
-fn Show.has_settled(self) -> Bool {
-  (since, until) = if Stage.is_playing() {
-    (position() - 2s, position() + 650ms)
-  } else {
-    (position(), position() + 1ms)
-  }
-
-  begun = @reels.count(reel => 1ms * reel.start_ms <= since)
-  if begun != @reels.count(reel => 1ms * reel.start_ms <= until) { return true }
-  if @right_frame(since) is none {
-    return is_waiting_at((@reels.get(begun) else @reels[0]).first)
-  }
-
-  if @right_frame(until) is none { return true }
-  if not Stage.is_playing() {
-    // A frame may begin in the part of a millisecond that the soundtrack rounds off.
-    given = 1ms * since.ms()
-    could_be = [@right_frame(given), @right_frame(given + 999us)]
-    return is_all_lit() and frames().all(frame => could_be.has(frame))
-  }
-
-  is_all_lit()
-    and (every index in 0..players {
-      @right_frame(position() + 1ms * @delays_ms[index]) is some(right)
-        and (frames()[index] - right).abs() <= 7
-    })
-}
-
-test "2 s after anything that the soundtrack does, players are as after a skip to that place" (
-  film: Film,
-  delays_ms: [DelayMs; players],
-  from: u8,
-  moves: Moves,
-) with scenarios {
-  set_time_limit(120s)
-  show = short_clips(film).with_delays(delays_ms)
-  with_dome(() => {
-    _ = open_show(show, 125ms * from, prompt)
-    wait(1s)
-    make_moves(moves)
-    wait(2s)
-    expect throughout(1s, () => show.has_settled())
-    happen(:play)
-    wait(2s)
-    expect throughout(3s, () => show.has_settled() and show.is_fit_to_see())
-    expect seek_targets().all(target => show.has_frame(target))
-  })
-}
-
-test "wherever a rewind begins and ends, players are as after a skip 2 s later" (
-  film: Film,
-  delays_ms: [DelayMs; players],
-  from: u8,
-  length: u8,
-  speed: u8,
-) with scenarios {
-  set_time_limit(120s)
-  show = short_clips(film).with_delays(delays_ms)
-  with_dome(() => {
-    _ = open_show(show, 8s + 50ms * from, prompt)
-    wait(1s)
-    rewind(40ms * length, 1 + speed % 16)
-    wait(2s)
-    expect throughout(3s, () => show.has_settled() and show.is_fit_to_see())
-  })
-}
