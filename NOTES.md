@@ -35,7 +35,7 @@ None.
   earlier replies, and may even show a player.
 - The allowed frames say when a dark player is shown. A lit one is nudged until its error is above
   `--jump-frames`.
-- A lit player is corrected only for the part of its drift that no delay could explain, by 1% of
+- A lit player is corrected only for the part of its drift that no slow reply could explain, by 1% of
   speed for each frame. A dark one is steered by the middle of its range. A nudge is sent again
   with each measurement, in case the player missed it.
 - A playing player is shown with one frame to spare, so within 1 when 2 are allowed, since frame
@@ -99,7 +99,7 @@ None.
   sent once more, and is left alone if it lands there again. It then jumps when the clip starts.
 - A trial run is made until one has been timed on that connection, once for each wait. It needs a
   quick reply, and time to come back: about 1.6 s, or more for slow seeks. None is made once all are
-  over. After one, a start is redone only for a miss that no delay could explain.
+  over. After one, a start is redone only for a miss that no slow reply could explain.
 - A player that's waiting is `dark, and ready` until it's told to play, and then `dark` until it's
   lit.
 - A pause in a gap, any skip, or losing the soundtrack calls off a start that was due.

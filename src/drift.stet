@@ -48,13 +48,13 @@ pub fn measure(
   }
 }
 
-// Whether the player is within this many frames, however the delays were split.
+// Whether the player is within this many frames, however the round trips were split.
 pub fn Drift.is_within(self, frames: Size) -> Bool { -frames <= @least and @most <= frames }
 
 // Whether the range is narrow enough for `is_within`, once the player has been moved.
 pub fn Drift.could_fit_within(self, frames: Size) -> Bool { @most - @least <= frames * 2 }
 
-// The part of the drift that no delay can explain.
+// The part of the drift that no slow reply can explain.
 pub fn Drift.certain(self) -> Int {
   if @least > 0 { @least } else if @most < 0 { @most } else { 0 }
 }

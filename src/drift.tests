@@ -20,22 +20,22 @@ test "a slow soundtrack widens it too" {
   expect measure(100, between(10, 12), sound, 25) == Drift { least: 0, most: 2 }
 }
 
-test "delays don't matter during a pause" {
+test "slow replies don't matter during a pause" {
   expect measure(101, between(10, 410), paused(500, 4000), 25) == Drift { least: 1, most: 1 }
 }
 
-test "the range holds the true drift, however the delays are split" (
-  delays: [u8; 5],
+test "the range holds the true drift, however each round trip is split" (
+  waits: [u8; 5],
   frame: u16,
   start_us: u32,
 ) {
-  player_looked = Int(delays[0])
-  player_answered = player_looked + delays[1]
-  sound_asked = player_answered + delays[2]
-  sound_looked = sound_asked + delays[3]
+  player_looked = Int(waits[0])
+  player_answered = player_looked + waits[1]
+  sound_asked = player_answered + waits[2]
+  sound_looked = sound_asked + waits[3]
   sound = Reading {
     ..playing(0, Int(start_us) / 1000 + sound_looked),
-    exchange: between(sound_asked, sound_looked + delays[4]),
+    exchange: between(sound_asked, sound_looked + waits[4]),
   }
 
   drift = measure(frame, between(0, player_answered), sound, 25)

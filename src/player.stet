@@ -749,8 +749,8 @@ fn Player.check_start(
   @correct(answer, clip, sound, now)
 }
 
-// After a trial run, a miss that a delay could explain most likely isn't one. The next measurement
-// will then show the player, well before another jump could.
+// After a trial run, a miss that a slow reply could explain most likely isn't one. The next
+// measurement will then show the player, well before another jump could.
 fn Player.has_missed_start(self, measured: drift.Drift, sound: Reading) -> Bool {
   frames = @limits.frames_to_show(sound.is_playing)
   if @pace.has_had_trial {

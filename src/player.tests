@@ -16,10 +16,10 @@ fn lit_player() -> Player {
   player
 }
 
-// Asks at this time, and hears the reply after the delay.
-fn Player.exchange(edit self, ms: Int, frame: u32, motion: Motion, delay: Int = 0) {
+// Asks at this time, and hears the reply a round trip later.
+fn Player.exchange(edit self, ms: Int, frame: u32, motion: Motion, round_trip: Int = 0) {
   question = @ask(at(ms)) else panic("a question is due")
-  @hear(Report { question, frame, motion, is_lit: @is_lit }, at(ms + delay))
+  @hear(Report { question, frame, motion, is_lit: @is_lit }, at(ms + round_trip))
 }
 
 // An exchange, and then a reading of the playing soundtrack.
@@ -28,10 +28,10 @@ fn Player.poll(
   ms: Int,
   frame: u32,
   motion: Motion = :playing,
-  delay: Int = 0,
+  round_trip: Int = 0,
 ) -> List<Order> {
-  @exchange(ms, frame, motion, delay)
-  @follow(playing(ms + delay, ms + delay), at(ms + delay)).orders
+  @exchange(ms, frame, motion, round_trip)
+  @follow(playing(ms + round_trip, ms + round_trip), at(ms + round_trip)).orders
 }
 
 test "nothing is asked until the soundtrack has been heard" {
@@ -57,7 +57,7 @@ test "a dark player whose jump missed is nudged, and shown only within the allow
 
 test "a reply that's too slow to tell doesn't show a player" {
   var player = dark_player()
-  expect not player.poll(1010, 30, delay: 400).has(:show)
+  expect not player.poll(1010, 30, round_trip: 400).has(:show)
   expect player.poll(2010, 50) == [:show]
 }
 
@@ -75,7 +75,7 @@ test "a large error gets a blackout, a jump ahead and a timed restart" {
   expect player.poll(1130, 18, :seeking) == [] and player.restart_time() is none
 
   // Frame 38 starts at 1520 ms, and the order takes 15 ms to arrive.
-  expect player.poll(1250, 38, :paused, delay: 30) == []
+  expect player.poll(1250, 38, :paused, round_trip: 30) == []
   expect player.restart_if_due(at(1504)) == []
   expect player.restart_if_due(at(1505)) == [:play]
   expect player.poll(1530, 38) == []  // It's on the right frame, but hasn't been seen to move.
@@ -203,7 +203,7 @@ test "a jump that misses by a little is made again if it was the soundtrack that
 
 test "a jump that misses by a little is nudged if its start couldn't be timed" {
   var player = restarted_player()
-  _ = player.poll(1520, 38, delay: 220)
+  _ = player.poll(1520, 38, round_trip: 220)
   expect player.poll(1790, 39) == [:speed(1030)]
 }
 
@@ -218,7 +218,7 @@ test "a start isn't timed by a prompt player's rounding, a slow reply or one fro
   var prompt = restarted_player(), slow = restarted_player(), skipped = restarted_player()
   expect prompt.poll(each(1561, 1599), 39) == [:show]
 
-  _ = slow.poll(1520, 38, delay: 240)
+  _ = slow.poll(1520, 38, round_trip: 240)
   _ = slow.poll(1780, 39)
 
   skipped.exchange(1740, 39, :playing)
@@ -441,8 +441,8 @@ test "a trial run sets how early a waiting player is told to play" {
 
 test "a trial run isn't timed by a slow reply, and one that fails isn't repeated" {
   var player = player_on_trial()
-  expect player.poll(10_400, 504, delay: 200) == []
-  expect player.poll(10_700, 512, delay: 200) == [:seek(500)]
+  expect player.poll(10_400, 504, round_trip: 200) == []
+  expect player.poll(10_700, 512, round_trip: 200) == [:seek(500)]
   expect player.poll(11_000, 500, :paused) == [] and player.restart_time() == at(20_000)
 }
 
@@ -477,7 +477,7 @@ test "after a trial run, a start is redone only for a miss that's certain" {
   expect late.poll(20_130, 501) is [:seek(_)]
 
   // This is one frame behind, or two.
-  expect player.poll(20_110, 501, delay: 15) == [:speed(1010)]
+  expect player.poll(20_110, 501, round_trip: 15) == [:speed(1010)]
   expect player.poll(20_250, 505) is [:show, ..]
 }
 
@@ -506,6 +506,6 @@ test "a player that was told to play goes back to wait if its clip doesn't begin
 test "a slow first reply after a seek doesn't time the restart, but the next reply does" {
   var player = dark_player()
   expect player.poll(1010, 0, :paused) == [:seek(38)]
-  expect player.poll(1110, 38, :paused, delay: 200) == [] and player.restart_time() is none
-  expect player.poll(1310, 38, :paused, delay: 60) == [] and player.restart_time() == at(1490)
+  expect player.poll(1110, 38, :paused, round_trip: 200) == [] and player.restart_time() is none
+  expect player.poll(1310, 38, :paused, round_trip: 60) == [] and player.restart_time() == at(1490)
 }

@@ -14,11 +14,11 @@ fn Watched.follow(edit self, sound: Reading) -> Text? {
   @status.describe(@state, step, now)
 }
 
-fn Watched.poll(edit self, ms: Int, delay: Int, motion: Motion = :playing) -> Text? {
+fn Watched.poll(edit self, ms: Int, round_trip: Int, motion: Motion = :playing) -> Text? {
   question = @state.ask(at(ms)) else panic("a question is due")
   report = Report { question, frame: u32(ms / 40), motion, is_lit: @state.is_lit }
-  @state.hear(report, at(ms + delay))
-  @follow(playing(ms + delay, ms + delay))
+  @state.hear(report, at(ms + round_trip))
+  @follow(playing(ms + round_trip, ms + round_trip))
 }
 
 // Its first measurement that's too wide is made at 1000 ms.

@@ -15,7 +15,8 @@ pub type Event =
   | switch_off(device: Int, time: Duration)  // The same, and it's back after this long.
   | hang(device: Int, time: Duration)  // It ignores all that it's sent.
   | lag(device: Int, time: Duration)  // From now on, its replies are this late.
-  | delay(device: Int, time: Duration)  // From now on, it takes this long to get to each question.
+  // From now on, it takes this long to get to each question.
+  | read_late(device: Int, time: Duration)
   | garble(device: Int)  // Its next reply makes no sense.
   | seek_in(player: Int, time: Duration)  // From now on, its seeks take this long.
   | start_in(player: Int, time: Duration, says: Motion)  // It holds this long after each `play`.
@@ -28,12 +29,12 @@ data Health {
   down_until: MonotonicTime = MonotonicTime.distant_past(),
   hung_until: MonotonicTime = MonotonicTime.distant_past(),
   lag: Duration = 0s,
-  delay: Duration = 0s,
+  read_time: Duration = 0s,
   will_garble: Bool = false,
 }
 
 // What a person standing under the dome would see of one player.
-pub data Sighting { is_lit: Bool, frames_ahead: Int }
+pub data Picture { is_lit: Bool, frames_ahead: Int }
 
 pub data Tally {
   worst_reveal: Int = 0,  // The most frames that a player was off by as it was shown.
@@ -96,7 +97,7 @@ pub fn Dome.apply(edit self, event: Event, now: MonotonicTime) -> Bool {
     :switch_off(device, time) if 0 <= device < @health.size => @switch_off(device, time, now)
     :hang(device, time) if 0 <= device < @health.size => @health[device].hung_until = now + time
     :lag(device, time) if 0 <= device < @health.size => @health[device].lag = time
-    :delay(device, time) if 0 <= device < @health.size => @health[device].delay = time
+    :read_late(device, time) if 0 <= device < @health.size => @health[device].read_time = time
     :garble(device) if 0 <= device < @health.size => @health[device].will_garble = true
     :seek_in(player, time) if 1 <= player < @health.size => {
       @projectors[player - 1].hardware.seek_time = time
@@ -142,16 +143,16 @@ pub fn Dome.hear(
 }
 
 // How long a device takes to get to this line.
-pub fn Dome.delay_for(self, device: Int, line: Str, now: MonotonicTime) -> Duration {
+pub fn Dome.time_to_read(self, device: Int, line: Str, now: MonotonicTime) -> Duration {
   busy = if device > 0 { @projectors[device - 1].deaf_for(now) } else { 0s }
-  busy + if line.starts_with("where") { @health[device].delay } else { 0s }
+  busy + if line.starts_with("where") { @health[device].read_time } else { 0s }
 }
 
 // A pause is judged by the whole milliseconds that the soundtrack gives. The next frame may have
 // begun in the part that it rounds off, and no keeper could tell.
-pub fn Dome.look(self, now: MonotonicTime) -> List<Sighting> {
+pub fn Dome.look(self, now: MonotonicTime) -> List<Picture> {
   position = if @is_playing() { @position(now) } else { 1ms * @position(now).ms() }
-  @projectors.map(projector => Sighting {
+  @projectors.map(projector => Picture {
     is_lit: projector.is_lit,
     frames_ahead: projector.frame_at(now) - @right_frame(position),
   })
@@ -223,7 +224,7 @@ test "the dome notices a player that's shown at the wrong frame, and an order to
   start = Clock.monotonic()
   var dome = Dome.new(1, 30.0, start)
   expect dome.hear(1, "show", start, start + 1s) == :nothing
-  expect dome.look(start + 1s) == [Sighting { is_lit: true, frames_ahead: -30 }]
+  expect dome.look(start + 1s) == [Picture { is_lit: true, frames_ahead: -30 }]
   expect dome.hear(0, "seek 0", start, start + 1s) == :nothing
   expect dome.tally() == Tally { worst_reveal: 30, orders_to_soundtrack: 1 }
 }

@@ -41,9 +41,9 @@ fn parse_time(text: Str) -> Duration? {
 
 fn describe_dome() -> Text {
   var text = ""
-  for index, sighting in Stage.look(Clock.monotonic()) {
-    picture = if sighting.is_lit { "lit" } else { "dark" }
-    text.add("player {index + 1}: {picture}, frames ahead: {sighting.frames_ahead}\n")
+  for index, picture in Stage.look(Clock.monotonic()) {
+    lighting = if picture.is_lit { "lit" } else { "dark" }
+    text.add("player {index + 1}: {lighting}, frames ahead: {picture.frames_ahead}\n")
   }
 
   tally = Stage.tally()

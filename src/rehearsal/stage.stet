@@ -7,7 +7,7 @@ import ./dome { Dome }
 
 const max_line_bytes = 256
 
-pub shared port Stage = Dome { apply, delay_for, hear, look, tally }
+pub shared port Stage = Dome { apply, time_to_read, hear, look, tally }
 
 // Listens for each device, at ports that count up from the soundtrack's.
 pub fn listen(first_port: net.Port, players: Size) -> List<net.Conn> {
@@ -37,7 +37,7 @@ fn talk(device: Int, client: net.Conn) {
   var lines = streams.LineReader.new(max_line_bytes)
   while client.next_line(edit lines) {
     line = lines.line().utf8_lossy()
-    if not waits_out(Stage.delay_for(device, line, Clock.monotonic())) { return }
+    if not waits_out(Stage.time_to_read(device, line, Clock.monotonic())) { return }
     match Stage.hear(device, line, connected, Clock.monotonic()) {
       :reply(text, lag) => {
         if not waits_out(lag) { return }

@@ -39,7 +39,7 @@ test "a player that has slipped ahead goes dark before its last frame, and the o
 test "a player whose replies are slow is still dark in time" {
   with_show(Show { ..evening, from: 6s }, _ => {
     play_to(9s)
-    happen(each(Event.lag(1, 700ms), :delay(1, 700ms), :lag(0, 700ms), :delay(0, 700ms)))
+    happen(each(Event.lag(1, 700ms), :read_late(1, 700ms), :lag(0, 700ms), :read_late(0, 700ms)))
     play_to(12s)
     expect Stage.showings() == [1, 1, 1] and not lit().has(true)
   })

@@ -59,13 +59,9 @@ test "however late a player starts, 5 s of a gap has it lit within 250 ms" (
   set_time_limit(120s)
   start = 5s + 1ms * start_ms
   reel = Reel { name: "logo", start_ms: start.ms(), first: 40, last: 99 }
-  show = Show { rate: film.rate, reels: [reel] }
-  with_show(Show { ..show, from: start - 5s, start_times: uneven_starts }, _ => {
-    for player in 1..=players {
-      happen(:start_in(player, 1ms * start_times_ms[player - 1], says))
-      happen(:lag(player, 1ms * (lag_ms % 4)))
-    }
-
+  start_times = start_times_ms.map(ms => 1ms * ms)
+  with_show(Show { rate: film.rate, reels: [reel], from: start - 5s, start_times, says }, _ => {
+    for player in 1..=players { happen(:lag(player, 1ms * (lag_ms % 4))) }
     play_to(start + 250ms)
     expect is_lit_within(2)
 

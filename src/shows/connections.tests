@@ -162,7 +162,7 @@ test "a player that's lit at the wrong frame goes dark, however it got there and
 
     happen(:slip(1, 3000))
     happen(:hang(1, 20ms * hang))
-    happen(:delay(1, 20ms * delay))
+    happen(:read_late(1, 20ms * delay))
     happen(:lag(1, 20ms * lag))
 
     // There's time for one slow answer after the hang, and to connect before and after it.

@@ -23,7 +23,7 @@ type Mishap =
   | crash(Device)
   | hang(Device, centiseconds: u8)
   | lag(Device, ms: u8)
-  | delay(Device, ms: u8)
+  | read_late(Device, ms: u8)
   | garble(Device)
   | start_in(Projector, StartMs, Motion)
 
@@ -37,7 +37,7 @@ table event_for(mishap: Mishap) -> Event {
   :crash(device)              => :crash(device)
   :hang(device, time)         => :hang(device, 10ms * time)
   :lag(device, time)          => :lag(device, 1ms * time)
-  :delay(device, time)        => :delay(device, 1ms * time)
+  :read_late(device, time)    => :read_late(device, 1ms * time)
   :garble(device)             => :garble(device)
   :start_in(player, ms, says) => :start_in(player, 1ms * ms, says)
 }
@@ -45,7 +45,7 @@ table event_for(mishap: Mishap) -> Event {
 fn end_slow_replies() {
   for device in 0..=players {
     happen(:lag(device, 0s))
-    happen(:delay(device, 0s))
+    happen(:read_late(device, 0s))
   }
 }
 

@@ -22,7 +22,7 @@ test "a slow exchange isn't taken for drift, whichever half of it was slow" {
   with_lit_show(uneven_seeks, process => {
     device = each(0, 1)
     (before_looking, after_looking) = each((800ms, 0s), (400ms, 400ms), (0s, 800ms))
-    happen(:delay(device, before_looking))
+    happen(:read_late(device, before_looking))
     happen(:lag(device, after_looking))
     expect throughout(6s, () => is_lit_within(1)) and Stage.tally().blackouts == 0
 
@@ -44,10 +44,10 @@ test "a player whose replies are too slow to measure stays dark" {
 
 test "a soundtrack that was slow to reply during a skip leaves nobody dark afterward" {
   with_lit_show(Show {}, _ => {
-    happen(each(Event.lag(0, 900ms), :delay(0, 900ms)))
+    happen(each(Event.lag(0, 900ms), :read_late(0, 900ms)))
     happen(:skip(60s))
     wait(3s + 300ms * each(0..10))
-    for event in [Event.lag(0, 0s), :delay(0, 0s)] { happen(event) }
+    for event in [Event.lag(0, 0s), :read_late(0, 0s)] { happen(event) }
     wait(900ms)  // The last slow reply is in by now.
     wait(2s)
     expect throughout(1s, () => is_lit_within(1))
