@@ -5,7 +5,7 @@ import tasks
 import ./correction { Limits }
 import ./delays
 import ./drift_log
-import ./hold { Hold }
+import ./pending_start { PendingStart }
 import ./link { Fault, Link }
 import ./notices
 import ./player { Player, Step }
@@ -40,32 +40,32 @@ pub fn run(
   players: [settings.Peer],
   given: [delays.Given],
   limits: Limits,
-  order: RunningOrder,
+  running_order: RunningOrder,
 ) {
   with Sound = Latest {} {
     _ = tasks.all(
-      () => watch_soundtrack(sound_system, order, limits.rate),
+      () => watch_soundtrack(sound_system, running_order, limits.rate),
       () => tasks.each_index(players.size, index => {
         own_limits = Limits { ..limits, delay: delays.of_player(given, index + 1) }
-        keep_player(index + 1, players[index], own_limits, order)
+        keep_player(index + 1, players[index], own_limits, running_order)
       }),
     )
   }
 }
 
-fn watch_soundtrack(peer: settings.Peer, order: RunningOrder, rate: FrameRate) {
+fn watch_soundtrack(peer: settings.Peer, running_order: RunningOrder, rate: FrameRate) {
   // The soundtrack is never moved: all that it's sent is questions.
   claim never uses Net.write except [Link.ask]
 
   link.keep_connected("soundtrack", peer, (edit connection) => {
-    poll_soundtrack(edit connection, order, rate) catch failure {
+    poll_soundtrack(edit connection, running_order, rate) catch failure {
       Sound.set(none)
       fail failure
     }
   })
 }
 
-fn poll_soundtrack(edit connection: Link, order: RunningOrder, rate: FrameRate) {
+fn poll_soundtrack(edit connection: Link, running_order: RunningOrder, rate: FrameRate) {
   claim before Sound.set(latest) { last read_soundtrack returned reading and latest == reading }
 
   var question: u64 = 0
@@ -73,7 +73,10 @@ fn poll_soundtrack(edit connection: Link, order: RunningOrder, rate: FrameRate) 
     question += 1
     reading = read_soundtrack(edit connection, question)
     announce_soundtrack(Sound.get(), reading)
-    if order.describe(reading.position(), rate) is some(words) { notices.post("clip", words) }
+    if running_order.describe(reading.position(), rate) is some(words) {
+      notices.post("clip", words)
+    }
+
     Sound.set(reading)
     if tasks.sleep(soundtrack_interval - reading.exchange.round_trip()) is not :woke { return }
   }
@@ -103,14 +106,21 @@ fn announce_soundtrack(previous: Reading?, reading: Reading) {
 
 fn player_name(number: Int) -> Text { "player {number}" }
 
-fn keep_player(number: Int, peer: settings.Peer, limits: Limits, order: RunningOrder) {
+fn keep_player(number: Int, peer: settings.Peer, limits: Limits, running_order: RunningOrder) {
   claim before Player.follow(judged, _, _) { judged.limits == limits }
 
-  var hold: Hold? = none  // A player that's dropped as it starts has still to be seen to move.
+  // A player that's dropped as it starts has still to be seen to move.
+  var pending_start: PendingStart? = none
   link.keep_connected(
     player_name(number),
     peer,
-    (edit connection) => run_session(number, edit connection, limits, order, edit hold),
+    (edit connection) => run_session(
+      number,
+      edit connection,
+      limits,
+      running_order,
+      edit pending_start,
+    ),
   )
 }
 
@@ -118,8 +128,8 @@ fn run_session(
   number: Int,
   edit connection: Link,
   limits: Limits,
-  order: RunningOrder,
-  edit hold: Hold?,
+  running_order: RunningOrder,
+  edit pending_start: PendingStart?,
 ) {
   claim never uses Net.write except [Link.ask, Link.order]
 
@@ -167,7 +177,7 @@ fn run_session(
   claim before Link.say_farewell(_, orders, _) { orders.last() == :speed(1000) }
 
   recognize_player(edit connection)
-  drive_player(number, edit connection, limits, order, edit hold) catch failure {
+  drive_player(number, edit connection, limits, running_order, edit pending_start) catch failure {
     if not tasks.is_canceled() {
       // Its picture may be frozen, or drifting.
       connection.say_farewell([:dark, :speed(protocol.normal_speed)], drop_time)
@@ -195,8 +205,8 @@ fn drive_player(
   number: Int,
   edit connection: Link,
   limits: Limits,
-  order: RunningOrder,
-  edit hold: Hold?,
+  running_order: RunningOrder,
+  edit pending_start: PendingStart?,
 ) {
   // Each decision is sent before the next is made, and is never sent again.
   claim before Link.order(_, _) {
@@ -219,7 +229,7 @@ fn drive_player(
 
   connection.order(player.opening_orders)
   notices.post(player_name(number), "dark")
-  var state = Player.new(limits, hold, order), player_status = Status.new()
+  var state = Player.new(limits, pending_start, running_order), player_status = Status.new()
   while not tasks.is_canceled() {
     if Sound.get() != state.sound {
       match Sound.get() {
@@ -232,7 +242,7 @@ fn drive_player(
     connection.order(ending.orders)
     report_step(number, state, edit player_status, ending)
     connection.order(state.restart_if_due(Clock.monotonic()))
-    hold = state.hold
+    pending_start = state.pending_start
     if state.ask(Clock.monotonic()) is some(question) { connection.ask(question) }
     listen(edit connection, edit state)
   }

@@ -85,7 +85,7 @@ fn read_running_order(file: cli.File, rate: FrameRate) -> RunningOrder {
 }
 
 // Runs until it's canceled, and returns the number of rows that the log is missing.
-fn run(options: Options, order: RunningOrder) -> Int {
+fn run(options: Options, running_order: RunningOrder) -> Int {
   limits = Limits {
     rate: options.fps,
     allowed_frames: options.allowed_frames,
@@ -95,7 +95,7 @@ fn run(options: Options, order: RunningOrder) -> Int {
   with Notices = Board.new(), Rows = Backlog {} {
     (lost_rows, _, _) = tasks.all(
       () => drift_log.write_until_canceled(options.log?.path() else "drift.csv"),
-      () => keeper.run(options.soundtrack, options.players, options.delays, limits, order),
+      () => keeper.run(options.soundtrack, options.players, options.delays, limits, running_order),
       notices.print_until_canceled,
     )
     lost_rows
@@ -108,9 +108,9 @@ fn main() -> u8 {
     return cli.report(cli.invalid("dome-keeper", "{address} is given twice"))
   }
 
-  var order = RunningOrder.whole_film()
+  var running_order = RunningOrder.whole_film()
   if options.clips is some(file) {
-    order = read_running_order(file, options.fps) catch failure {
+    running_order = read_running_order(file, options.fps) catch failure {
       return match failure {
         io.Error(cause) => io.report(2, "dome-keeper: {cause}")
         Refusal(:no_clips) => io.report(2, "dome-keeper: {file}: it has no clips")
@@ -121,11 +121,15 @@ fn main() -> u8 {
   }
 
   if options.check {
-    io.write_stdout(order.listing(options.fps)) catch e { return io.report(1, "dome-keeper: {e}") }
+    io.write_stdout(running_order.listing(options.fps)) catch e {
+      return io.report(1, "dome-keeper: {e}")
+    }
+
     return 0
   }
 
-  (lost_rows, _) = sockets.until_signal([:int, :term, :hup], stop_time, () => run(options, order))
+  (lost_rows, _) =
+    sockets.until_signal([:int, :term, :hup], stop_time, () => run(options, running_order))
   if lost_rows > 0 {
     return io.report(1, "dome-keeper: rows missing from the log: {lost_rows}")
   }

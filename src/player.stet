@@ -5,7 +5,7 @@ import ./clip { Clip }
 import ./correction { Correction, Limits, Situation }
 import ./cutoff { Cutoff }
 import ./drift
-import ./hold { Hold, time_to_move }
+import ./pending_start { PendingStart, time_to_move }
 import ./pace { Pace, max_start_delay }
 import ./protocol { Motion, Order, Report, Speed, normal_speed }
 import ./questions { Answer, Questions }
@@ -39,12 +39,12 @@ data Redone { for_wait: Bool = false, for_start: Bool = false, for_trial: Bool =
 
 pub type Player {
   pub readonly limits: Limits,
-  pub readonly order: RunningOrder,
+  pub readonly running_order: RunningOrder,
   pub readonly questions: Questions = Questions.new(),
   pub readonly sound: Reading? = none,  // The soundtrack's latest reading.
   pub readonly is_lit: Bool = false,
   pub readonly speed: Speed = normal_speed,
-  pub readonly hold: Hold?,
+  pub readonly pending_start: PendingStart?,
   // It's ahead of the soundtrack's once the player has given up on that clip.
   clip_index: Size = 0,
   phase: Phase = :following,
@@ -65,7 +65,7 @@ pub type Player {
 
 // With no running order it's always in the one clip, and no blackout ever falls due.
 spec fn Player.is_in_whole_film(self) -> Bool {
-  @order.clips == [Clip.whole_film()]
+  @running_order.clips == [Clip.whole_film()]
     and @clip_index == 0
     and @phase is not :parking(_) | :ready(_, _) | :trial(_, _)
     and @cutoff.is_never()
@@ -75,15 +75,15 @@ pub data Measurement { answer: Answer, drift: drift.Drift? }  // There's no drif
 
 pub data Step { orders: List<Order> = [], measurement: Measurement? = none }
 
-// The hold is what was left of one as an earlier connection to this player ended.
+// A start may still be pending from an earlier connection to this player.
 pub fn Player.new(
   limits: Limits,
-  hold: Hold? = none,
-  order: RunningOrder = RunningOrder.whole_film(),
+  pending_start: PendingStart? = none,
+  running_order: RunningOrder = RunningOrder.whole_film(),
 ) -> Player {
-  claim if order.clips == [Clip.whole_film()] { result.is_in_whole_film() }
+  claim if running_order.clips == [Clip.whole_film()] { result.is_in_whole_film() }
 
-  Player { limits, order, hold }
+  Player { limits, running_order, pending_start }
 }
 
 // Returns the number of the question to send, if one is due.
@@ -102,8 +102,8 @@ pub fn Player.hear(edit self, report: Report, now: MonotonicTime) {
   claim self == Player { ..old self, questions: @questions }
 
   // A reply that's kept is timed from its own question until now.
-  claim @questions.held() == (old @questions).held()
-    or @questions.holds(report, (old @questions).waiting_since(), now)
+  claim @questions.held_reply() == (old @questions).held_reply()
+    or @questions.holds_reply(report, (old @questions).waiting_since(), now)
 
   @questions.hear(report, now)
 }
@@ -117,13 +117,13 @@ pub fn Player.follow(edit self, sound: Reading, now: MonotonicTime) -> Step {
   spec later = if sound.is_playing { (old @limits).delay } else { 0s }
   spec allowed = (old @limits).allowed_frames
   spec large = (old @limits).jump_frames
-  spec has_moved = old @hold is some(Hold { frame: some(held), .. })
+  spec has_moved = old @pending_start is some(PendingStart { frame: some(from), .. })
     and result.measurement is some(Measurement { answer, .. })
     and answer.report.motion is :playing
-    and answer.report.frame > held
+    and answer.report.frame > from
 
   // The clip that the soundtrack is in, and whether the player was in it or jumping into it too.
-  spec showing = (old @order).clip_at(sound.position(), rate)
+  spec showing = (old @running_order).clip_at(sound.position(), rate)
   spec is_own = showing is not none and showing == (old self).clip()
   spec was_waiting = old @phase is :parking(_) | :ready(_, _) | :trial(_, _)
   spec is_past_last = showing is some(clip)
@@ -142,7 +142,7 @@ pub fn Player.follow(edit self, sound: Reading, now: MonotonicTime) -> Step {
   // No player is lit during a gap, or told to seek to a frame that's in no clip.
   claim if @is_lit { showing is not none }
   claim every order in result.orders {
-    if order is :seek(target) { @order.has_frame(target) }
+    if order is :seek(target) { @running_order.has_frame(target) }
   }
 
   // Nor is one shown at a frame outside the clip, or once its blackout is due.
@@ -199,7 +199,7 @@ pub fn Player.follow(edit self, sound: Reading, now: MonotonicTime) -> Step {
   // of its clip, and isn't due to be blacked out.
   claim if result.measurement is some(Measurement { answer, drift: some(off) }) {
     if old @phase is :following | :restarted(_, _) and answer.report.motion == right_motion {
-      if old @hold is none or not sound.is_playing or has_moved {
+      if old @pending_start is none or not sound.is_playing or has_moved {
         if is_own and showing is some(clip) and clip.has_frame(answer.report.frame) {
           if -allowed < off.least and off.most < allowed { @is_lit or @cutoff.is_due(now, rate) }
         }
@@ -210,12 +210,16 @@ pub fn Player.follow(edit self, sound: Reading, now: MonotonicTime) -> Step {
   // In a playing show, one that has been told to play isn't shown until it's past the frame that it
   // held. That frame is the jump's target, or one that it has given since.
   claim if result.orders.has(:play) {
-    @hold == Hold { since: now, frame: if @phase is :trial(frame, _) { frame } else { none } }
+    @pending_start
+      == PendingStart { since: now, frame: if @phase is :trial(frame, _) { frame } else { none } }
   }
 
-  claim if old @hold is some(held) and sound.is_playing and presenter is none and not has_moved {
-    not result.orders.has(:show) and match @hold {
-      some(still) => still.frame == held.frame
+  claim if old @pending_start is some(start)
+      and sound.is_playing
+      and presenter is none
+      and not has_moved {
+    not result.orders.has(:show) and match @pending_start {
+      some(still) => still.frame == start.frame
         or (result.measurement is some(measured) and still.frame == measured.answer.report.frame)
       none => result.orders.last() is some(:seek(_))
     }
@@ -242,8 +246,8 @@ pub fn Player.follow(edit self, sound: Reading, now: MonotonicTime) -> Step {
 
   // Nor does a small one black out a player that still has time to start, whatever it answers.
   claim if result.measurement is some(Measurement { answer, drift: some(off) }) {
-    if old @hold is some(held)
-        and answer.exchange.asked <= held.since + 500ms
+    if old @pending_start is some(start)
+        and answer.exchange.asked <= start.since + 500ms
         and sound.is_playing {
       if old @is_lit and off.least <= large and off.most >= -large and not is_past_last { @is_lit }
     }
@@ -275,7 +279,7 @@ pub fn Player.follow(edit self, sound: Reading, now: MonotonicTime) -> Step {
 
   // A measurement comes from an open question, whose reply came before this reading was asked for.
   claim if result.measurement is some(Measurement { answer, drift: measured }) {
-    (old @questions).held() == answer
+    (old @questions).held_reply() == answer
       and answer.report.question >= (old @questions).first_usable()
       and answer.exchange.answered <= sound.exchange.asked
       and measured == showing.map(
@@ -326,12 +330,12 @@ pub fn Player.follow(edit self, sound: Reading, now: MonotonicTime) -> Step {
   claim result.orders.all(order => order is not :speed(_) or order == :speed(@speed))
   claim @speed == old @speed or result.orders.has(:speed(@speed))
 
-  claim @sound == sound and @limits == old @limits and @order == old @order
+  claim @sound == sound and @limits == old @limits and @running_order == old @running_order
 
   change = if @sound is some(before) { soundtrack.change_between(before, sound) } else { none }
   if @sound is none and not @is_lit { @find_place(sound) }
   @sound = sound
-  showing = @order.clip_at(sound.position(), @limits.rate)
+  showing = @running_order.clip_at(sound.position(), @limits.rate)
   if showing is some(clip) {
     @cutoff.note_sound(sound, clip, @limits.rate, @head_start(sound))
   }
@@ -350,7 +354,12 @@ pub fn Player.follow(edit self, sound: Reading, now: MonotonicTime) -> Step {
     @cutoff.note_player(seen, sound.is_playing, clip, @limits.rate)
   }
 
-  @hold = if sound.is_playing and @hold is some(held) { held.after_reply(answer) } else { none }
+  @pending_start = if sound.is_playing and @pending_start is some(start) {
+    start.after_reply(answer)
+  } else {
+    none
+  }
+
   orders = match @phase {
     :following =>
       @correct(answer, @clip_under(sound) else panic("it still has its clip"), sound, now)
@@ -382,7 +391,7 @@ spec fn Player.seeks_are_aimed(self, orders: [Order], sound: Reading, now: Monot
           and @phase is :jumping(aim, _)
           and aim == target
       } else {
-        @order.clip_at(sound.position(), rate) is some(clip)
+        @running_order.clip_at(sound.position(), rate) is some(clip)
           and target == clip.frame_at(Duration.from_ms(sound.position_ms), rate)
       }
     }
@@ -404,10 +413,10 @@ fn Player.latest_at(self, sound: Reading, time: MonotonicTime) -> Duration {
 fn Player.find_place(edit self, sound: Reading) {
   proved require not @is_lit
 
-  @clip_index = @order.index_at(sound.position(), @limits.rate)
+  @clip_index = @running_order.index_at(sound.position(), @limits.rate)
 
   // It may be at its frame already, so it's asked before it's sent.
-  if @clip_under(sound) is none and @hold is none {
+  if @clip_under(sound) is none and @pending_start is none {
     @phase = :parking(Parking { frame: @waiting_frame() })
   }
 }
@@ -433,7 +442,7 @@ fn Player.was_rewound(self, sound: Reading, now: MonotonicTime) -> Bool {
 // Sends it to wherever the soundtrack now calls for, in the dark.
 fn Player.start_over(edit self, sound: Reading, now: MonotonicTime) -> List<Order> {
   @call_off()
-  @clip_index = @order.index_at(sound.position(), @limits.rate)
+  @clip_index = @running_order.index_at(sound.position(), @limits.rate)
   @jump(sound, now)
 }
 
@@ -455,7 +464,7 @@ pub fn Player.lose_soundtrack(edit self) -> List<Order> {
 
   // A skip may be missed meanwhile, so no reply is kept, and no restart.
   claim @questions.first_usable() > old @questions.count and @phase is :following | :parking(_)
-  claim @hold == old @hold and @pace == old @pace
+  claim @pending_start == old @pending_start and @pace == old @pace
 
   // Its clip still ends on time.
   claim @blackout_time() == (old self).blackout_time()
@@ -491,7 +500,7 @@ pub fn Player.end_clip_if_due(edit self, now: MonotonicTime) -> List<Order> {
 
   claim every order in result {
     match order {
-      :seek(target) => @order.has_frame(target)
+      :seek(target) => @running_order.has_frame(target)
       :speed(speed) => speed == 1000
       else => true
     }
@@ -539,17 +548,17 @@ pub fn Player.restart_if_due(edit self, now: MonotonicTime) -> List<Order> {
   // From then on it has to be seen to leave its target.
   claim @pace == old @pace
   claim if result.is_empty() {
-    @hold == old @hold
+    @pending_start == old @pending_start
   } else {
     old @phase is :cued(target, _) | :ready(target, _)
-      and @hold == Hold { since: now, frame: target }
+      and @pending_start == PendingStart { since: now, frame: target }
   }
 
   :cued(target, one_way) | :ready(target, one_way) = @phase else return []
   due = @restart_time() else return []
   if now < due { return [] }
   @phase = :restarted(target, now + one_way)
-  @hold = Hold { since: now, frame: target }
+  @pending_start = PendingStart { since: now, frame: target }
   @questions.forget()
   [:play]
 }
@@ -565,9 +574,9 @@ fn Player.follow_presenter(
   (:following, some(clip)) = (@phase, @clip_under(sound)) else return @start_over(sound, now)
   match change {
     :skip => @start_over(sound, now)
-    :pause => @run_at(normal_speed) + [@hold_with(sound, clip)]
+    :pause => @run_at(normal_speed) + [@seek_to_pause(sound, clip)]
     :resume => {
-      @hold = Hold { since: now, frame: none }
+      @pending_start = PendingStart { since: now, frame: none }
       [:play]
     }
   }
@@ -595,7 +604,7 @@ fn Player.correct(
     jump_time: if @has_missed { none } else { @pace.lead() },
   }
 
-  is_fit = @hold is none
+  is_fit = @pending_start is none
     and situation.moves_with_sound()
     and clip.has_frame(answer.report.frame)
     and not @cutoff.is_due(now, @limits.rate)
@@ -605,13 +614,13 @@ fn Player.correct(
     :hide => @black_out()
     :wait => @show_if(is_fit)
     :run_at(speed) => @show_if(is_fit) + @run_at(speed)
-    :align => @show_if(is_fit) + [@hold_with(sound, clip)]
+    :align => @show_if(is_fit) + [@seek_to_pause(sound, clip)]
   }
 }
 
 // Whether it hadn't moved since `play` as it answered, and still had time to.
 fn Player.is_starting(self, answer: Answer) -> Bool {
-  @hold is some(held) and not held.is_overdue(answer.exchange.asked, @limits.rate)
+  @pending_start is some(start) and not start.is_overdue(answer.exchange.asked, @limits.rate)
 }
 
 fn Player.jump(edit self, sound: Reading, now: MonotonicTime) -> List<Order> {
@@ -624,9 +633,9 @@ fn Player.jump(edit self, sound: Reading, now: MonotonicTime) -> List<Order> {
   @has_missed = false
   orders = @black_out() + @run_at(normal_speed)
   if @clip_under(sound) is some(clip) {
-    if not sound.is_playing { return orders + [@hold_with(sound, clip)] }
+    if not sound.is_playing { return orders + [@seek_to_pause(sound, clip)] }
     if clip.ends_before(@landing(clip, sound, now)) {
-      @clip_index = @order.index_at(sound.position(), @limits.rate) + 1
+      @clip_index = @running_order.index_at(sound.position(), @limits.rate) + 1
     }
   }
 
@@ -634,7 +643,7 @@ fn Player.jump(edit self, sound: Reading, now: MonotonicTime) -> List<Order> {
   @phase = :jumping(target, now)
   @jumped_from = sound.latest_at(now)
   @sighting = none
-  @hold = none
+  @pending_start = none
   orders + [:seek(target)]
 }
 
@@ -730,7 +739,7 @@ fn Player.check_start(
   var is_on_time = @can_time(answer)
   if measured.could_fit_within(@limits.allowed_frames) {
     if @is_starting(answer) { return @ask_again() }
-    if @hold is not none { return @jump(sound, now) }
+    if @pending_start is not none { return @jump(sound, now) }
     expected = @pace.start_delay
     miss = @pace.time_start(arrived, answer.report.frame - target, answer.exchange, @limits.rate)
     if miss > timing.start_of(1, @limits.rate) / 2 { is_on_time = false }
@@ -760,10 +769,10 @@ fn Player.has_missed_start(self, measured: drift.Drift, sound: Reading) -> Bool 
   }
 }
 
-// Holds the frame at which the soundtrack is paused.
-fn Player.hold_with(edit self, sound: Reading, clip: Clip) -> Order {
+// Sends it to the frame at which the soundtrack is paused.
+fn Player.seek_to_pause(edit self, sound: Reading, clip: Clip) -> Order {
   @phase = :following
-  @hold = none
+  @pending_start = none
   :seek(clip.frame_at(sound.position(), @limits.rate))
 }
 

@@ -1,7 +1,7 @@
 // At 25 frames a second, a frame lasts 40 ms. The soundtrack plays from 0 as the clock starts.
 import ./helpers { at, between, paused, playing }
 import ./protocol { Motion }
-import ./running_order
+import ./running_order { parse }
 import ./timing { FrameRate }
 
 fn dark_player() -> Player {
@@ -389,8 +389,9 @@ fn Player.take_in(edit self, news: News, ms: Int) -> List<Order> {
 
 // The first clip is on from 4 s to 8 s, and the second from 20 s to 24 s.
 fn player_with_clips(sound: Reading) -> Player {
-  order = running_order.parse("a 0:04 100 199\nb 0:20 500 599", 25) catch e { panic("{e}") }
-  var player = Player.new(Limits { rate: 25, allowed_frames: 2, jump_frames: 6 }, order: order)
+  running_order = parse("a 0:04 100 199\nb 0:20 500 599", 25) catch e { panic("{e}") }
+  var player =
+    Player.new(Limits { rate: 25, allowed_frames: 2, jump_frames: 6 }, running_order: running_order)
   expect player.follow(sound, sound.exchange.answered) == Step {}
   player
 }
@@ -451,13 +452,13 @@ test "with clips too, no replies make a player panic, or send it to a frame that
   delay_ms: u8,
   story: List<(News, u8)>,
 ) {
-  order = running_order.parse("a 0:00.1 0 0\nb 0:01.1 2 3\nc 0:04 9 4294967295", rate) catch e {
+  running_order = parse("a 0:00.1 0 0\nb 0:01.1 2 3\nc 0:04 9 4294967295", rate) catch e {
     panic("{e}")
   }
 
   delay = each(0s, 1ms * (delay_ms % 201))
   limits = Limits { rate, allowed_frames: 2, jump_frames: 6, delay }
-  var player = Player.new(limits, order: order), ms = 0
+  var player = Player.new(limits, running_order: running_order), ms = 0
   for (news, gap) in story {
     _ = player.ask(at(ms))
     ms += 4 * Int(gap)

@@ -23,18 +23,18 @@ pub spec fn Questions.first_usable(self) -> Int {
 }
 
 // The reply that's waiting for a later reading of the soundtrack.
-pub spec fn Questions.held(self) -> Answer? {
+pub spec fn Questions.held_reply(self) -> Answer? {
   if @state is :holding(answer) { answer } else { none }
 }
 
 // Whether that's this report, timed from its question to its arrival.
-pub spec fn Questions.holds(
+pub spec fn Questions.holds_reply(
   self,
   report: Report,
   asked: MonotonicTime?,
   now: MonotonicTime,
 ) -> Bool {
-  @held() is some(answer)
+  @held_reply() is some(answer)
     and answer.report == report
     and answer.exchange.asked == asked
     and answer.exchange.answered == now

@@ -40,8 +40,8 @@ test "the first wrong line is refused, with its reason" {
 }
 
 test "clips may touch and share frames, and lines may be indented" {
-  order = parse("\u{feff}a 0:00 0 59\r\n  # Again\r\n\tA 0:02 0 59 \r\n", 30)
-  expect order.listing(30)
+  running_order = parse("\u{feff}a 0:00 0 59\r\n  # Again\r\n\tA 0:02 0 59 \r\n", 30)
+  expect running_order.listing(30)
     == "a: 0:00.000 to 0:02.000, frames 0 to 59\nA: 0:02.000 to 0:04.000, frames 0 to 59\n"
 }
 

@@ -18,18 +18,18 @@ data Parking {
 pub fn Player.is_ready(self) -> Bool { @phase is :ready(_, _) }
 
 // The clip that it's in or is headed for, or none if it has none left.
-fn Player.clip(self) -> Clip? { @order.clips.get(@clip_index) }
+fn Player.clip(self) -> Clip? { @running_order.clips.get(@clip_index) }
 
 // The same, if the soundtrack is in it.
 fn Player.clip_under(self, sound: Reading) -> Clip? {
   clip = try @clip()
-  if @order.clip_at(sound.position(), @limits.rate) == clip { clip } else { none }
+  if @running_order.clip_at(sound.position(), @limits.rate) == clip { clip } else { none }
 }
 
 // The clip that the soundtrack is in or is coming to, or the next if that one's all but over.
 fn Player.index_worth_showing(self, sound: Reading, now: MonotonicTime) -> Size {
-  index = @order.index_at(sound.position(), @limits.rate)
-  clip = @order.clip_at(sound.position(), @limits.rate) else return index
+  index = @running_order.index_at(sound.position(), @limits.rate)
+  clip = @running_order.clip_at(sound.position(), @limits.rate) else return index
   seen_until = @latest_at(sound, now + @pace.least_lead() + min_showing)
   if clip.is_over_at(seen_until, @limits.rate) { index + 1 } else { index }
 }
@@ -37,14 +37,14 @@ fn Player.index_worth_showing(self, sound: Reading, now: MonotonicTime) -> Size 
 // Whether it's headed past the clip that the soundtrack is in or is coming to. It may leave out a
 // clip that's on, if that will be at its last frame by this time, or is paused at its very end.
 spec fn Player.is_missing_a_clip(self, sound: Reading, time: MonotonicTime) -> Bool {
-  index = @order.index_at(sound.position(), @limits.rate)
-  clip = @order.clip_at(sound.position(), @limits.rate) else return @clip_index > index
+  index = @running_order.index_at(sound.position(), @limits.rate)
+  clip = @running_order.clip_at(sound.position(), @limits.rate) else return @clip_index > index
   frame = clip.frame_at(@latest_at(sound, time), @limits.rate)
   is_ending = clip.ends_before(if sound.is_playing { frame + 1 } else { frame })
   @clip() != clip and @clip_index > if is_ending { index + 1 } else { index }
 }
 
-fn Player.waiting_frame(self) -> Int { (@clip() else @order.clips[0]).first }
+fn Player.waiting_frame(self) -> Int { (@clip() else @running_order.clips[0]).first }
 
 // The frame that it has been sent to wait at, if it has had no order to move since.
 fn Player.parked_at(self) -> Int? {
@@ -68,7 +68,7 @@ fn Player.send_to_wait(edit self, now: MonotonicTime, strayed_to: Int? = none) -
   frame = @waiting_frame()
   sent = if @sound is none { none } else { now }  // With no soundtrack, it won't be asked.
   @phase = :parking(Parking { frame, sent, strayed_to })
-  @hold = none
+  @pending_start = none
   @sighting = none
   [:seek(frame)]
 }
@@ -111,7 +111,7 @@ fn Player.check_wait(
   if @is_trial_due(sound, now) and @can_time(answer) {
     @redone.for_trial = true
     @phase = :trial(parking.frame, now + one_way)
-    @hold = Hold { since: now, frame: parking.frame }
+    @pending_start = PendingStart { since: now, frame: parking.frame }
     @questions.hurry()
     return [:play]
   }
@@ -144,7 +144,7 @@ fn Player.check_trial(
 ) -> List<Order> {
   proved require not @is_lit
 
-  start = Hold { since: arrived, frame }
+  start = PendingStart { since: arrived, frame }
   if start.is_ended_by(answer.report) and @can_time(answer) {
     @pace.time_trial(arrived, seen.frame - frame, seen, @limits.rate)
   } else if not start.is_overdue(answer.exchange.asked, @limits.rate) {

@@ -83,36 +83,47 @@ pub fn Dome.new(players: Size, frames_per_second: F64, now: MonotonicTime) -> Do
   Dome { frames_per_second, sound: Soundtrack.new(now), projectors, health, times_shown }
 }
 
+fn Dome.has_device_for(self, event: Event) -> Bool {
+  match event {
+    :pause | :play | :skip(_) | :wind(_) | :step(_) => true
+    :crash(device)
+      | :switch_off(device, _)
+      | :hang(device, _)
+      | :lag(device, _)
+      | :read_late(device, _)
+      | :garble(device) => 0 <= device <= @projectors.size
+    :slip(player, _)
+      | :seek_in(player, _)
+      | :start_in(player, _, _)
+      | :start_off(player, _)
+      | :deafen(player) => 1 <= player <= @projectors.size
+  }
+}
+
 // Returns false if the event names a device that isn't there.
 pub fn Dome.apply(edit self, event: Event, now: MonotonicTime) -> Bool {
   @errors_when_asked.clear()
+  if not @has_device_for(event) { return false }
   match event {
     :pause => @sound.set_playing(false, now)
     :play => @sound.set_playing(true, now)
     :skip(position) => @sound.skip_to(position, now)
     :wind(percent) => @sound.wind(percent, now)
     :step(length) => @sound.step(length, now)
-    :slip(player, frames) if 1 <= player < @health.size => @projectors[player - 1].slip(frames, now)
-    :crash(device) if 0 <= device < @health.size => @switch_off(device, boot_time, now)
-    :switch_off(device, time) if 0 <= device < @health.size => @switch_off(device, time, now)
-    :hang(device, time) if 0 <= device < @health.size => @health[device].hung_until = now + time
-    :lag(device, time) if 0 <= device < @health.size => @health[device].lag = time
-    :read_late(device, time) if 0 <= device < @health.size => @health[device].read_time = time
-    :garble(device) if 0 <= device < @health.size => @health[device].will_garble = true
-    :seek_in(player, time) if 1 <= player < @health.size => {
-      @projectors[player - 1].hardware.seek_time = time
-    }
-    :start_in(player, time, says) if 1 <= player < @health.size => {
+    :slip(player, frames) => @projectors[player - 1].slip(frames, now)
+    :crash(device) => @switch_off(device, boot_time, now)
+    :switch_off(device, time) => @switch_off(device, time, now)
+    :hang(device, time) => @health[device].hung_until = now + time
+    :lag(device, time) => @health[device].lag = time
+    :read_late(device, time) => @health[device].read_time = time
+    :garble(device) => @health[device].will_garble = true
+    :seek_in(player, time) => @projectors[player - 1].hardware.seek_time = time
+    :start_in(player, time, says) => {
       @projectors[player - 1].hardware.start_time = time
       @projectors[player - 1].hardware.says_while_starting = says
     }
-    :start_off(player, frames) if 1 <= player < @health.size => {
-      @projectors[player - 1].hardware.start_error = frames
-    }
-    :deafen(player) if 1 <= player < @health.size => {
-      @projectors[player - 1].hardware.is_deaf_in_seeks = true
-    }
-    else => return false
+    :start_off(player, frames) => @projectors[player - 1].hardware.start_error = frames
+    :deafen(player) => @projectors[player - 1].hardware.is_deaf_in_seeks = true
   }
 
   true
@@ -264,4 +275,11 @@ test "a player that's switched off is back after its time, and a recording has w
     was_lit: true,
     sound_was_playing: true,
   }
+}
+
+test "an event is refused unless the dome has its device, and the soundtrack isn't a player" {
+  now = Clock.monotonic()
+  var dome = Dome.new(2, 30.0, now)
+  expect dome.apply(each(Event.crash(0), :crash(2), :slip(1, 5), :slip(2, 5)), now)
+  expect not dome.apply(each(Event.crash(-1), :crash(3), :slip(0, 5), :slip(3, 5)), now)
 }
