@@ -1,12 +1,15 @@
-const limits = Limits { rate: 25, allowed_frames: 2, jump_frames: 6 }
+import ./helpers { usual_limits }
 
 fn while_playing(least: Int, most: Int, motion: Motion, is_lit: Bool) -> Correction {
-  choose(Situation { drift: Drift { least, most }, motion, is_lit, sound_is_playing: true }, limits)
+  choose(
+    Situation { drift: Drift { least, most }, motion, is_lit, sound_is_playing: true },
+    usual_limits,
+  )
 }
 
 fn while_paused(frames: Int, motion: Motion) -> Correction {
   drift = Drift { least: frames, most: frames }
-  choose(Situation { drift, motion, is_lit: true, sound_is_playing: false }, limits)
+  choose(Situation { drift, motion, is_lit: true, sound_is_playing: false }, usual_limits)
 }
 
 test while_playing {

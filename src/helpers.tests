@@ -1,6 +1,10 @@
-// Short ways for tests to write times and readings.
+// Short ways for tests to write times, readings and limits.
+import ./correction { Limits }
 import ./soundtrack { Reading }
 import ./timing { Exchange }
+
+// The keeper's defaults, at a rate that makes a frame last 40 ms.
+pub const usual_limits = Limits { rate: 25, allowed_frames: 2, jump_frames: 6, delay: 0s }
 
 // The keeper's clock, this many milliseconds into a test.
 pub fn at(ms: Int) -> MonotonicTime { MonotonicTime.distant_past() + 1h + Duration.from_ms(ms) }

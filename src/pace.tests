@@ -1,6 +1,6 @@
 // These tests run a Player against a pretend projector, with no network, so long waits are cheap.
 import ./correction { Limits }
-import ./helpers { at, playing }
+import ./helpers { at, playing, usual_limits }
 import ./player { Player }
 import ./protocol { Order }
 import ./rehearsal/devices { Hardware, Projector }
@@ -9,7 +9,7 @@ type Bench { player: Player, projector: Projector, ms: Int = 0, skips: u64 = 0 }
 
 fn Bench.new(start_ms: Int) -> Bench {
   hardware = Hardware { frames_per_second: 30.0, seek_time: 0s, start_time: 1ms * start_ms }
-  var player = Player.new(Limits { rate: 30, allowed_frames: 2, jump_frames: 6 })
+  var player = Player.new(Limits { ..usual_limits, rate: 30 })
   _ = player.follow(playing(0, 0), at(0))
   Bench { player, projector: Projector.new(hardware, at(0)) }
 }

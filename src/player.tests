@@ -1,11 +1,11 @@
 // At 25 frames a second, a frame lasts 40 ms. The soundtrack plays from 0 as the clock starts.
-import ./helpers { at, between, paused, playing }
+import ./helpers { at, between, paused, playing, usual_limits }
 import ./protocol { Motion }
 import ./running_order { parse }
 import ./timing { FrameRate }
 
 fn dark_player() -> Player {
-  var player = Player.new(Limits { rate: 25, allowed_frames: 2, jump_frames: 6 })
+  var player = Player.new(usual_limits)
   _ = player.follow(playing(0, 0), at(0))
   player
 }
@@ -35,7 +35,7 @@ fn Player.poll(
 }
 
 test "nothing is asked until the soundtrack has been heard" {
-  var player = Player.new(Limits { rate: 25, allowed_frames: 2, jump_frames: 6 })
+  var player = Player.new(usual_limits)
   expect player.ask(at(0)) is none
 }
 
@@ -242,7 +242,7 @@ test "after a resume, a dark player is shown only once it has moved" {
 }
 
 test "after a resume, a lit player has its time to start from the end of its seek, and no more" {
-  var player = Player.new(Limits { rate: 25, allowed_frames: 2, jump_frames: 100 })
+  var player = Player.new(Limits { ..usual_limits, jump_frames: 100 })
   _ = player.follow(playing(0, 0), at(0))
   expect player.poll(10, 0) == [:show]
   expect player.follow(paused(20, 20), at(20)).orders == [:seek(0)]
@@ -303,7 +303,7 @@ test "without the soundtrack a player runs on, and old replies aren't used when 
 
 // Its projector takes 130 ms, which is 3.25 frames.
 fn delayed_player() -> Player {
-  var player = Player.new(Limits { rate: 25, allowed_frames: 2, jump_frames: 6, delay: 130ms })
+  var player = Player.new(Limits { ..usual_limits, delay: 130ms })
   _ = player.follow(playing(0, 0), at(0))
   player
 }
@@ -352,7 +352,7 @@ test "no replies make a player panic, or change its picture or speed without an 
   rate: FrameRate,
   story: List<(News, u16)>,
 ) {
-  var player = Player.new(Limits { rate, allowed_frames: 2, jump_frames: 6 })
+  var player = Player.new(Limits { ..usual_limits, rate })
   var ms = 0, is_lit = false, speed = 1000
   for (news, gap) in story {
     _ = player.ask(at(ms))
@@ -390,8 +390,7 @@ fn Player.take_in(edit self, news: News, ms: Int) -> List<Order> {
 // The first clip is on from 4 s to 8 s, and the second from 20 s to 24 s.
 fn player_with_clips(sound: Reading) -> Player {
   running_order = parse("a 0:04 100 199\nb 0:20 500 599", 25) catch e { panic("{e}") }
-  var player =
-    Player.new(Limits { rate: 25, allowed_frames: 2, jump_frames: 6 }, running_order: running_order)
+  var player = Player.new(usual_limits, running_order: running_order)
   expect player.follow(sound, sound.exchange.answered) == Step {}
   player
 }
@@ -457,7 +456,7 @@ test "with clips too, no replies make a player panic, or send it to a frame that
   }
 
   delay = each(0s, 1ms * (delay_ms % 201))
-  limits = Limits { rate, allowed_frames: 2, jump_frames: 6, delay }
+  limits = Limits { ..usual_limits, rate, delay }
   var player = Player.new(limits, running_order: running_order), ms = 0
   for (news, gap) in story {
     _ = player.ask(at(ms))

@@ -1,5 +1,4 @@
-import ./correction { Limits }
-import ./helpers { at, paused, playing }
+import ./helpers { at, paused, playing, usual_limits }
 import ./protocol { Motion, Report }
 import ./soundtrack { Reading }
 
@@ -23,9 +22,7 @@ fn Watched.poll(edit self, ms: Int, round_trip: Int, motion: Motion = :playing) 
 
 // Its first measurement that's too wide is made at 1000 ms.
 fn slowed() -> Watched {
-  var watched = Watched {
-    state: Player.new(Limits { rate: 25, allowed_frames: 2, jump_frames: 6 }),
-  }
+  var watched = Watched { state: Player.new(usual_limits) }
 
   _ = watched.follow(playing(0, 0))
   expect watched.poll(10, 0) == "lit" and watched.poll(880, 120) == "lit"
