@@ -13,7 +13,7 @@ pub data Limits {
   rate: FrameRate,
   allowed_frames: AllowedFrames,  // A dark player is shown once it's within this many frames.
   jump_frames: Size,              // An error of more frames than this is large.
-  delay: ProjectorDelay = 0s,     // This alone differs from one player to the next.
+  delay: ProjectorDelay,          // This alone differs from one player to the next.
 } where allowed_frames <= jump_frames
 
 // How far ahead of the soundtrack a player's right frame is. A still picture has to match at the

@@ -3,11 +3,10 @@
 import settings
 import tasks
 import ./correction { Limits }
-import ./delays
 import ./drift_log
-import ./pending_start { PendingStart }
 import ./link { Fault, Link }
 import ./notices
+import ./pending_start { PendingStart }
 import ./player { Player, Step }
 import ./protocol
 import ./running_order { RunningOrder }
@@ -34,21 +33,25 @@ fn Latest.set(edit self, reading: Reading?) {
   new_reading.wake_all()
 }
 
+// All that one player's task is given. Players are numbered from 1.
+pub data Assignment {
+  number: Int,
+  peer: settings.Peer,
+  limits: Limits,
+  running_order: RunningOrder,
+}
+
 // Keeps the players in step until it's canceled.
 pub fn run(
   sound_system: settings.Peer,
-  players: [settings.Peer],
-  given: [delays.Given],
-  limits: Limits,
   running_order: RunningOrder,
+  rate: FrameRate,
+  assignments: [Assignment],
 ) {
   with Sound = Latest {} {
     _ = tasks.all(
-      () => watch_soundtrack(sound_system, running_order, limits.rate),
-      () => tasks.each_index(players.size, index => {
-        own_limits = Limits { ..limits, delay: delays.of_player(given, index + 1) }
-        keep_player(index + 1, players[index], own_limits, running_order)
-      }),
+      () => watch_soundtrack(sound_system, running_order, rate),
+      () => tasks.each_index(assignments.size, index => keep_player(assignments[index])),
     )
   }
 }
@@ -106,31 +109,19 @@ fn announce_soundtrack(previous: Reading?, reading: Reading) {
 
 fn player_name(number: Int) -> Text { "player {number}" }
 
-fn keep_player(number: Int, peer: settings.Peer, limits: Limits, running_order: RunningOrder) {
-  claim before Player.follow(judged, _, _) { judged.limits == limits }
+fn keep_player(assignment: Assignment) {
+  claim before Player.follow(judged, _, _) { judged.limits == assignment.limits }
 
   // A player that's dropped as it starts has still to be seen to move.
   var pending_start: PendingStart? = none
   link.keep_connected(
-    player_name(number),
-    peer,
-    (edit connection) => run_session(
-      number,
-      edit connection,
-      limits,
-      running_order,
-      edit pending_start,
-    ),
+    player_name(assignment.number),
+    assignment.peer,
+    (edit connection) => run_session(assignment, edit connection, edit pending_start),
   )
 }
 
-fn run_session(
-  number: Int,
-  edit connection: Link,
-  limits: Limits,
-  running_order: RunningOrder,
-  edit pending_start: PendingStart?,
-) {
+fn run_session(assignment: Assignment, edit connection: Link, edit pending_start: PendingStart?) {
   claim never uses Net.write except [Link.ask, Link.order]
 
   // A mistaken address could be the soundtrack's, so nothing gets an order before it has answered
@@ -177,7 +168,7 @@ fn run_session(
   claim before Link.say_farewell(_, orders, _) { orders.last() == :speed(1000) }
 
   recognize_player(edit connection)
-  drive_player(number, edit connection, limits, running_order, edit pending_start) catch failure {
+  drive_player(assignment, edit connection, edit pending_start) catch failure {
     if not tasks.is_canceled() {
       // Its picture may be frozen, or drifting.
       connection.say_farewell([:dark, :speed(protocol.normal_speed)], drop_time)
@@ -201,13 +192,7 @@ fn recognize_player(edit connection: Link) {
 }
 
 // Returns when the task is canceled.
-fn drive_player(
-  number: Int,
-  edit connection: Link,
-  limits: Limits,
-  running_order: RunningOrder,
-  edit pending_start: PendingStart?,
-) {
+fn drive_player(assignment: Assignment, edit connection: Link, edit pending_start: PendingStart?) {
   // Each decision is sent before the next is made, and is never sent again.
   claim before Link.order(_, _) {
     Link.order.calls.size
@@ -227,6 +212,7 @@ fn drive_player(
 
   claim before Player.ask(_, now) { last Clock.monotonic returned time and time == now }
 
+  Assignment { number, limits, running_order, .. } = assignment
   connection.order(player.opening_orders)
   notices.post(player_name(number), "dark")
   var state = Player.new(limits, pending_start, running_order), player_status = Status.new()

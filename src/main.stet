@@ -1,5 +1,6 @@
-// dome-keeper --soundtrack HOST:PORT --player HOST:PORT... --fps RATE [--clips FILE] [--delay
-// N=MS]...
+// dome-keeper --soundtrack HOST:PORT --player HOST:PORT... --fps RATE
+//   [--allowed-frames N] [--jump-frames N] [--delay PLAYER=MS]...
+//   [--log FILE] [--clips FILE [--check]]
 import cli
 import io
 import net
@@ -10,7 +11,7 @@ import ./backlog { Backlog }
 import ./correction { Limits }
 import ./delays { has_repeat }
 import ./drift_log { Rows }
-import ./keeper
+import ./keeper { Assignment }
 import ./link { Link }
 import ./notices { Board, Notices }
 import ./player { Player }
@@ -54,10 +55,10 @@ claim before Player.follow(judged, _, _) {
 }
 
 // Each player's task gets the address and the delay that were given for its number.
-claim before keeper.keep_player(number, peer, limits, _) {
+claim before keeper.keep_player(assignment) {
   any cli.read<Options>(_, _, _, _, _) returned options {
-    options.players.get(number - 1) == peer
-      and limits.delay == delays.of_player(options.delays, number)
+    options.players.get(assignment.number - 1) == assignment.peer
+      and assignment.limits.delay == delays.of_player(options.delays, assignment.number)
   }
 }
 
@@ -84,18 +85,25 @@ fn read_running_order(file: cli.File, rate: FrameRate) -> RunningOrder {
   running_order.parse(io.read(file.path()).utf8_lossy(), rate)
 }
 
-// Runs until it's canceled, and returns the number of rows that the log is missing.
-fn run(options: Options, running_order: RunningOrder) -> Int {
+fn Options.assignment(self, number: Int, running_order: RunningOrder) -> Assignment {
   limits = Limits {
-    rate: options.fps,
-    allowed_frames: options.allowed_frames,
-    jump_frames: options.jump_frames,
+    rate: @fps,
+    allowed_frames: @allowed_frames,
+    jump_frames: @jump_frames,
+    delay: delays.of_player(@delays, number),
   }
 
+  Assignment { number, peer: @players[number - 1], limits, running_order }
+}
+
+// Runs until it's canceled, and returns the number of rows that the log is missing.
+fn run(options: Options, running_order: RunningOrder) -> Int {
+  assignments =
+    List.filled_by(options.players.size, index => options.assignment(index + 1, running_order))
   with Notices = Board.new(), Rows = Backlog {} {
     (lost_rows, _, _) = tasks.all(
       () => drift_log.write_until_canceled(options.log?.path() else "drift.csv"),
-      () => keeper.run(options.soundtrack, options.players, options.delays, limits, running_order),
+      () => keeper.run(options.soundtrack, running_order, options.fps, assignments),
       notices.print_until_canceled,
     )
     lost_rows
