@@ -43,3 +43,15 @@ test "a pause and a resume don't end it, nor does a wide reply from a player tha
   expect watched.follow(paused(3130, 3130)) is none and watched.follow(playing(3140, 3140)) is none
   expect watched.poll(3200, 120, :paused) == vague
 }
+
+// These replies give a range of four frames, which is too wide only with a frame to spare.
+test "a dark player needs a frame to spare only while it's playing itself" {
+  var watched = Watched { state: Player.new(usual_limits) }
+  _ = watched.follow(playing(0, 0))
+  (motion, words) = each(
+    (Motion.playing, "dark, and replies are too slow to measure it"),
+    (Motion.paused, "dark"),
+    (Motion.seeking, "dark"),
+  )
+  expect watched.poll(880, 120, motion) == words
+}
