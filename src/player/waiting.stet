@@ -1,10 +1,6 @@
 // A player between two clips, which waits in the dark at the first frame of the next.
 part of player
 
-// A player that has left a clip goes back only if it would be seen for this long. So one that was
-// blacked out a little early doesn't flash on again.
-const min_showing = 1s
-
 data Parking {
   frame: Int,
   sent: MonotonicTime? = none,  // When it was told to seek, if that seek is being timed.
@@ -16,33 +12,6 @@ data Parking {
 
 // Whether it has been seen waiting at its frame.
 pub fn Player.is_ready(self) -> Bool { @phase is :ready(_, _) }
-
-// The clip that it's in or is headed for, or none if it has none left.
-fn Player.clip(self) -> Clip? { @running_order.clips.get(@clip_index) }
-
-// The same, if the soundtrack is in it.
-fn Player.clip_under(self, sound: Reading) -> Clip? {
-  clip = try @clip()
-  if @running_order.clip_at(sound.position(), @limits.rate) == clip { clip } else { none }
-}
-
-// The clip that the soundtrack is in or is coming to, or the next if that one's all but over.
-fn Player.index_worth_showing(self, sound: Reading, now: MonotonicTime) -> Size {
-  index = @running_order.index_at(sound.position(), @limits.rate)
-  clip = @running_order.clip_at(sound.position(), @limits.rate) else return index
-  seen_until = @latest_at(sound, now + @pace.least_lead() + min_showing)
-  if clip.is_over_at(seen_until, @limits.rate) { index + 1 } else { index }
-}
-
-// Whether it's headed past the clip that the soundtrack is in or is coming to. It may leave out a
-// clip that's on, if that will be at its last frame by this time, or is paused at its very end.
-spec fn Player.is_missing_a_clip(self, sound: Reading, time: MonotonicTime) -> Bool {
-  index = @running_order.index_at(sound.position(), @limits.rate)
-  clip = @running_order.clip_at(sound.position(), @limits.rate) else return @clip_index > index
-  frame = clip.frame_at(@latest_at(sound, time), @limits.rate)
-  is_ending = clip.ends_before(if sound.is_playing { frame + 1 } else { frame })
-  @clip() != clip and @clip_index > if is_ending { index + 1 } else { index }
-}
 
 fn Player.waiting_frame(self) -> Int { (@clip() else @running_order.clips[0]).first }
 
@@ -126,11 +95,6 @@ fn Player.is_trial_due(self, sound: Reading, now: MonotonicTime) -> Bool {
   clip = @clip() else return false
   needed = time_to_move(@limits.rate) + @pace.lead() + max_start_delay
   @latest_at(sound, now) + needed < clip.start
-}
-
-// Whether a reply was quick enough to time a start by.
-fn Player.can_time(self, answer: Answer) -> Bool {
-  answer.exchange.round_trip() <= timing.start_of(@limits.allowed_frames, @limits.rate)
 }
 
 // Sends a player back to its frame once its start has been timed, or it has had its time.

@@ -1,0 +1,97 @@
+// A player that's sent ahead of the soundtrack in the dark, and is cued once it's there.
+part of player
+
+// The longest gap between two questions, and then between two readings of the soundtrack.
+const usual_wait = 140ms
+
+fn Player.jump(edit self, sound: Reading, now: MonotonicTime) -> List<Order> {
+  // It gives up on a clip only if even its shortest jump wouldn't land there.
+  claim @clip_index == old @clip_index or not @is_missing_a_clip(sound, now + @pace.least_lead())
+  claim @seeks_are_aimed(result, sound, now)
+  claim result.all(order => order is :dark | :speed(1000) | :seek(_))
+
+  if @phase is :following | :parking(_) { @redone = Redone {} }
+  @has_missed = false
+  orders = @black_out() + @run_at(normal_speed)
+  if @clip_under(sound) is some(clip) {
+    if not sound.is_playing { return orders + [@seek_to_pause(sound, clip)] }
+    if clip.ends_before(@landing(clip, sound, now)) {
+      @clip_index = @running_order.index_at(sound.position(), @limits.rate) + 1
+    }
+  }
+
+  target = @jump_target(sound, now) else return orders + @park(now)
+  @phase = :jumping(target, now)
+  @jumped_from = sound.latest_at(now)
+  @sighting = none
+  @pending_start = none
+  orders + [:seek(target)]
+}
+
+// The frame of this clip that a jump would have to aim for, which the clip may not have.
+fn Player.landing(self, clip: Clip, sound: Reading, now: MonotonicTime) -> Int {
+  claim result > clip.frame_at(@latest_at(sound, now + 500ms), @limits.rate)
+
+  target = clip.frame_at(@latest_at(sound, now + @pace.lead()), @limits.rate) + 1
+  if not clip.ends_before(target) { return target }
+  clip.frame_at(@latest_at(sound, now + @pace.least_lead()), @limits.rate) + 1
+}
+
+// It's none if the player had better wait at its clip's first frame.
+fn Player.jump_target(self, sound: Reading, now: MonotonicTime) -> Int? {
+  clip = try @clip()
+  if @parked_at() == clip.first and @has_time_to_start(sound, now) { return none }
+  target = @landing(clip, sound, now)
+  if sound.is_playing and target > clip.first and clip.has_frame(target) { target } else { none }
+}
+
+// Some players read no line until a seek has finished. The first reply after one then says nothing
+// of how long `play` will take to arrive, unless it's quick.
+fn Player.may_have_waited(self, answer: Answer, previous: Sighting?) -> Bool {
+  previous is none
+    and answer.report.motion is not :seeking
+    and answer.exchange.round_trip() > timing.start_of(1, @limits.rate)
+}
+
+// Learns how long it takes to hear that a seek has ended. Each reply, and so the next question,
+// waits for up to two of the soundtrack's exchanges. That counts only as far as a player could be
+// shown with them so slow, or a slow spell would lengthen the first jump after it.
+fn Player.time_seek(
+  edit self,
+  answer: Answer,
+  previous: Sighting?,
+  since: MonotonicTime,
+  now: MonotonicTime,
+) {
+  slowest_exchange = timing.start_of(2 * @limits.allowed_frames, @limits.rate)
+  longest_wait = usual_wait + 4 * slowest_exchange
+  last_heard = previous?.exchange.answered else since
+  heard = min(now, last_heard + answer.exchange.round_trip() + longest_wait)
+  @pace.time_seek(heard + answer.exchange.one_way() - since)
+}
+
+// Cues a player that has reached its target in time, and jumps again if it was late or missed, or
+// is far too early.
+fn Player.check_jump(
+  edit self,
+  answer: Answer,
+  previous: Sighting?,
+  target: Int,
+  since: MonotonicTime,
+  sound: Reading,
+  now: MonotonicTime,
+) -> List<Order> {
+  proved require not @is_lit
+
+  if answer.report.motion is :seeking { return [] }
+  one_way = answer.exchange.one_way()
+  @time_seek(answer, previous, since, now)
+
+  @phase = :cued(target, one_way)
+  is_there = answer.report.motion is :paused and answer.report.frame == target
+  due = @restart_time() else return @jump(sound, now)
+  if not is_there or now > due { return @jump(sound, now) }
+  if @redone.for_wait or not @pace.is_needless_wait(due - now) { return [] }
+  @redone.for_wait = true
+  @jump(sound, now)
+}
