@@ -14,9 +14,6 @@ import ./soundtrack { Reading }
 import ./status { Status }
 import ./timing { Exchange, FrameRate }
 
-// This is how late the keeper may learn of a pause or a skip, so it's less than a typical frame.
-const soundtrack_interval = 20ms
-
 // How long a dropped player has to close its connection, before the keeper goes on to a new one.
 const drop_time = 200ms
 
@@ -81,7 +78,7 @@ fn poll_soundtrack(edit connection: Link, running_order: RunningOrder, rate: Fra
     }
 
     Sound.set(reading)
-    if tasks.sleep(soundtrack_interval - reading.exchange.round_trip()) is not :woke { return }
+    if tasks.sleep(soundtrack.interval - reading.exchange.round_trip()) is not :woke { return }
   }
 }
 

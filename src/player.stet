@@ -10,6 +10,7 @@ import ./pending_start { PendingStart, time_to_move }
 import ./protocol { Motion, Order, Report, Speed, normal_speed }
 import ./questions { Answer, Questions }
 import ./running_order { RunningOrder }
+import ./seek { Seek }
 import ./sighting { Sighting }
 import ./soundtrack { Change, Reading, max_jitter }
 import ./timing
@@ -19,7 +20,7 @@ pub const opening_orders: List<Order> = [:dark, :speed(normal_speed)]
 
 type Phase =
   | following  // It should be doing what the soundtrack does.
-  | jumping(target: Int, since: MonotonicTime)  // It's seeking to a frame ahead of the soundtrack.
+  | jumping(target: Int, seek: Seek)  // It's seeking to a frame ahead of the soundtrack.
   | cued(target: Int, one_way: Duration)  // It's there, and waits for its restart.
   | restarted(target: Int, arrived: MonotonicTime)  // It has had `play`, and its start is timed.
   | parking(Parking)  // It should be at the frame where it waits for a clip, or on its way there.
@@ -47,7 +48,7 @@ pub type Player {
   // Its last jump missed, or may have, and not because the soundtrack moved. So might the next.
   has_missed: Bool = false,
   jumped_from: Duration = 0s,  // Where the soundtrack was as the last jump was aimed.
-  sighting: Sighting? = none,  // It's none from a jump, or a seek to wait, until the next reply.
+  sighting: Sighting? = none,  // Its last reply, if that still says where it is.
   cutoff: Cutoff = Cutoff.new(),
 }
   claim if @is_lit { @phase is :following }
@@ -117,7 +118,7 @@ fn Player.call_off(edit self) {
   @questions.forget()
   @sighting = none
   @phase = match @phase {
-    :parking(parking) => :parking(Parking { ..parking, sent: none })
+    :parking(parking) => :parking(Parking { ..parking, seek: Seek {} })
     :ready(frame, _) => :parking(Parking { frame })
     else => :following
   }

@@ -6,6 +6,11 @@ import ./protocol { Report }
 import ./soundtrack { Reading }
 import ./timing { Exchange }
 
+// With a steady gap between questions, every one could fall at the same point in a frame, and most
+// of a frame of drift would go unseen.
+const min_gap = 80ms
+pub const max_gap = 120ms
+
 pub data Answer { report: Report, exchange: Exchange }
 
 type State = idle(due: MonotonicTime) | awaiting(asked: MonotonicTime) | holding(Answer)
@@ -83,9 +88,11 @@ pub fn Questions.release(edit self, sound: Reading) -> Answer? {
   answer
 }
 
-// From 80 to 120 ms. With a steady gap, every question could fall at the same point in a frame, and
-// most of a frame of drift would go unseen.
-fn gap_after(question: u64) -> Duration { 80ms + 1ms * Int(question % 41 * 17 % 41) }
+// This goes through every whole number of milliseconds, in a scattered order.
+fn gap_after(question: u64) -> Duration {
+  lengths = u64((max_gap - min_gap).ms() + 1)
+  min_gap + 1ms * Int(question % lengths * 17 % lengths)
+}
 
 // Makes the next question due now, unless one is open.
 pub fn Questions.hurry(edit self) {

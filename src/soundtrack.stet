@@ -1,6 +1,10 @@
 // What the keeper knows about the soundtrack, which is the clock that every player follows.
 import ./timing { Exchange }
 
+// How often it's asked. That's how late the keeper may learn of a pause or a skip, so it's less
+// than a typical frame.
+pub const interval = 20ms
+
 // The soundtrack gives its position in whole milliseconds, rounded down.
 const rounding = 999us
 

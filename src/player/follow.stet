@@ -240,8 +240,7 @@ pub fn Player.follow(edit self, sound: Reading, now: MonotonicTime) -> Step {
 
   answer = @questions.release(sound) else return Step {}
   measured = showing.map(clip => @measure(answer, sound, clip))
-  previous = @sighting
-  seen = Sighting.of(answer, previous, @limits.rate)
+  seen = Sighting.of(answer, @sighting, @limits.rate)
   @sighting = seen
   if showing is some(clip) {
     @cutoff.note_player(seen, sound.is_playing, clip, @limits.rate)
@@ -256,13 +255,12 @@ pub fn Player.follow(edit self, sound: Reading, now: MonotonicTime) -> Step {
   orders = match @phase {
     :following =>
       @correct(answer, @clip_under(sound) else panic("it still has its clip"), sound, now)
-    :jumping(_, _) | :parking(_) if @may_have_waited(answer, previous) => @ask_again()
-    :jumping(target, since) => @check_jump(answer, previous, target, since, sound, now)
+    :jumping(target, seek) => @check_jump(answer, target, seek, sound, now)
     :cued(_, _) | :restarted(_, _) if @was_rewound(sound, now) => @start_over(sound, now)
     :cued(_, _) => []
     :restarted(target, arrived) => @check_start(answer, target, arrived, sound, now)
-    :parking(parking) => @check_wait(answer, previous, parking, sound, now)
-    :ready(frame, _) => @check_wait(answer, previous, Parking { frame }, sound, now)
+    :parking(parking) => @check_parking(answer, parking, sound, now)
+    :ready(frame, _) => @check_wait(answer, Parking { frame }, sound, now)
     :trial(frame, arrived) => @check_trial(answer, seen, frame, arrived, now)
   }
 

@@ -1,9 +1,6 @@
 // A player that's sent ahead of the soundtrack in the dark, and is cued once it's there.
 part of player
 
-// The longest gap between two questions, and then between two readings of the soundtrack.
-const usual_wait = 140ms
-
 fn Player.jump(edit self, sound: Reading, now: MonotonicTime) -> List<Order> {
   // It gives up on a clip only if even its shortest jump wouldn't land there.
   claim @clip_index == old @clip_index or not @is_missing_a_clip(sound, now + @pace.least_lead())
@@ -21,7 +18,7 @@ fn Player.jump(edit self, sound: Reading, now: MonotonicTime) -> List<Order> {
   }
 
   target = @jump_target(sound, now) else return orders + @park(now)
-  @phase = :jumping(target, now)
+  @phase = :jumping(target, Seek { sent: now })
   @jumped_from = sound.latest_at(now)
   @sighting = none
   @pending_start = none
@@ -45,29 +42,16 @@ fn Player.jump_target(self, sound: Reading, now: MonotonicTime) -> Int? {
   if sound.is_playing and target > clip.first and clip.has_frame(target) { target } else { none }
 }
 
-// Some players read no line until a seek has finished. The first reply after one then says nothing
-// of how long `play` will take to arrive, unless it's quick.
-fn Player.may_have_waited(self, answer: Answer, previous: Sighting?) -> Bool {
-  previous is none
-    and answer.report.motion is not :seeking
-    and answer.exchange.round_trip() > timing.start_of(1, @limits.rate)
-}
+// Returns false until a reply shows that the seek has ended, and then learns how long it took.
+fn Player.finish_seek(edit self, seek: Seek, answer: Answer, now: MonotonicTime) -> Bool {
+  if answer.report.motion is :seeking { return false }
+  if seek.may_have_slowed(answer, @limits.rate) {
+    @questions.hurry()
+    return false
+  }
 
-// Learns how long it takes to hear that a seek has ended. Each reply, and so the next question,
-// waits for up to two of the soundtrack's exchanges. That counts only as far as a player could be
-// shown with them so slow, or a slow spell would lengthen the first jump after it.
-fn Player.time_seek(
-  edit self,
-  answer: Answer,
-  previous: Sighting?,
-  since: MonotonicTime,
-  now: MonotonicTime,
-) {
-  slowest_exchange = timing.start_of(2 * @limits.allowed_frames, @limits.rate)
-  longest_wait = usual_wait + 4 * slowest_exchange
-  last_heard = previous?.exchange.answered else since
-  heard = min(now, last_heard + answer.exchange.round_trip() + longest_wait)
-  @pace.time_seek(heard + answer.exchange.one_way() - since)
+  if seek.time_needed(answer, @limits, now) is some(needed) { @pace.time_seek(needed) }
+  true
 }
 
 // Cues a player that has reached its target in time, and jumps again if it was late or missed, or
@@ -75,19 +59,19 @@ fn Player.time_seek(
 fn Player.check_jump(
   edit self,
   answer: Answer,
-  previous: Sighting?,
   target: Int,
-  since: MonotonicTime,
+  seek: Seek,
   sound: Reading,
   now: MonotonicTime,
 ) -> List<Order> {
   proved require not @is_lit
 
-  if answer.report.motion is :seeking { return [] }
-  one_way = answer.exchange.one_way()
-  @time_seek(answer, previous, since, now)
+  if not @finish_seek(seek, answer, now) {
+    @phase = :jumping(target, seek.after_reply(answer))
+    return []
+  }
 
-  @phase = :cued(target, one_way)
+  @phase = :cued(target, answer.exchange.one_way())
   is_there = answer.report.motion is :paused and answer.report.frame == target
   due = @restart_time() else return @jump(sound, now)
   if not is_there or now > due { return @jump(sound, now) }

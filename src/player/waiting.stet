@@ -3,7 +3,7 @@ part of player
 
 data Parking {
   frame: Int,
-  sent: MonotonicTime? = none,  // When it was told to seek, if that seek is being timed.
+  seek: Seek = Seek {},
 
   // The wrong frame from which it was last sent again. One that comes back there is left alone,
   // since it may not have the frame at all.
@@ -36,7 +36,7 @@ fn Player.send_to_wait(edit self, now: MonotonicTime, strayed_to: Int? = none) -
 
   frame = @waiting_frame()
   sent = if @sound is none { none } else { now }  // With no soundtrack, it won't be asked.
-  @phase = :parking(Parking { frame, sent, strayed_to })
+  @phase = :parking(Parking { frame, seek: Seek { sent }, strayed_to })
   @pending_start = none
   @sighting = none
   [:seek(frame)]
@@ -48,30 +48,38 @@ fn Player.has_time_to_start(self, sound: Reading, now: MonotonicTime) -> Bool {
   @latest_at(sound, now + @pace.start_delay) < clip.start
 }
 
-// Sees that a player has arrived, and stays. One that's too late for its clip jumps into it.
-fn Player.check_wait(
+// Waits for its seek to end.
+fn Player.check_parking(
   edit self,
   answer: Answer,
-  previous: Sighting?,
   parking: Parking,
   sound: Reading,
   now: MonotonicTime,
 ) -> List<Order> {
   proved require not @is_lit
 
-  report = answer.report
-  if report.motion is :seeking {
-    @phase = :parking(parking)
-    return []
-  }
+  if @finish_seek(parking.seek, answer, now) { return @check_wait(answer, parking, sound, now) }
+  @phase = :parking(Parking { ..parking, seek: parking.seek.after_reply(answer) })
+  []
+}
 
-  one_way = answer.exchange.one_way()
-  if parking.sent is some(since) { @time_seek(answer, previous, since, now) }
+// Sees that a player has arrived, and stays. One that's too late for its clip jumps into it.
+fn Player.check_wait(
+  edit self,
+  answer: Answer,
+  parking: Parking,
+  sound: Reading,
+  now: MonotonicTime,
+) -> List<Order> {
+  proved require not @is_lit
+
+  (report, was_ready) = (answer.report, @is_ready())
+  @phase = :parking(Parking { ..parking, seek: Seek { last_reply: answer.exchange.answered } })
+  if report.motion is :seeking { return [] }
 
   // One that was ready in time isn't late just because its restart has fallen due.
   is_there = report.motion is :paused and report.frame == parking.frame
-  is_in_time = @has_time_to_start(sound, now) or (is_there and @is_ready() and sound.is_playing)
-  @phase = :parking(Parking { ..parking, sent: none })
+  is_in_time = @has_time_to_start(sound, now) or (is_there and was_ready and sound.is_playing)
   if not is_in_time { return @jump(sound, now) }
   if not is_there {
     return if parking.strayed_to == report.frame { [] } else { @send_to_wait(now, report.frame) }
@@ -79,13 +87,13 @@ fn Player.check_wait(
 
   if @is_trial_due(sound, now) and @can_time(answer) {
     @redone.for_trial = true
-    @phase = :trial(parking.frame, now + one_way)
+    @phase = :trial(parking.frame, now + answer.exchange.one_way())
     @pending_start = PendingStart { since: now, frame: parking.frame }
     @questions.hurry()
     return [:play]
   }
 
-  @phase = :ready(parking.frame, one_way)
+  @phase = :ready(parking.frame, answer.exchange.one_way())
   []
 }
 
