@@ -14,22 +14,19 @@ import ./seek { Seek }
 import ./sighting { Sighting }
 import ./soundtrack { Change, Reading, max_jitter }
 import ./timing
+import ./attempt
 
 // These put a player in the state that `Player.new` takes for granted.
 pub const opening_orders: List<Order> = [:dark, :speed(normal_speed)]
 
 type Phase =
   | following  // It should be doing what the soundtrack does.
-  | jumping(target: Int, seek: Seek)  // It's seeking to a frame ahead of the soundtrack.
-  | cued(target: Int, one_way: Duration)  // It's there, and waits for its restart.
+  | jumping(Jump, Seek)  // It's seeking to a frame ahead of the soundtrack.
+  | cued(Jump, one_way: Duration)  // It's there, and waits for its restart.
   | restarted(target: Int, arrived: MonotonicTime)  // It has had `play`, and its start is timed.
   | parking(Parking)  // It should be at the frame where it waits for a clip, or on its way there.
   | ready(frame: Int, one_way: Duration)  // It has been seen there, and waits for the clip's start.
   | trial(frame: Int, arrived: MonotonicTime)  // It has had `play` there, only to time its start.
-
-// The reasons for which this jump has been redone by choice. Each is allowed once, or an erratic
-// player could go on jumping forever.
-data Redone { for_wait: Bool = false, for_start: Bool = false, for_trial: Bool = false }
 
 pub type Player {
   pub readonly limits: Limits,
@@ -43,11 +40,7 @@ pub type Player {
   clip_index: Size = 0,
   phase: Phase = :following,
   pace: Pace = Pace.new(),
-  redone: Redone = Redone {},
-
-  // Its last jump missed, or may have, and not because the soundtrack moved. So might the next.
-  has_missed: Bool = false,
-  jumped_from: Duration = 0s,  // Where the soundtrack was as the last jump was aimed.
+  attempt: attempt.Attempt = attempt.Attempt.new(),
   sighting: Sighting? = none,  // Its last reply, if that still says where it is.
   cutoff: Cutoff = Cutoff.new(),
 }

@@ -48,7 +48,8 @@ test "a dark player jumps for a small error, unless a nudge would be quicker" {
 }
 
 test "a dark player whose jump missed is nudged, and shown only within the allowed frames" {
-  var player = Player { ..dark_player(), has_missed: true }
+  var player = dark_player()
+  player.attempt.note_start(was_on_time: false)
   expect player.poll(1010, 28) == [:speed(970)]
   expect player.poll(2010, 52) == [:speed(980)]  // It may really be 2.9 frames ahead.
   expect player.poll(2410, 61) == [:show, :speed(990)]
@@ -309,7 +310,8 @@ fn delayed_player() -> Player {
 }
 
 test "a player with a delay is shown and nudged by its own right frame" {
-  var player = Player { ..delayed_player(), has_missed: true }
+  var player = delayed_player()
+  player.attempt.note_start(was_on_time: false)
   expect player.poll(1000, 25) == [:speed(1030)]  // This is the soundtrack's own frame.
   expect player.poll(2000, 53) == [:show, :speed(1000)]
   expect player.poll(3000, 84) == [:speed(970)]

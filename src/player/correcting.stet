@@ -21,7 +21,7 @@ fn Player.correct(
     is_lit: @is_lit,
     sound_is_playing: sound.is_playing,
     is_starting: @is_starting(answer),
-    jump_time: if @has_missed { none } else { @pace.lead() },
+    jump_time: if @attempt.has_missed { none } else { @pace.lead() },
   }
 
   is_fit = @pending_start is none

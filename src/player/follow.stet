@@ -152,7 +152,7 @@ pub fn Player.follow(edit self, sound: Reading, now: MonotonicTime) -> Step {
   claim if result.measurement is some(Measurement { answer, drift: some(off) }) {
     if old @phase is :following and sound.is_playing and answer.report.motion is :playing {
       if off.least <= large and off.most >= -large and not is_past_last {
-        if old @is_lit or old @has_missed or result.orders.last() is not some(:seek(_)) {
+        if old @is_lit or old @attempt.has_missed or result.orders.last() is not some(:seek(_)) {
           result.orders.all(order => order is :show | :speed(_))
             and (if off.least > 0 { @speed < 1000 and result.orders.has(:speed(@speed)) })
             and (if off.most < 0 { @speed > 1000 and result.orders.has(:speed(@speed)) })
@@ -255,7 +255,7 @@ pub fn Player.follow(edit self, sound: Reading, now: MonotonicTime) -> Step {
   orders = match @phase {
     :following =>
       @correct(answer, @clip_under(sound) else panic("it still has its clip"), sound, now)
-    :jumping(target, seek) => @check_jump(answer, target, seek, sound, now)
+    :jumping(jump, seek) => @check_jump(answer, jump, seek, sound, now)
     :cued(_, _) | :restarted(_, _) if @was_rewound(sound, now) => @start_over(sound, now)
     :cued(_, _) => []
     :restarted(target, arrived) => @check_start(answer, target, arrived, sound, now)
@@ -279,8 +279,8 @@ spec fn Player.seeks_are_aimed(self, orders: [Order], sound: Reading, now: Monot
       } else if sound.is_playing {
         @clip() is some(clip)
           and target > clip.frame_at(sound.latest_at(now + 500ms) + @limits.delay, rate)
-          and @phase is :jumping(aim, _)
-          and aim == target
+          and @phase is :jumping(jump, _)
+          and jump.target == target
       } else {
         @running_order.clip_at(sound.position(), rate) is some(clip)
           and target == clip.frame_at(Duration.from_ms(sound.position_ms), rate)

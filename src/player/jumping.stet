@@ -1,14 +1,25 @@
 // A player that's sent ahead of the soundtrack in the dark, and is cued once it's there.
 part of player
 
-fn Player.jump(edit self, sound: Reading, now: MonotonicTime) -> List<Order> {
+data Jump {
+  target: Int,
+  aimed_from: Duration,  // Where the soundtrack was at the time.
+}
+
+// Sends it in the dark to where it can best be shown next: ahead of the soundtrack, to the frame of
+// a pause, or to wait for a clip.
+fn Player.jump(
+  edit self,
+  sound: Reading,
+  now: MonotonicTime,
+  attempt: attempt.Attempt = attempt.Attempt.new(),
+) -> List<Order> {
   // It gives up on a clip only if even its shortest jump wouldn't land there.
   claim @clip_index == old @clip_index or not @is_missing_a_clip(sound, now + @pace.least_lead())
   claim @seeks_are_aimed(result, sound, now)
   claim result.all(order => order is :dark | :speed(1000) | :seek(_))
 
-  if @phase is :following | :parking(_) { @redone = Redone {} }
-  @has_missed = false
+  @attempt = attempt
   orders = @black_out() + @run_at(normal_speed)
   if @clip_under(sound) is some(clip) {
     if not sound.is_playing { return orders + [@seek_to_pause(sound, clip)] }
@@ -18,11 +29,14 @@ fn Player.jump(edit self, sound: Reading, now: MonotonicTime) -> List<Order> {
   }
 
   target = @jump_target(sound, now) else return orders + @park(now)
-  @phase = :jumping(target, Seek { sent: now })
-  @jumped_from = sound.latest_at(now)
+  @phase = :jumping(Jump { target, aimed_from: sound.latest_at(now) }, Seek { sent: now })
   @sighting = none
   @pending_start = none
   orders + [:seek(target)]
+}
+
+fn Player.jump_again(edit self, sound: Reading, now: MonotonicTime) -> List<Order> {
+  @jump(sound, now, @attempt.continued())
 }
 
 // The frame of this clip that a jump would have to aim for, which the clip may not have.
@@ -59,7 +73,7 @@ fn Player.finish_seek(edit self, seek: Seek, answer: Answer, now: MonotonicTime)
 fn Player.check_jump(
   edit self,
   answer: Answer,
-  target: Int,
+  jump: Jump,
   seek: Seek,
   sound: Reading,
   now: MonotonicTime,
@@ -67,15 +81,17 @@ fn Player.check_jump(
   proved require not @is_lit
 
   if not @finish_seek(seek, answer, now) {
-    @phase = :jumping(target, seek.after_reply(answer))
+    @phase = :jumping(jump, seek.after_reply(answer))
     return []
   }
 
-  @phase = :cued(target, answer.exchange.one_way())
-  is_there = answer.report.motion is :paused and answer.report.frame == target
-  due = @restart_time() else return @jump(sound, now)
-  if not is_there or now > due { return @jump(sound, now) }
-  if @redone.for_wait or not @pace.is_needless_wait(due - now) { return [] }
-  @redone.for_wait = true
-  @jump(sound, now)
+  @phase = :cued(jump, answer.exchange.one_way())
+  is_there = answer.report.motion is :paused and answer.report.frame == jump.target
+  due = @restart_time() else return @jump_again(sound, now)
+  if not is_there or now > due { return @jump_again(sound, now) }
+  if @pace.is_needless_wait(due - now) and @attempt.take_detour(:shorter_jump) {
+    return @jump_again(sound, now)
+  }
+
+  []
 }

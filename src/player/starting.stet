@@ -7,7 +7,7 @@ const max_early_start = 1s
 
 // When a player that has jumped, or is waiting for a clip, has to be told to play.
 fn Player.restart_time(self) -> MonotonicTime? {
-  :cued(target, one_way) | :ready(target, one_way) = @phase else return none
+  :cued(Jump { target, .. }, one_way) | :ready(target, one_way) = @phase else return none
   sound = try @sound
   if not sound.is_playing { return none }
   position = (try @clip()).start_of(target, @limits.rate) - @head_start(sound)
@@ -28,11 +28,11 @@ pub fn Player.restart_if_due(edit self, now: MonotonicTime) -> List<Order> {
   claim if result.is_empty() {
     @pending_start == old @pending_start
   } else {
-    old @phase is :cued(target, _) | :ready(target, _)
+    old @phase is :cued(Jump { target, .. }, _) | :ready(target, _)
       and @pending_start == PendingStart { since: now, frame: target }
   }
 
-  :cued(target, one_way) | :ready(target, one_way) = @phase else return []
+  :cued(Jump { target, .. }, one_way) | :ready(target, one_way) = @phase else return []
   due = @restart_time() else return []
   if now < due { return [] }
   @phase = :restarted(target, now + one_way)
@@ -45,7 +45,7 @@ pub fn Player.restart_if_due(edit self, now: MonotonicTime) -> List<Order> {
 // only at a measurement, so that a long one doesn't send seeks faster than they can be made.
 fn Player.was_rewound(self, sound: Reading, now: MonotonicTime) -> Bool {
   match @phase {
-    :cued(_, _) => sound.latest_at(now) < @jumped_from - max_jitter
+    :cued(jump, _) => sound.latest_at(now) < jump.aimed_from - max_jitter
     :restarted(_, arrived) => @clip_under(sound) is none and now - arrived > max_early_start
     else => false
   }
@@ -80,7 +80,7 @@ fn Player.check_start(
   var is_on_time = @can_time(answer)
   if measured.could_fit_within(@limits.allowed_frames) {
     if @is_starting(answer) { return @ask_again() }
-    if @pending_start is not none { return @jump(sound, now) }
+    if @pending_start is not none { return @jump_again(sound, now) }
     expected = @pace.start_delay
     miss = @pace.time_start(arrived, answer.report.frame - target, answer.exchange, @limits.rate)
     if miss > timing.start_of(1, @limits.rate) / 2 { is_on_time = false }
@@ -88,13 +88,12 @@ fn Player.check_start(
     // It missed for a reason that's now known, and a nudge would keep it dark for seconds.
     if @has_missed_start(measured, sound)
         and @pace.start_delay != expected
-        and not @redone.for_start {
-      @redone.for_start = true
-      return @jump(sound, now)
+        and @attempt.take_detour(:second_start) {
+      return @jump_again(sound, now)
     }
   }
 
-  @has_missed = not is_on_time
+  @attempt.note_start(is_on_time)
   @phase = :following
   @correct(answer, clip, sound, now)
 }

@@ -85,8 +85,7 @@ fn Player.check_wait(
     return if parking.strayed_to == report.frame { [] } else { @send_to_wait(now, report.frame) }
   }
 
-  if @is_trial_due(sound, now) and @can_time(answer) {
-    @redone.for_trial = true
+  if @is_trial_due(sound, now) and @can_time(answer) and @attempt.take_detour(:trial_run) {
     @phase = :trial(parking.frame, now + answer.exchange.one_way())
     @pending_start = PendingStart { since: now, frame: parking.frame }
     @questions.hurry()
@@ -99,7 +98,7 @@ fn Player.check_wait(
 
 // Whether its start has yet to be timed, and even the latest starter would be back in time.
 fn Player.is_trial_due(self, sound: Reading, now: MonotonicTime) -> Bool {
-  if @pace.has_had_trial or @redone.for_trial { return false }
+  if @pace.has_had_trial { return false }
   clip = @clip() else return false
   needed = time_to_move(@limits.rate) + @pace.lead() + max_start_delay
   @latest_at(sound, now) + needed < clip.start
