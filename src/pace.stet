@@ -62,22 +62,32 @@ pub fn Pace.is_needless_wait(self, wait: Duration) -> Bool {
   wait > max(max_ordinary_allowance, @lead())
 }
 
+pub data TimedStart {
+  was_as_expected: Bool,  // It fitted the start delay as that stood, to within half a frame.
+  has_changed_delay: Bool,
+}
+
 // Takes in a reply that shows how many whole frames have been played since `play` arrived. That
 // gives only a range, so the delay is kept if it fits, and a prompt player's stays at zero.
-// Returns how far the delay was from fitting.
 pub fn Pace.time_start(
   edit self,
   arrived: MonotonicTime,
   frames: Int,
   exchange: Exchange,
   rate: FrameRate,
-) -> Duration {
+) -> TimedStart {
   least = exchange.asked - arrived - timing.start_of(frames + 1, rate)
   most = exchange.answered - arrived - timing.start_of(frames, rate)
-  if least <= @start_delay <= most { return 0s }
-  miss = max(least - @start_delay, @start_delay - most)
-  @start_delay = min(max((least + most) / 2, 0s), max_start_delay)
-  miss
+  expected = @start_delay
+  off_by = max(max(least - expected, expected - most), 0s)
+  if off_by > 0s {
+    @start_delay = min(max((least + most) / 2, 0s), max_start_delay)
+  }
+
+  TimedStart {
+    was_as_expected: off_by <= timing.start_of(1, rate) / 2,
+    has_changed_delay: @start_delay != expected,
+  }
 }
 
 // The same for a trial run. A clip's start has no time for a second try, so this always takes the

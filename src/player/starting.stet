@@ -56,12 +56,13 @@ fn Player.is_starting(self, answer: Answer) -> Bool {
   @pending_start is some(start) and not start.is_overdue(answer.exchange.asked, @limits.rate)
 }
 
-// Whether a reply was quick enough to time a start by.
+// Whether a reply was quick enough to time a start by. What slowed it may have slowed `play` too.
 fn Player.can_time(self, answer: Answer) -> Bool {
   answer.exchange.round_trip() <= timing.start_of(@limits.allowed_frames, @limits.rate)
 }
 
-// Waits for a restarted player to move, and learns from that how early to send its next `play`.
+// Waits for a restarted player to move, and then lets it follow the soundtrack or has it jump
+// again.
 fn Player.check_start(
   edit self,
   answer: Answer,
@@ -75,32 +76,43 @@ fn Player.check_start(
   // It can be told to play before its clip begins, but it can't be judged until then.
   clip = @clip_under(sound) else return @ask_again()
 
-  // A slow reply may have held up `play` too, and then the start can't be timed.
   measured = @measure(answer, sound, clip)
-  var is_on_time = @can_time(answer)
-  if measured.could_fit_within(@limits.allowed_frames) {
-    if @is_starting(answer) { return @ask_again() }
-    if @pending_start is not none { return @jump_again(sound, now) }
-    expected = @pace.start_delay
-    miss = @pace.time_start(arrived, answer.report.frame - target, answer.exchange, @limits.rate)
-    if miss > timing.start_of(1, @limits.rate) / 2 { is_on_time = false }
-
-    // It missed for a reason that's now known, and a nudge would keep it dark for seconds.
-    if @has_missed_start(measured, sound)
-        and @pace.start_delay != expected
-        and @attempt.take_detour(:second_start) {
-      return @jump_again(sound, now)
+  match @judge_start(answer, measured, target, arrived, sound) {
+    :pending => @ask_again()
+    :failed => @jump_again(sound, now)
+    :done(was_on_time) => {
+      @attempt.note_start(was_on_time)
+      @phase = :following
+      @correct(answer, clip, sound, now)
     }
   }
-
-  @attempt.note_start(is_on_time)
-  @phase = :following
-  @correct(answer, clip, sound, now)
 }
 
-// After a trial run, a miss that a slow reply could explain most likely isn't one. The next
+type Start = pending | failed | done(was_on_time: Bool)
+
+// A start that's seen is also timed, to learn how early to send the next `play`.
+fn Player.judge_start(
+  edit self,
+  answer: Answer,
+  measured: drift.Drift,
+  target: Int,
+  arrived: MonotonicTime,
+  sound: Reading,
+) -> Start {
+  if not measured.could_fit_within(@limits.allowed_frames) { return :done(@can_time(answer)) }
+  if @is_starting(answer) { return :pending }
+  if @pending_start is not none { return :failed }
+  timed = @pace.time_start(arrived, answer.report.frame - target, answer.exchange, @limits.rate)
+
+  // It's off for a reason that's now known, and a nudge would keep it dark for seconds.
+  is_worth_redoing = timed.has_changed_delay and @is_too_far_to_show(measured, sound)
+  if is_worth_redoing and @attempt.take_detour(:second_start) { return :failed }
+  :done(timed.was_as_expected and @can_time(answer))
+}
+
+// After a trial run, an error that a slow reply could explain most likely isn't one. The next
 // measurement will then show the player, well before another jump could.
-fn Player.has_missed_start(self, measured: drift.Drift, sound: Reading) -> Bool {
+fn Player.is_too_far_to_show(self, measured: drift.Drift, sound: Reading) -> Bool {
   frames = @limits.frames_to_show(sound.is_playing)
   if @pace.has_had_trial {
     measured.certain().abs() > frames
