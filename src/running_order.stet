@@ -8,6 +8,14 @@ const name_chars = ascii_set_where(c => c is 'a'..='z' | 'A'..='Z' | '0'..='9' |
 // Every player's task has one, so the lists are shared.
 pub type RunningOrder { pub readonly clips: Frozen<List<Clip>>, names: Frozen<List<Text>> }
   claim @clips.size > 0
+  claim is_in_order(@clips)
+
+// So no two clips are equal, and a clip tells its own index.
+spec fn is_in_order(clips: [Clip]) -> Bool {
+  every later in 0..clips.size {
+    every earlier in 0..later { clips[earlier].start < clips[later].start }
+  }
+}
 
 // With no file, the show is one clip that has no name and no end.
 pub fn RunningOrder.whole_film() -> RunningOrder {
@@ -56,6 +64,8 @@ pub type Refusal = no_clips | wrong_line(number: Int, Mistake)
 pub fn parse(text: Str, rate: FrameRate) -> RunningOrder {
   var clips = List<Clip>(), names = Set<Text>()
   for index, line in text.lines() {
+    invariant is_in_order(clips)
+
     fields = line.split_in(blanks).filter(field => not field.is_empty())
     if fields.is_empty() or fields[0].starts_with("#") { continue }
     clip = parse_clip(fields) catch mistake { fail Refusal.wrong_line(index + 1, mistake) }

@@ -5,6 +5,20 @@ part of player
 // blacked out a little early doesn't flash on again.
 const min_showing = 1s
 
+type Heading =
+  | with_soundtrack(Reading)  // The clip that the soundtrack is in or is coming to.
+  | worth_showing(Reading, now: MonotonicTime)  // The same, unless that's all but over.
+  | next  // The one after its own.
+
+// This is the only place where a player's clip changes.
+fn Player.head_for(edit self, heading: Heading) {
+  @clip_index = match heading {
+    :with_soundtrack(sound) => @running_order.index_at(sound.position(), @limits.rate)
+    :worth_showing(sound, now) => @index_worth_showing(sound, now)
+    :next => @clip_index + 1
+  }
+}
+
 // The clip that it's in or is headed for, or none if it has none left.
 fn Player.clip(self) -> Clip? { @running_order.clips.get(@clip_index) }
 
@@ -36,7 +50,7 @@ spec fn Player.is_missing_a_clip(self, sound: Reading, time: MonotonicTime) -> B
 fn Player.find_place(edit self, sound: Reading) {
   proved require not @is_lit
 
-  @clip_index = @running_order.index_at(sound.position(), @limits.rate)
+  @head_for(:with_soundtrack(sound))
 
   // It may be at its frame already, so it's asked before it's sent.
   if @clip_under(sound) is none and @pending_start is none {
@@ -86,10 +100,10 @@ pub fn Player.end_clip_if_due(edit self, now: MonotonicTime) -> List<Order> {
   if now < due { return [] }
   @call_off()
   sound = @sound else {
-    @clip_index += 1
+    @head_for(:next)
     return @black_out() + @park(now)
   }
 
-  @clip_index = @index_worth_showing(sound, now)
+  @head_for(:worth_showing(sound, now))
   @jump(sound, now)
 }

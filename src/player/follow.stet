@@ -311,6 +311,6 @@ fn Player.follow_presenter(
 // Sends it to wherever the soundtrack now calls for, in the dark.
 fn Player.start_over(edit self, sound: Reading, now: MonotonicTime) -> List<Order> {
   @call_off()
-  @clip_index = @running_order.index_at(sound.position(), @limits.rate)
+  @head_for(:with_soundtrack(sound))
   @jump(sound, now)
 }

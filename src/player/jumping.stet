@@ -23,9 +23,7 @@ fn Player.jump(
   orders = @black_out() + @run_at(normal_speed)
   if @clip_under(sound) is some(clip) {
     if not sound.is_playing { return orders + [@seek_to_pause(sound, clip)] }
-    if clip.ends_before(@landing(clip, sound, now)) {
-      @clip_index = @running_order.index_at(sound.position(), @limits.rate) + 1
-    }
+    if clip.ends_before(@landing(clip, sound, now)) { @head_for(:next) }
   }
 
   target = @jump_target(sound, now) else return orders + @park(now)
