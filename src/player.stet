@@ -1,5 +1,6 @@
 // Keeps one player in step. It's told what was heard and when, and returns the orders to send.
 part player/clips, player/correcting, player/follow, player/jumping, player/starting, player/waiting
+part player/rules
 
 import ./clip { Clip }
 import ./correction { Correction, Limits, Situation }
@@ -13,7 +14,7 @@ import ./running_order { RunningOrder }
 import ./seek { Seek }
 import ./sighting { Sighting }
 import ./soundtrack { Change, Reading, max_jitter }
-import ./timing
+import ./timing { FrameRate }
 import ./attempt
 
 // These put a player in the state that `Player.new` takes for granted.
@@ -49,14 +50,6 @@ pub type Player {
 
   // A question that has been closed, as all are by a skip, is never open again.
   claim every method { @questions.first_usable() >= (old @questions).first_usable() }
-
-// With no running order it's always in the one clip, and no blackout ever falls due.
-spec fn Player.is_in_whole_film(self) -> Bool {
-  @running_order.clips == [Clip.whole_film()]
-    and @clip_index == 0
-    and @phase is not :parking(_) | :ready(_, _) | :trial(_, _)
-    and @cutoff.is_never()
-}
 
 pub data Measurement { answer: Answer, drift: drift.Drift? }  // There's no drift in a gap.
 

@@ -36,16 +36,6 @@ fn Player.index_worth_showing(self, sound: Reading, now: MonotonicTime) -> Size 
   if clip.is_over_at(seen_until, @limits.rate) { index + 1 } else { index }
 }
 
-// Whether it's headed past the clip that the soundtrack is in or is coming to. It may leave out a
-// clip that's on, if that will be at its last frame by this time, or is paused at its very end.
-spec fn Player.is_missing_a_clip(self, sound: Reading, time: MonotonicTime) -> Bool {
-  index = @running_order.index_at(sound.position(), @limits.rate)
-  clip = @running_order.clip_at(sound.position(), @limits.rate) else return @clip_index > index
-  frame = clip.frame_at(@latest_at(sound, time), @limits.rate)
-  is_ending = clip.ends_before(if sound.is_playing { frame + 1 } else { frame })
-  @clip() != clip and @clip_index > if is_ending { index + 1 } else { index }
-}
-
 // The soundtrack may be anywhere when it's first heard, or heard again.
 fn Player.find_place(edit self, sound: Reading) {
   proved require not @is_lit

@@ -10,6 +10,7 @@ fn Player.correct(
   now: MonotonicTime,
 ) -> List<Order> {
   proved require @phase is :following
+  claim if (old self).clip_under(sound) == clip { @seeks_are_aimed(result, sound, now) }
 
   // However small the error, the frames after a clip's last are never left on the dome.
   if @is_lit and clip.ends_before(answer.report.frame) { return @jump(sound, now) }

@@ -99,6 +99,11 @@ fn Player.judge_start(
   arrived: MonotonicTime,
   sound: Reading,
 ) -> Start {
+  // A player that has moved, and is close enough to show, is never sent back.
+  claim if old @pending_start is none and measured.is_within(@limits.frames_to_show(true)) {
+    result is :done(_)
+  }
+
   if not measured.could_fit_within(@limits.allowed_frames) { return :done(@can_time(answer)) }
   if @is_starting(answer) { return :pending }
   if @pending_start is not none { return :failed }
