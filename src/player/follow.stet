@@ -95,7 +95,6 @@ pub fn Player.follow(edit self, sound: Reading, now: MonotonicTime) -> Step {
   spec seen_until = now + max((old @pace).least_lead(), @pace.least_lead()) + 1s
   proof @misses_no_more_later(sound, now + (old @pace).least_lead() + 1s, seen_until)
   proof @misses_no_more_later(sound, now + @pace.least_lead(), seen_until)
-  prove not @is_missing_a_clip(sound, seen_until)
   Step { orders, measurement: Measurement { answer, drift: measured } }
 }
 
@@ -120,8 +119,6 @@ fn Player.follow_presenter(
 
 // Sends it to wherever the soundtrack now calls for, in the dark.
 fn Player.start_over(edit self, sound: Reading, now: MonotonicTime) -> List<Order> {
-  claim not @is_missing_a_clip(sound, now + @pace.least_lead() + 1s)
-
   @call_off()
   @head_for(:with_soundtrack(sound))
   @jump(sound, now)

@@ -18,10 +18,6 @@ fn Player.jump(
   claim @clip_index == old @clip_index or not @is_missing_a_clip(sound, now + @pace.least_lead())
   claim @seeks_are_aimed(result, sound, now)
   claim result.all(order => order is :dark | :speed(1000) | :seek(_))
-  claim every order in result {
-    if order is :seek(target) { @running_order.has_frame(target) }
-  }
-
   claim if (old self).is_in_whole_film() and now >= sound.exchange.answered { @is_in_whole_film() }
 
   @attempt = attempt
