@@ -2,6 +2,7 @@
 part player/clips, player/correcting, player/follow, player/jumping, player/starting, player/waiting
 part player/rules
 
+import ./attempt { Attempt }
 import ./clip { Clip }
 import ./correction { Correction, Limits, Situation }
 import ./cutoff { Cutoff }
@@ -15,7 +16,6 @@ import ./seek { Seek }
 import ./sighting { Sighting }
 import ./soundtrack { Change, Reading, max_jitter }
 import ./timing { FrameRate }
-import ./attempt
 
 // These put a player in the state that `Player.new` takes for granted.
 pub const opening_orders: List<Order> = [:dark, :speed(normal_speed)]
@@ -37,11 +37,12 @@ pub type Player {
   pub readonly is_lit: Bool = false,
   pub readonly speed: Speed = normal_speed,
   pub readonly pending_start: PendingStart?,
-  // It's ahead of the soundtrack's once the player has given up on that clip.
+  // Only `head_for` sets this. It's ahead of the soundtrack's once the player has given up on that
+  // clip.
   clip_index: Size = 0,
   phase: Phase = :following,
   pace: Pace = Pace.new(),
-  attempt: attempt.Attempt = attempt.Attempt.new(),
+  attempt: Attempt = Attempt.new(),
   sighting: Sighting? = none,  // Its last reply, if that still says where it is.
   cutoff: Cutoff = Cutoff.new(),
 }

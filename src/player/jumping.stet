@@ -12,7 +12,7 @@ fn Player.jump(
   edit self,
   sound: Reading,
   now: MonotonicTime,
-  attempt: attempt.Attempt = attempt.Attempt.new(),
+  attempt: Attempt = Attempt.new(),
 ) -> List<Order> {
   // It gives up on a clip only if even its shortest jump wouldn't land there.
   claim @clip_index == old @clip_index or not @is_missing_a_clip(sound, now + @pace.least_lead())
