@@ -55,9 +55,11 @@ None.
 - A start delay is timed at each jump, unless replies are too slow, and is learned afresh on each
   connection. From `play` until it moves, the player is asked about every 20 ms. If the delay has
   changed and made it miss, it jumps once more, and is nudged if it then misses by a little.
-- After any `play`, a player has 600 ms and a frame to move, and until then only its drift counts.
-  One that hasn't moved by then, or that stops during the show or plays during a pause, has a large
-  error. A resume can't be foreseen, so there a late start is corrected like any other error.
+- A late starter that was lit with no jump, as when the keeper starts during a show, needs two jumps
+  at its first skip. With seeks of 80 ms, that's just within 2 s.
+- A player has 600 ms and a frame to move after a restart or a resume, and jumps if it doesn't. So
+  does one that stops during the show, or plays during a pause. A resume can't be foreseen, so there
+  the drift from a late start is nudged or blacked out like any other.
 - A dark player has to be seen to move after a resume too. That takes a whole frame, even below about
   5 frames a second, where it's over 250 ms. One that the keeper hasn't told to play is taken at its
   word when it answers `playing`.

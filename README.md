@@ -147,12 +147,12 @@ has heard by then.
 - **The options are obeyed.** Each player is judged by the `--fps`, `--allowed-frames` and
   `--jump-frames` that were given, and by its own `--delay`.
 - **A player is shown only when it's close.** It's told to go dark before it's first measured, and is
-  shown only by a measurement within the allowed frames. While the soundtrack plays, one that has
-  been restarted has to be seen to move first.
+  shown only by a measurement within the allowed frames. One that has been told to play has to be
+  seen to move first, unless a seek or a pause comes in between.
 - **A slow reply isn't taken for drift.** If the soundtrack ran steadily, a measurement's range holds
   the true drift. So a lit player that's exactly in step, in its clip, isn't corrected.
-- **A reply from before a skip is never used.** A reply waits until the soundtrack has answered a
-  later question. If that shows a skip, a pause or a resume, it's never measured or learned from.
+- **A reply from before a skip is never measured.** A reply waits until the soundtrack has answered a
+  later question. If that shows a skip, a pause or a resume, nothing is decided or learned from it.
 - **A large error is hidden.** After a skip, or a measurement that's wholly beyond `--jump-frames`,
   the player is dark before it gets any other order.
 - **A small error is nudged.** While a lit player and the soundtrack both play in a clip, a smaller
@@ -169,8 +169,8 @@ Some finer rules are proved too, with exceptions that src/player/rules.stet spel
 ## What's only tested
 
 - **That anything happens in time, or at all.** The proofs don't rule out a player that stays dark
-  through a clip, a blackout that's too early, or a panic. Every time above is only tested. So is the
-  rule that a prompt player is lit once the soundtrack has played normally in a clip for 2 s.
+  through a clip, a blackout that's too early, or a panic. Every time above is only tested. So is
+  NOTES.md's rule that a prompt player is lit once the soundtrack has played in a clip for 2 s.
 - **Talking to the devices.** That covers the words of each line, connecting and reconnecting, that
   orders arrive and are obeyed, and that one player's trouble doesn't hold up the others.
 - **Bringing a player back.** That covers timing its seeks and its start, choosing between a jump and
